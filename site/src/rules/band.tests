@@ -1,0 +1,49 @@
+import ./groups { income_of_poorest }
+
+const five = Band { households: 5, income: 73, least: 10, most: 20 }
+
+pub type Small = Int where 0 <= it <= 40
+
+// Each household's income.
+pub fn incomes(groups: [Group]) -> List<Int> {
+  groups.flat_map(group => List.filled(group.households, Int(group.earns)))
+}
+
+// The band that would be published for households who earn these amounts above `least`.
+pub fn band_of(least: Small, extras: [Small]) -> Band {
+  Band {
+    households: extras.size,
+    income: extras.sum(extra => least + extra),
+    least,
+    most: least + 40,
+  }
+}
+
+pub fn expect_fit(groups: [Group], band: Band) {
+  earned = incomes(groups)
+  expect (earned.size, earned.sum()) == (band.households, band.income)
+  expect earned == earned.sorted()
+  expect earned.all(income => band.least <= income <= band.most)
+}
+
+expect incomes(five.even()) == [14, 14, 15, 15, 15]
+expect incomes(five.split()) == [10, 10, 13, 20, 20]
+expect income_of_poorest(five.split(), 4) == 53
+
+test "a total at either limit leaves one way to share it" {
+  earns = each(10, 20)
+  band = Band { households: 3, income: 3 * earns, least: 10, most: 20 }
+  expect incomes(band.split()) == [earns, earns, earns]
+  expect incomes(band.even()) == [earns, earns, earns]
+}
+
+test "marks that are possible are followed exactly" (least: Small, extras: List<Small>) {
+  wanted = extras.sorted().map(extra => Int(least + extra))
+  marks = List.filled_by(wanted.size, rank => Mark { rank, income: wanted[..rank].sum() })
+  expect incomes(band_of(least, extras).follow(marks)) == wanted
+}
+
+test "any marks give households that fit" (extras: List<Small>, marks: List<(Small, u16)>) {
+  band = band_of(5, extras)
+  expect_fit(band.follow(marks.map(((rank, income)) => Mark { rank, income })), band)
+}

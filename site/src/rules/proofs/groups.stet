@@ -1,0 +1,20 @@
+part of groups
+
+// Limits on each household's income also limit what's earned on either side of any rank.
+pub proof fn limits_bound_the_curve(groups: [Group], least: Int, most: Int, rank: Int) {
+  require all_earn_between(groups, least, most), 0 <= rank <= headcount(groups)
+
+  spec richer = headcount(groups) - rank
+  claim rank * least <= lorenz(groups, rank) <= rank * most
+  claim richer * least <= total_income(groups) - lorenz(groups, rank) <= richer * most
+
+  last = groups.last() else return
+  poorer = groups[..groups.size - 1]
+  below = max(rank - headcount(poorer), 0)
+  above = last.households - below
+  limits_bound_the_curve(poorer, least, most, rank - below)
+  prove total_income(groups) == total_income(poorer) + last.households * last.earns
+  prove lorenz(groups, rank) == lorenz(poorer, rank - below) + below * last.earns
+  prove richer == headcount(poorer) - (rank - below) + above
+  prove above * least <= above * last.earns <= above * most
+}
