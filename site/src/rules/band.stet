@@ -1,5 +1,7 @@
 // One income band, and the ways to share its total among its households.
-import ./groups { Cents, Count, Group, all_earn_between, headcount, is_rising, total_income }
+import ./groups {
+  Cents, Count, Group, all_earn_between, headcount, is_rising, lies_under, lorenz, total_income,
+}
 
 // Each household earns from `least` to `most`, and together they earn `income`.
 pub data Band { households: Count, income: Cents, least: Cents, most: Cents }
@@ -17,6 +19,9 @@ pub spec fn fits(groups: [Group], band: Band) -> Bool {
 // left over.
 pub fn Band.split(self) -> List<Group> {
   claim fits(result, self)
+  claim every rank in 0..=@households {
+    lorenz(result, rank) == max(rank * @least, @income - (@households - rank) * @most)
+  }
 
   spare = @income - @households * @least
   if spare == 0 { return [Group { households: @households, earns: @least }] }
@@ -33,6 +38,10 @@ pub fn Band.split(self) -> List<Group> {
 // The most equal sharing. Every household earns the average, to within a cent.
 pub fn Band.even(self) -> List<Group> {
   claim fits(result, self)
+  spec mean = @income / max(@households, 1)
+  claim every rank in 0..=@households {
+    lorenz(result, rank) == max(rank * mean, @income - (@households - rank) * (mean + 1))
+  }
 
   if @households == 0 { return [] }
 
@@ -42,6 +51,27 @@ pub fn Band.even(self) -> List<Group> {
     Group { households: @households - odd_cents, earns: average },
     Group { households: odd_cents, earns: average + 1 },
   ]
+}
+
+// However a band's income is really shared, its curve lies between those two.
+pub proof fn extremes_enclose(band: Band, actual: [Group]) {
+  require fits(actual, band)
+  claim if band.split() returns split { lies_under(split, actual) }
+  claim if band.even() returns even { lies_under(actual, even) }
+
+  spec mean = band.income / max(band.households, 1)
+  prove every rank in 0..=band.households {
+    max(rank * band.least, band.income - (band.households - rank) * band.most)
+      <= lorenz(actual, rank)
+  } by {
+    groups.limits_bound_the_curve(actual, band.least, band.most, rank)
+  }
+
+  prove every rank in 0..=band.households {
+    lorenz(actual, rank) <= max(rank * mean, band.income - (band.households - rank) * (mean + 1))
+  } by {
+    groups.rising_curve_sags(actual, mean, rank)
+  }
 }
 
 // A wish that the band's first `rank` households earn `income` between them.

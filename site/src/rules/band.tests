@@ -47,3 +47,12 @@ test "any marks give households that fit" (extras: List<Small>, marks: List<(Sma
   band = band_of(5, extras)
   expect_fit(band.follow(marks.map(((rank, income)) => Mark { rank, income })), band)
 }
+
+test "real households lie between the extremes" (least: Small, extras: List<Small>) {
+  band = band_of(least, extras)
+  actual = extras.sorted().map(extra => Int(least + extra))
+  for rank in 0..=actual.size {
+    held = actual[..rank].sum()
+    expect income_of_poorest(band.split(), rank) <= held <= income_of_poorest(band.even(), rank)
+  }
+}

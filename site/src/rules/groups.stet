@@ -40,6 +40,13 @@ pub spec fn lorenz(groups: [Group], rank: Int) -> Int {
   lorenz(poorer, rank) + min(max(rank - headcount(poorer), 0), last.households) * last.earns
 }
 
+// The two curves have the same ends, and the first is nowhere above the second.
+pub spec fn lies_under(lower: [Group], upper: [Group]) -> Bool {
+  headcount(lower) == headcount(upper)
+    and total_income(lower) == total_income(upper)
+    and every rank in 0..=headcount(lower) { lorenz(lower, rank) <= lorenz(upper, rank) }
+}
+
 pub fn income_of_poorest(groups: [Group], rank: Count) -> Cents {
   claim result == lorenz(groups, rank)
 

@@ -18,3 +18,25 @@ pub proof fn limits_bound_the_curve(groups: [Group], least: Int, most: Int, rank
   prove richer == headcount(poorer) - (rank - below) + above
   prove above * least <= above * last.earns <= above * most
 }
+
+// Either nobody up to this rank earns more than `level`, or everybody after it does.
+pub proof fn rising_curve_sags(groups: [Group], level: Int, rank: Int) {
+  require is_rising(groups), 0 <= rank <= headcount(groups)
+  claim lorenz(groups, rank) <= rank * level
+    or total_income(groups) - lorenz(groups, rank) >= (headcount(groups) - rank) * (level + 1)
+
+  last = groups.last() else return
+  if last.earns <= level {
+    limits_bound_the_curve(groups, 0, level, rank)
+    return
+  }
+
+  poorer = groups[..groups.size - 1]
+  below = max(rank - headcount(poorer), 0)
+  above = last.households - below
+  rising_curve_sags(poorer, level, rank - below)
+  prove total_income(groups) == total_income(poorer) + last.households * last.earns
+  prove lorenz(groups, rank) == lorenz(poorer, rank - below) + below * last.earns
+  prove headcount(groups) - rank == headcount(poorer) - (rank - below) + above
+  prove above * (level + 1) <= above * last.earns
+}
