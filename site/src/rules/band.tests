@@ -1,30 +1,7 @@
 import ./groups { income_of_poorest }
+import ./households { Small, band_of, expect_fit, incomes }
 
 const five = Band { households: 5, income: 73, least: 10, most: 20 }
-
-pub type Small = Int where 0 <= it <= 40
-
-// Each household's income.
-pub fn incomes(groups: [Group]) -> List<Int> {
-  groups.flat_map(group => List.filled(group.households, Int(group.earns)))
-}
-
-// The band that would be published for households who earn these amounts above `least`.
-pub fn band_of(least: Small, extras: [Small]) -> Band {
-  Band {
-    households: extras.size,
-    income: extras.sum(extra => least + extra),
-    least,
-    most: least + 40,
-  }
-}
-
-pub fn expect_fit(groups: [Group], band: Band) {
-  earned = incomes(groups)
-  expect (earned.size, earned.sum()) == (band.households, band.income)
-  expect earned == earned.sorted()
-  expect earned.all(income => band.least <= income <= band.most)
-}
 
 expect incomes(five.even()) == [14, 14, 15, 15, 15]
 expect incomes(five.split()) == [10, 10, 13, 20, 20]

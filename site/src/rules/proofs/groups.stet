@@ -40,3 +40,11 @@ pub proof fn rising_curve_sags(groups: [Group], level: Int, rank: Int) {
   prove headcount(groups) - rank == headcount(poorer) - (rank - below) + above
   prove above * (level + 1) <= above * last.earns
 }
+
+// The curve of two populations, one after the other, is their two curves end to end.
+pub proof fn curves_join(poorer: [Group], richer: [Group], rank: Int) {
+  claim lorenz(poorer + richer, rank)
+    == lorenz(poorer, rank) + lorenz(richer, rank - headcount(poorer))
+
+  if richer.size > 0 { curves_join(poorer, richer[..richer.size - 1], rank) }
+}

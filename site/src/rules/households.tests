@@ -1,0 +1,27 @@
+// Helpers for the tests of the rules.
+import ./band { Band }
+import ./groups { Group }
+
+pub type Small = Int where 0 <= it <= 40
+
+// Each household's income.
+pub fn incomes(groups: [Group]) -> List<Int> {
+  groups.flat_map(group => List.filled(group.households, Int(group.earns)))
+}
+
+// The band that would be published for households who earn these amounts above `least`.
+pub fn band_of(least: Small, extras: [Small]) -> Band {
+  Band {
+    households: extras.size,
+    income: extras.sum(extra => least + extra),
+    least,
+    most: least + 40,
+  }
+}
+
+pub fn expect_fit(groups: [Group], band: Band) {
+  earned = incomes(groups)
+  expect (earned.size, earned.sum()) == (band.households, band.income)
+  expect earned == earned.sorted()
+  expect earned.all(income => band.least <= income <= band.most)
+}
