@@ -1,6 +1,7 @@
 // Helpers for the tests of the rules.
 import ./band { Band }
 import ./groups { Group }
+import ./survey { Published, Survey }
 
 pub type Small = Int where 0 <= it <= 40
 
@@ -24,4 +25,13 @@ pub fn expect_fit(groups: [Group], band: Band) {
   expect (earned.size, earned.sum()) == (band.households, band.income)
   expect earned == earned.sorted()
   expect earned.all(income => band.least <= income <= band.most)
+}
+
+pub fn village() -> Survey {
+  table = [
+    Published { from: 0, under: 10, households: 3, income: 13 },
+    Published { from: 10, under: 20, households: 2, income: 28 },
+    Published { from: 20, under: none, households: 2, income: 70 },
+  ]
+  Survey.of(table, 7) else panic("these bands agree")
 }

@@ -1,0 +1,114 @@
+// A whole Lorenz curve. The page's rules are claims on this type, so it can't draw one that breaks
+// them.
+import ./band { Band, fits }
+import ./groups { Group, headcount, is_rising, lies_under, lorenz, total_income }
+import ./shape { Shape }
+import ./survey { Survey }
+
+part proofs/curve
+
+// `spreads` has the households of each band, and `everyone` has them all in one list.
+pub type Curve {
+  pub readonly survey: Survey,
+  pub readonly spreads: List<List<Group>>,
+  pub readonly everyone: List<Group>,
+}
+  claim all_fit(@spreads, @survey.bands) and @everyone == joined(@spreads)
+
+// These three follow from the claim above, so a Curve can stand for any population that the survey
+// could have come from.
+pub proof fn keeps_the_rules(curve: Curve) {
+  spec bands = curve.survey.bands
+
+  // It passes through the published totals at the end of every band.
+  claim every pin in 0..=bands.size {
+    lorenz(curve.everyone, bands[..pin].sum(it => it.households))
+      == bands[..pin].sum(it => it.income)
+  }
+
+  // No household earns less than one that comes before it.
+  claim is_rising(curve.everyone)
+
+  // Its households, which are counted in whole numbers, add up to the survey's total.
+  claim headcount(curve.everyone) == curve.survey.households
+
+  prove every pin in 0..=bands.size {
+    lorenz(curve.everyone, bands[..pin].sum(it => it.households))
+      == bands[..pin].sum(it => it.income)
+  } by {
+    passes_through(curve.spreads, bands, pin)
+  }
+
+  totals_add_up(curve.spreads, bands)
+  rises_across_bands(curve.spreads, bands)
+}
+
+pub spec fn all_fit(spreads: [List<Group>], bands: [Band]) -> Bool {
+  spreads.size == bands.size and every at in 0..bands.size { fits(spreads[at], bands[at]) }
+}
+
+pub spec fn joined(spreads: [List<Group>]) -> [Group] {
+  last = spreads.last() else return []
+  joined(spreads[..spreads.size - 1]) + last
+}
+
+pub fn Curve.shaped(survey: Survey, shapes: [Shape]) -> Curve {
+  require shapes.size == survey.bands.size
+  claim result.survey == survey
+
+  Curve.of(survey, List.filled_by(shapes.size, at => shapes[at].spread(survey.bands[at])))
+}
+
+pub fn Curve.most_equal(survey: Survey) -> Curve {
+  claim result.survey == survey
+  claim every other: Curve {
+    if other.survey == survey { lies_under(other.everyone, result.everyone) }
+  }
+
+  spreads = survey.bands.map(it => it.even())
+  prove every other: Curve {
+    if other.survey == survey { lies_under(other.everyone, joined(spreads)) }
+  } by {
+    prove every at in 0..spreads.size { lies_under(other.spreads[at], spreads[at]) } by {
+      band.extremes_enclose(survey.bands[at], other.spreads[at])
+    }
+
+    joins_under(other.spreads, spreads)
+  }
+
+  Curve.of(survey, spreads)
+}
+
+pub fn Curve.most_unequal(survey: Survey) -> Curve {
+  claim result.survey == survey
+  claim every other: Curve {
+    if other.survey == survey { lies_under(result.everyone, other.everyone) }
+  }
+
+  spreads = survey.bands.map(it => it.split())
+  prove every other: Curve {
+    if other.survey == survey { lies_under(joined(spreads), other.everyone) }
+  } by {
+    prove every at in 0..spreads.size { lies_under(spreads[at], other.spreads[at]) } by {
+      band.extremes_enclose(survey.bands[at], other.spreads[at])
+    }
+
+    joins_under(spreads, other.spreads)
+  }
+
+  Curve.of(survey, spreads)
+}
+
+fn Curve.of(survey: Survey, take spreads: List<List<Group>>) -> Curve {
+  proved require all_fit(spreads, survey.bands)
+  claim result.survey == survey and result.spreads == old spreads
+
+  var everyone = List<Group>()
+  for at, spread in spreads {
+    invariant everyone == joined(spreads[..at])
+
+    everyone.extend(spread)
+  }
+
+  Curve { survey, spreads, everyone }
+}

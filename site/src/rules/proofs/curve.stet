@@ -1,0 +1,62 @@
+// Each of these goes by induction, taking off the last band.
+part of curve
+
+proof fn totals_add_up(spreads: [List<Group>], bands: [Band]) {
+  require all_fit(spreads, bands)
+  claim headcount(joined(spreads)) == bands.sum(it => it.households)
+  claim total_income(joined(spreads)) == bands.sum(it => it.income)
+
+  if bands.size > 0 {
+    totals_add_up(spreads[..bands.size - 1], bands[..bands.size - 1])
+  }
+}
+
+proof fn passes_through(spreads: [List<Group>], bands: [Band], pin: Int) {
+  require all_fit(spreads, bands), 0 <= pin <= bands.size
+
+  spec rank = bands[..pin].sum(it => it.households)
+  claim lorenz(joined(spreads), rank) == bands[..pin].sum(it => it.income)
+
+  totals_add_up(spreads, bands)
+  if pin == bands.size { return }
+
+  last = bands.size - 1
+  totals_add_up(spreads[..last], bands[..last])
+  passes_through(spreads[..last], bands[..last], pin)
+  prove rank <= headcount(joined(spreads[..last]))
+  groups.curves_join(joined(spreads[..last]), spreads[last], rank)
+}
+
+proof fn rises_across_bands(spreads: [List<Group>], bands: [Band]) {
+  require all_fit(spreads, bands)
+  require every later in 0..bands.size {
+    every earlier in 0..later { bands[earlier].most < bands[later].least }
+  }
+
+  claim is_rising(joined(spreads))
+  claim if bands.last() is some(top) {
+    every group in joined(spreads) { group.earns <= top.most }
+  }
+
+  if bands.size > 0 {
+    rises_across_bands(spreads[..bands.size - 1], bands[..bands.size - 1])
+  }
+}
+
+proof fn joins_under(lower: [List<Group>], upper: [List<Group>]) {
+  require lower.size == upper.size
+  require every at in 0..lower.size { lies_under(lower[at], upper[at]) }
+  claim lies_under(joined(lower), joined(upper))
+
+  if lower.size == 0 { return }
+
+  last = lower.size - 1
+  joins_under(lower[..last], upper[..last])
+  prove lies_under(lower[last], upper[last])
+  prove every rank in 0..=headcount(joined(lower)) {
+    lorenz(joined(lower), rank) <= lorenz(joined(upper), rank)
+  } by {
+    groups.curves_join(joined(lower[..last]), lower[last], rank)
+    groups.curves_join(joined(upper[..last]), upper[last], rank)
+  }
+}
