@@ -1,0 +1,58 @@
+// Reading the numbers that people type, and writing the ones that the page shows.
+import ../rules/gini { gini_scale }
+import ../rules/groups { Cents, Count }
+
+// These keep every sum and product of a full sheet within the integers that hold it.
+const max_households = 10_000_000_000
+pub const max_amount = 100_000_000_000_000
+
+pub fn read_count(typed: Str) -> Count? { read_whole(typed.trim(), max_households) }
+
+// Reads an amount such as "12,500.50" or "FJ$ 900".
+pub fn read_amount(typed: Str, currency: Str) -> Cents? {
+  text = typed.trim()
+  bare = text.strip_prefix(currency) else text
+  (digits, decimals) = (bare.strip_prefix("$") else bare).trim().cut('.')
+  units = try read_whole(digits, max_amount)
+  cents = decimals else return units * 100
+  if cents.size > 2 { return none }
+  units * 100 + try read_whole(cents.pad_end(2, fill: '0'), 99)
+}
+
+// A comma has to mark thousands, so that "1,5" is refused and isn't taken for 15.
+fn read_whole(text: Str, limit: Int) -> Count? {
+  parts = text.split(',').list()
+  if parts.size > 1 {
+    if not (1 <= parts[0].size <= 3) or parts[1..].any(part => part.size != 3) { return none }
+  }
+
+  number = try text.replace(",", "").parse_digits(10)
+  if number <= limit { Count.of(number) } else { none }
+}
+
+// Leaves out the cents if there are none.
+pub fn money(cents: Int, currency: Str) -> Text {
+  units = "{currency}{(cents / 100).with_commas()}"
+  if cents % 100 == 0 { units } else { "{units}.{(cents % 100).zero_pad(2)}" }
+}
+
+pub fn gini_text(index: Int) -> Text { "{index / gini_scale}.{(index % gini_scale).zero_pad(4)}" }
+
+pub fn percent(part: Int, all: Int) -> Text {
+  tenths = Int((i128(part) * 2000 + all) / (i128(all) * 2))
+  "{tenths / 10}.{tenths % 10}%"
+}
+
+expect read_amount(" FJ$ 12,500.5", "FJ$") == 1_250_050
+expect read_amount("$0.07", "") == 7
+expect read_count("200,000") == 200_000
+expect (gini_text(905), percent(2, 3), percent(1, 2000)) == ("0.0905", "66.7%", "0.1%")
+
+test "text that isn't plainly a number is refused" {
+  typed = each("", "-5", "1,5", "1.234", ",100", "1e3", "2.-1", "ten", "100,000,000,000,001")
+  expect read_amount(typed, "FJ$") is none and read_count(typed) is none
+}
+
+test "an amount that's shown can be read back" (cents: u32) {
+  expect read_amount(money(cents, "FJ$"), "FJ$") == Int(cents)
+}
