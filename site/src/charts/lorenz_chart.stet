@@ -1,0 +1,42 @@
+import ../rules/curve { Curve }
+import ./plot { Frame, pieces_of, points_text }
+import ./rope { RopeChart }
+
+const frame = Frame { left: 70.0, top: 14.0, width: 500.0, height: 500.0 }
+
+pub view LorenzChart(shown: Curve) {
+  live pieces = pieces_of(shown, frame)
+
+  <RopeChart id="lorenz" aria-label="Lorenz curve" width={596.0} height={572.0} pieces={@pieces}>
+    <Axes/>
+    <polygon class="gap" points={points_text(@pieces.flat_map(piece => piece.line()))}/>
+  </RopeChart>
+  <ul class="legend">
+    <li><span class="key key-pin"></span>"Published totals"</li>
+    <li><span class="key key-rope"></span>"Your curve"</li>
+    <li><span class="key key-room"></span>"Room that the bands allow"</li>
+  </ul>
+}
+
+view Axes() {
+  for step in 0..=5 {
+    share = F64(step) / 5.0
+    (x, y) = (frame.x(share), frame.y(share))
+    <line class="grid" x1={x} x2={x} y1={frame.y(0.0)} y2={frame.y(1.0)}/>
+    <line class="grid" x1={frame.x(0.0)} x2={frame.x(1.0)} y1={y} y2={y}/>
+    <text x={x} y={frame.y(0.0) + 26.0} text-anchor="middle">"{step * 20}%"</text>
+    <text x={frame.left - 9.0} y={y + 4.0} text-anchor="end">"{step * 20}%"</text>
+  }
+  <line class="equality" x1={frame.x(0.0)} y1={frame.y(0.0)} x2={frame.x(1.0)} y2={frame.y(1.0)}/>
+  <g text-anchor="middle">
+    <text transform="translate({frame.x(0.49)} {frame.y(0.51)}) rotate(-45)">
+      "If every household earned the same"
+    </text>
+    <text class="axis-title" x={frame.x(0.5)} y={frame.y(0.0) + 51.0}>
+      "Share of households, poorest first"
+    </text>
+    <text class="axis-title" transform="translate(16 {frame.y(0.5)}) rotate(-90)">
+      "Share of all income"
+    </text>
+  </g>
+}

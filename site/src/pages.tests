@@ -1,0 +1,17 @@
+// Helpers for the page tests.
+import test_tabs { BrowserTab, css }
+
+// The corners of a polyline or a polygon.
+pub fn points(tab: BrowserTab, selector: Str) -> List<(F64, F64)> {
+  listed = tab.attribute(css(selector), "points") else panic("{selector} has no points")
+  listed.split(' ').list().map(pair => {
+    (x, y) = pair.cut(',')
+    (float(x), float(y else ""))
+  })
+}
+
+pub fn number(tab: BrowserTab, selector: Str, attribute: Str) -> F64 {
+  float(tab.attribute(css(selector), attribute) else "")
+}
+
+fn float(text: Str) -> F64 { text.to_float() else panic("that isn't a number") }
