@@ -12,7 +12,7 @@
   --coral: light-dark(#b93d27, #ff9078);
 }
 
-body { background: var(--paper) }
+html, body { background: var(--paper) }
 
 /* The frame */
 
@@ -53,6 +53,8 @@ h2 { font-size: 1.125rem }
   grid-template-columns: repeat(auto-fit, minmax(min(29rem, 100%), 1fr));
   gap: 1rem;
 }
+
+.details { display: grid; grid-template: auto 1fr / minmax(0, 1fr); gap: 1rem }
 
 /* Charts */
 

@@ -1,4 +1,5 @@
 import ./charts/lorenz_chart { LorenzChart }
+import ./panels/headlines { Headlines }
 import ./work
 
 view Page() {
@@ -15,6 +16,9 @@ view Page() {
           <h2>{work.typed.title}</h2>
           <LorenzChart shown={shown}/>
         </section>
+        <div class="details">
+          <Headlines shown={shown}/>
+        </div>
       </div>
     }
   </main>

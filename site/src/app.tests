@@ -1,5 +1,5 @@
 import test_tabs { css, open_tab }
-import ./pages { number, points }
+import ./pages { gini, number, points, poor }
 
 with test_tabs
 
@@ -18,4 +18,15 @@ test "the curve is drawn through a pin at each published total" {
     end = points(tab, "#lorenz .rope:nth-of-type({at + 1})").last() else panic("it's empty")
     expect end.0.is_near(x, 0.02) and end.1.is_near(y, 0.02)
   }
+}
+
+test "the estimates stand beside their ranges" {
+  tab = open_tab("/")
+
+  // Gastwirth's formulas give 0.38205 and 0.41699, and a list of every household gives 0.40428.
+  expect gini(tab) == ["0.4043", "0.3821", "0.4170"]
+
+  // All 30,400 of band 1 are poor. So are 86 of band 2's 200 steps, and at most 52/60 of that band.
+  expect poor(tab) == ["58,866", "30,400", "87,773"]
+  expect tab.is_visible("29.4% under FJ$14,000")
 }

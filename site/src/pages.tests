@@ -1,6 +1,10 @@
 // Helpers for the page tests.
 import test_tabs { BrowserTab, css }
 
+// Each of these gives the estimate, the lowest and the highest.
+pub fn gini(tab: BrowserTab) -> List<Text> { tab.texts(css("#gini strong, #gini dd")) }
+pub fn poor(tab: BrowserTab) -> List<Text> { tab.texts(css("#poverty strong, #poverty dd")) }
+
 // The corners of a polyline or a polygon.
 pub fn points(tab: BrowserTab, selector: Str) -> List<(F64, F64)> {
   listed = tab.attribute(css(selector), "points") else panic("{selector} has no points")
