@@ -66,7 +66,12 @@ h2 { font-size: 1.125rem }
 .gap { fill: var(--lagoon); opacity: 0.07 }
 .room { fill: var(--sand); stroke: var(--sand-edge); stroke-width: 0.75; stroke-linejoin: round }
 .rope { fill: none; stroke: var(--lagoon); stroke-width: 2.25; stroke-linejoin: round }
-.pin { fill: var(--foreground); stroke: var(--sheet); stroke-width: 1.5 }
+.pin { fill: var(--foreground); pointer-events: none }
+.grip { fill: none; stroke: transparent; stroke-linejoin: round; cursor: grab }
+.piece:has(.grip:hover) .rope { stroke-width: 3.25 }
+.dragging, .dragging .grip { cursor: grabbing }
+.handle { fill: var(--sheet); stroke: var(--lagoon); stroke-width: 2; pointer-events: none }
+.handle:focus-visible { fill: var(--lagoon) }
 
 .overview { position: relative }
 

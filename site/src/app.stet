@@ -3,7 +3,7 @@ import ./panels/headlines { Headlines }
 import ./work
 
 view Page() {
-  <main>
+  <main on.keydown.escape={work.cancel_drag()}>
     <header class="masthead">
       <hgroup>
         <h1>"Income Share Curve"</h1>

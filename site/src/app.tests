@@ -15,7 +15,7 @@ test "the curve is drawn through a pin at each published total" {
     pin = "#lorenz .pin:nth-of-type({at + 2})"
     expect number(tab, pin, "cx").is_near(x, 0.02) and number(tab, pin, "cy").is_near(y, 0.02)
 
-    end = points(tab, "#lorenz .rope:nth-of-type({at + 1})").last() else panic("it's empty")
+    end = points(tab, "#lorenz [data-band='{at + 1}'] .rope").last() else panic("it's empty")
     expect end.0.is_near(x, 0.02) and end.1.is_near(y, 0.02)
   }
 }

@@ -7,7 +7,14 @@ const frame = Frame { left: 70.0, top: 14.0, width: 500.0, height: 500.0 }
 pub view LorenzChart(shown: Curve) {
   live pieces = pieces_of(shown, frame)
 
-  <RopeChart id="lorenz" aria-label="Lorenz curve" width={596.0} height={572.0} pieces={@pieces}>
+  <RopeChart
+    id="lorenz"
+    aria-label="Lorenz curve"
+    width={596.0}
+    height={572.0}
+    pieces={@pieces}
+    dot_size={if @pieces.size > 20 { 1.5 } else { 4.5 }}
+  >
     <Axes/>
     <polygon class="gap" points={points_text(@pieces.flat_map(piece => piece.line()))}/>
   </RopeChart>

@@ -2,8 +2,13 @@
 import ../rules/band { Band }
 import ../rules/curve { Curve }
 import ../rules/groups { Count, Group, income_of_poorest }
+import ../rules/shape { Shape }
 
 pub data Point { x: F64, y: F64 }
+
+pub fn Point.minus(self, other: Point) -> Point { Point { x: @x - other.x, y: @y - other.y } }
+
+fn Point.distance_to(self, other: Point) -> F64 { (@x - other.x).hypot(@y - other.y) }
 
 // The box that a chart's data is drawn in.
 pub data Frame { left: F64, top: F64, width: F64, height: F64 }
@@ -53,6 +58,23 @@ pub fn Piece.line(self) -> List<Point> { @trace(@spread) }
 // The outline of everywhere that the curve may go.
 pub fn Piece.room(self) -> List<Point> { @trace(@band.split()) + @trace(@band.even()).reversed() }
 
+// The point of the curve that's nearest to another.
+pub fn Piece.nearest(self, to: Point) -> Point {
+  line = @line()
+  candidates = List.filled_by(line.size - 1, at => nearest_between(line[at], line[at + 1], to))
+  candidates.min_by(point => point.distance_to(to)) else @start
+}
+
+pub fn Piece.distance_to(self, point: Point) -> F64 { @nearest(point).distance_to(point) }
+
+// The shape that brings the curve as near to a point as the band allows.
+pub fn Piece.shape_toward(self, point: Point) -> Shape {
+  along = ((point.x - @start.x) / (@end.x - @start.x)).clamp(0.0, 1.0)
+  shortfall = (point.y - between(@start.y, @end.y, along)) / @sag_scale
+  rank = shape.rank_near(@band, along)
+  Shape.toward(@band, rank, ratio(rank, @band.households) * F64(@band.income) - shortfall)
+}
+
 fn Piece.trace(self, spread: [Group]) -> List<Point> {
   var points: List<Point> = [@start], rank = 0, income = 0
   for group in spread {
@@ -71,6 +93,15 @@ fn Piece.place(self, rank: Int, income: Int) -> Point {
     x: between(@start.x, @end.x, along),
     y: between(@start.y, @end.y, along) + shortfall * @sag_scale,
   }
+}
+
+fn nearest_between(start: Point, end: Point, to: Point) -> Point {
+  (run, away) = (end.minus(start), to.minus(start))
+  squared_length = run.x * run.x + run.y * run.y
+  if squared_length == 0.0 { return start }
+
+  along = ((away.x * run.x + away.y * run.y) / squared_length).clamp(0.0, 1.0)
+  Point { x: between(start.x, end.x, along), y: between(start.y, end.y, along) }
 }
 
 fn between(from: F64, to: F64, along: F64) -> F64 { from + (to - from) * along }

@@ -1,19 +1,119 @@
-// The curve itself, with its pins and the room that it has to move in.
-import ./plot { Piece, points_text }
+// The curve itself, with its pins and the room that it has to move in, and the ways to move it.
+import ../rules/shape { Shape, can_bend, whole }
+import ../sheet/numbers { percent }
+import ../work { Drag }
+import ./plot { Piece, Point, points_text }
+
+// How near the curve a press has to be to take hold of it.
+const reach = 30.0
+const key_step = whole / 20
 
 // `children` are drawn behind the curve.
-pub view RopeChart(width: F64, height: F64, pieces: [Piece], children: view(), ...svg) {
-  <svg class="chart" viewBox="0 0 {width} {height}" role="group" ...>
+pub view RopeChart(
+  width: F64,
+  height: F64,
+  pieces: [Piece],
+  dot_size: F64,
+  children: view(),
+  ...svg,
+) {
+  fn position(event: PointerEvent) -> Point {
+    Point { x: event.x * width / event.width, y: event.y * height / event.height }
+  }
+
+  fn press(event: PointerEvent) {
+    if event.button != 0 or (work.drag is some(held) and held.pointer != event.id) { return }
+
+    point = position(event)
+    piece = pieces.filter(it => can_bend(it.band)).min_by(it => it.distance_to(point)) else return
+    if piece.distance_to(point) > reach { return }
+
+    offset = point.minus(piece.nearest(point))
+    work.hold(Drag { at: piece.at, pointer: event.id, offset, shape: work.shapes[piece.at] })
+  }
+
+  fn pull(event: PointerEvent) {
+    held = work.drag else return
+    piece = pieces.first_where(it => it.at == held.at) else return
+    if held.pointer != event.id { return }
+
+    work.hold(Drag { ..held, shape: piece.shape_toward(position(event).minus(held.offset)) })
+  }
+
+  <svg
+    class="chart"
+    class.dragging={work.drag is not none}
+    viewBox="0 0 {width} {height}"
+    role="group"
+    on.pointerdown={press(event)}
+    on.pointermove={pull(event)}
+    on.pointerup={work.let_go(event.id)}
+    on.pointercancel={work.cancel_drag()}
+    ...
+  >
     children()
     for piece in pieces {
-      <polygon class="room" points={points_text(piece.room())}/>
-      <polyline class="rope" points={points_text(piece.line())}/>
+      line = points_text(piece.line())
+      <g class="piece" data-band={piece.at + 1}>
+        <polygon class="room" points={points_text(piece.room())}/>
+        <polyline class="rope" points={line}/>
+
+        // A finger drags the curve here, and scrolls the page anywhere else.
+        if can_bend(piece.band) {
+          <polyline
+            class="grip"
+            points={line}
+            stroke-width={2.0 * reach}
+            on.touchstart={event.prevent_default()}
+          />
+        }
+      </g>
     }
     if pieces.first() is some(first) {
-      <circle class="pin" cx={first.start.x} cy={first.start.y} r="4.5"/>
+      <circle class="pin" cx={first.start.x} cy={first.start.y} r={dot_size}/>
     }
     for piece in pieces {
-      <circle class="pin" cx={piece.end.x} cy={piece.end.y} r="4.5"/>
+      <circle class="pin" cx={piece.end.x} cy={piece.end.y} r={dot_size}/>
+    }
+    for piece in pieces {
+      if can_bend(piece.band) and work.shapes.get(piece.at) is some(chosen) {
+        <Handle piece={piece} chosen={chosen} size={dot_size}/>
+      }
     }
   </svg>
+}
+
+view Handle(piece: Piece, chosen: Shape, size: F64) {
+  live center = piece.point_at(chosen.handle_rank(piece.band))
+  live held = chosen.as_pull(piece.band)
+
+  fn press(event: KeyEvent) {
+    if event.ctrl or event.alt or event.meta { return }
+
+    next: Shape = match event.key {
+      "ArrowUp" => chosen.nudged(piece.band, 0, -key_step)
+      "ArrowDown" => chosen.nudged(piece.band, 0, key_step)
+      "ArrowLeft" => chosen.nudged(piece.band, -key_step, 0)
+      "ArrowRight" => chosen.nudged(piece.band, key_step, 0)
+      "Home" => :even
+      "End" => :split
+      else => return
+    }
+
+    event.prevent_default()
+    work.reshape(piece.at, next)
+  }
+
+  <circle
+    class="handle"
+    cx={@center.x}
+    cy={@center.y}
+    r={size}
+    tabindex="0"
+    role="slider"
+    aria-label="Curve in band {piece.at + 1}"
+    aria-valuenow={@held.depth * 100 / whole}
+    aria-valuetext="{percent(@held.depth, whole)} of the way down, {percent(@held.along, whole)} along"
+    on.keydown={press(event)}
+  />
 }

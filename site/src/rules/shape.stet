@@ -74,9 +74,12 @@ pub fn Shape.handle_rank(self, band: Band) -> Count {
   }
 }
 
+// The rank at which a pull takes hold, for a share of the band's households from 0 to 1.
+pub fn rank_near(band: Band, share: F64) -> Count { rank_at(band, fraction(share, 1.0)) }
+
 // The shape that comes nearest to a point, whose income is counted from the band's first pin.
-pub fn Shape.toward(band: Band, rank: F64, income: F64) -> Shape {
-  along = fraction(rank, F64(band.households))
+pub fn Shape.toward(band: Band, rank: Count, income: F64) -> Shape {
+  along = fraction(F64(rank), F64(band.households))
   pulled(band, Pull { along, depth: depth_of(band, rank_at(band, along), income) })
 }
 

@@ -4,14 +4,14 @@ import ./households { Small, band_of, expect_fit }
 const town = Band { households: 1000, income: 1_400_000, least: 1000, most: 2000 }
 
 fn reached(rank: Count, income: F64) -> Int {
-  income_of_poorest(Shape.toward(town, F64(rank), income).spread(town), rank)
+  income_of_poorest(Shape.toward(town, rank, income).spread(town), rank)
 }
 
 expect reached(400, 440_000.0) == 440_000
 expect reached(400, 9e9) == 560_000
 expect reached(400, -9e9) == 400_000
-expect Shape.toward(town, 610.0, 0.0) == :split
-expect Shape.toward(town, -50.0, 0.0).handle_rank(town) == 1
+expect Shape.toward(town, 610, 0.0) == :split
+expect rank_near(town, -0.05) == 1
 expect Shape.split.nudged(town, 0, -500) == :pulled(Pull { along: 6000, depth: 9500 })
 expect Shape.even.nudged(town, 500, 0) == :pulled(Pull { along: 5500, depth: 0 })
 

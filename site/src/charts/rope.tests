@@ -1,0 +1,79 @@
+import test_tabs { BrowserTab, css, open_blank_tab, open_tab }
+import ../pages { gini, number, poor }
+
+with test_tabs
+
+const chart = css("#lorenz")
+const handle = `#lorenz [aria-label="Curve in band 2"]`
+
+// Takes hold of the middle of band 2.
+fn grab(tab: BrowserTab) {
+  tab.point_at(chart, number(tab, handle, "cx"), number(tab, handle, "cy"))
+  tab.pointer_down()
+}
+
+test "the figures follow a drag, which stops at the edges of the room" {
+  tab = open_tab("/")
+  grab(tab)
+  tab.point_at(chart, 229.0, 100.0)
+  expect gini(tab) == ["0.3975", "0.3821", "0.4170"]
+  expect poor(tab) == ["30,400", "30,400", "87,773"]
+
+  // At the corner, 52% of the band's 66,200 households are on its floor.
+  tab.point_at(chart, 232.0, 560.0)
+  tab.pointer_up()
+  tab.point_at(chart, 229.0, 100.0)
+  expect gini(tab) == ["0.4076", "0.3821", "0.4170"]
+  expect poor(tab) == ["64,824", "30,400", "87,773"]
+}
+
+test "inside the room, the curve stays under the pointer" {
+  tab = open_tab("/")
+  grab(tab)
+  tab.point_at(chart, 215.0, 461.0)
+  expect number(tab, handle, "cx").is_near(215.0, 0.5)
+    and number(tab, handle, "cy").is_near(461.0, 0.5)
+}
+
+test "Escape gives up a drag" {
+  tab = open_tab("/")
+  grab(tab)
+  tab.point_at(chart, 229.0, 100.0)
+  tab.press("escape")
+  tab.point_at(chart, 229.0, 90.0)
+  tab.pointer_up()
+  expect gini(tab)[0] == "0.4043"
+}
+
+test "a drag that starts away from the curve moves nothing" {
+  tab = open_tab("/")
+  tab.point_at(chart, 500.0, 480.0)
+  tab.pointer_down()
+  tab.point_at(chart, 229.0, 100.0)
+  tab.pointer_up()
+  expect gini(tab)[0] == "0.4043"
+}
+
+test "a second finger neither takes over a drag nor ends it" {
+  tab = open_blank_tab()
+  tab.add_touch_screen()
+  tab.resize(390, 600)
+  tab.visit("/")
+  tab.finger_down(chart, 229.0, 458.0)
+  tab.finger_down(chart, 384.0, 345.0, finger: 2)
+  tab.finger_move(chart, 384.0, 300.0, finger: 2)
+  tab.finger_up(finger: 2)
+  tab.finger_move(chart, 229.0, 380.0)
+  tab.finger_up()
+  expect gini(tab)[0] == "0.3975"
+}
+
+test "the keys move a handle" {
+  tab = open_tab("/")
+  tab.press_in(css(handle), "end")
+  expect gini(tab)[0] == "0.4076"
+  tab.press("home")
+  expect gini(tab)[0] == "0.3975"
+  for name in ["down", "down", "down", "up", "left", "right", "right"] { tab.press(name) }
+  expect tab.attribute(css(handle), "aria-valuetext") == "10.0% of the way down, 55.0% along"
+}
