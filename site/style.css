@@ -9,6 +9,7 @@
   --lagoon: light-dark(#0b6e75, #5fd0d4);
   --sand: light-dark(#f8dc9f, #5c4517);
   --sand-edge: light-dark(#b97f14, #cf9d3d);
+  --focus-wash: light-dark(#f1ece2, #2e2924);
   --coral: light-dark(#b93d27, #ff9078);
 }
 
@@ -26,7 +27,10 @@ main {
 }
 
 h1 { font-size: 1.75rem }
-h2 { font-size: 1.125rem }
+h2 { font-size: 1rem }
+h2 small { font-size: 0.8125rem; font-weight: 400 }
+.hint { color: var(--muted-foreground); font-size: 0.8125rem }
+.row { --gap: 0.25rem }
 
 .masthead, .panel > header {
   display: flex;
@@ -35,6 +39,8 @@ h2 { font-size: 1.125rem }
   justify-content: space-between;
   gap: 0.5rem 1rem;
 }
+
+header > * { align-self: center }
 
 .panel {
   display: flex;
@@ -56,6 +62,8 @@ h2 { font-size: 1.125rem }
 
 .details { display: grid; grid-template: auto 1fr / minmax(0, 1fr); gap: 1rem }
 
+#band { justify-content: space-between }
+
 /* Charts */
 
 .chart { display: block; width: 100%; user-select: none; overflow: visible }
@@ -72,6 +80,11 @@ h2 { font-size: 1.125rem }
 .dragging, .dragging .grip { cursor: grabbing }
 .handle { fill: var(--sheet); stroke: var(--lagoon); stroke-width: 2; pointer-events: none }
 .handle:focus-visible { fill: var(--lagoon) }
+.in-focus { fill: var(--focus-wash) }
+.earners { fill: color-mix(in srgb, var(--lagoon) 45%, var(--sheet)); stroke: var(--lagoon) }
+.poor { fill: var(--coral) }
+.poverty-line { stroke: var(--coral); stroke-width: 1.5; stroke-dasharray: 5 3 }
+.chart .poverty-label { fill: var(--coral); stroke: var(--sheet); stroke-width: 3; paint-order: stroke }
 
 .overview { position: relative }
 
@@ -93,6 +106,8 @@ h2 { font-size: 1.125rem }
 .key { width: 1.125rem; height: 0.625rem }
 .key-pin { background: radial-gradient(circle, var(--foreground) 4px, transparent 4.5px) }
 .key-rope { height: 3px; background: var(--lagoon) }
+.key-poor { height: 6px; background: var(--coral) }
+.key-focus { background: var(--focus-wash) }
 .key-room { border: 1px solid var(--sand-edge); background: var(--sand) }
 
 /* A chart's text shrinks with the chart, so it starts larger on a phone. */

@@ -1,5 +1,6 @@
-import ./charts/lorenz_chart { LorenzChart }
+import ./panels/band_panel { BandPanel }
 import ./panels/headlines { Headlines }
+import ./panels/overview { Overview }
 import ./work
 
 view Page() {
@@ -12,12 +13,10 @@ view Page() {
     </header>
     if work.shown is some(shown) {
       <div class="bench">
-        <section class="panel overview">
-          <h2>{work.typed.title}</h2>
-          <LorenzChart shown={shown}/>
-        </section>
+        <Overview shown={shown}/>
         <div class="details">
           <Headlines shown={shown}/>
+          <BandPanel shown={shown}/>
         </div>
       </div>
     }

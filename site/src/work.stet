@@ -1,5 +1,6 @@
 // The page's state: the sheet, any drag that's under way, and all that follows from them.
 import ./charts/plot { Point }
+import ./rules/band { Band }
 import ./rules/curve { Curve }
 import ./rules/shape { Shape }
 import ./sheet/examples
@@ -12,6 +13,7 @@ pub data Drag { at: Int, pointer: Int, offset: Point, shape: Shape }
 
 pub var typed = examples.five_bands()
 pub var drag: Drag? = none
+var chosen_band: Int? = none
 
 pub live verdict = read(@typed)
 pub live poverty_line = @typed.amount(@typed.poverty_line)
@@ -36,7 +38,22 @@ pub fn change(make_change: fn(edit Sheet)) {
 
 pub fn reshape(at: Int, chosen: Shape) { change((edit it) => it.rows[at].shape = chosen) }
 
-pub fn hold(held: Drag) { @drag = held }
+pub fn focus_on(at: Int) { @chosen_band = at }
+
+// Until a band with households is chosen, it's the one that the poverty line runs through.
+pub fn band_in_focus(bands: [Band]) -> Int {
+  if @chosen_band is some(at) and at < bands.size and bands[at].households > 0 { return at }
+
+  line = @poverty_line else 0
+  bands.find_where(it => it.households > 0 and it.most >= line)
+    else bands.find_last_where(it => it.households > 0)
+    else panic("a survey has households")
+}
+
+pub fn hold(held: Drag) {
+  @drag = held
+  focus_on(held.at)
+}
 
 pub fn let_go(pointer: Int) {
   if @drag is some(held) and held.pointer == pointer { reshape(held.at, held.shape) }

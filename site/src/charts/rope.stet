@@ -114,6 +114,7 @@ view Handle(piece: Piece, chosen: Shape, size: F64) {
     aria-label="Curve in band {piece.at + 1}"
     aria-valuenow={@held.depth * 100 / whole}
     aria-valuetext="{percent(@held.depth, whole)} of the way down, {percent(@held.along, whole)} along"
+    on.focus={work.focus_on(piece.at)}
     on.keydown={press(event)}
   />
 }

@@ -1,0 +1,64 @@
+// What each of a band's households earns, which is the slope of the curve above it.
+import ../rules/band { Band }
+import ../rules/groups { Group }
+import ../work
+import ./plot { Frame, Point, points_text, ratio }
+
+const frame = Frame { left: 86.0, top: 10.0, width: 490.0, height: 104.0 }
+
+pub view IncomesChart(band: Band, spread: [Group], is_open: Bool) {
+  // An open band's richest household could flatten all the rest, so its chart stops short.
+  live top = max(
+    band.least + 1,
+    if is_open { 4 * (band.income / band.households) - 3 * band.least } else { band.most + 1 },
+  )
+
+  fn y_of(income: Int) -> F64 {
+    frame.y(min(ratio(income - band.least, @top - band.least), 1.0))
+  }
+
+  // The bars stand on a sill, so that households on the band's floor can still be seen.
+  fn bars(groups: [Group]) -> Text {
+    sill = frame.y(0.0) + 5.0
+    var points: List<Point> = [Point { x: frame.left, y: sill }], rank = 0
+    for group in groups {
+      points.push(Point { x: frame.x(ratio(rank, band.households)), y: y_of(group.earns) })
+      rank += group.households
+      points.push(Point { x: frame.x(ratio(rank, band.households)), y: y_of(group.earns) })
+    }
+
+    points_text(points + [Point { x: frame.x(ratio(rank, band.households)), y: sill }])
+  }
+
+  <svg
+    class="chart"
+    id="incomes"
+    viewBox="0 0 596 142"
+    role="img"
+    aria-label="What the band’s households earn"
+  >
+    <line class="grid" x1={frame.x(0.0)} x2={frame.x(1.0)} y1={frame.top} y2={frame.top}/>
+    <text class="axis-title" x="0" y="68">"Incomes"</text>
+    <text class="edge" x="0" y={frame.y(0.0) + 4.0}>{work.typed.money(band.least)}</text>
+    <text class="edge" x="0" y={frame.top + 4.0}>
+      {work.typed.money(@top)} if is_open { "+" }
+    </text>
+    <polygon class="earners" points={bars(spread)}/>
+    if work.poverty_line is some(line) and line > band.least {
+      <polygon class="poor" points={bars(spread.filter(group => group.earns < line))}/>
+      if line < @top {
+        <line
+          class="poverty-line"
+          x1={frame.x(0.0)}
+          x2={frame.x(1.0)}
+          y1={y_of(line)}
+          y2={y_of(line)}
+        />
+        <text class="poverty-label" x={frame.left + 4.0} y={y_of(line) - 6.0}>"Poverty line"</text>
+      }
+    }
+    <text x={frame.x(0.5)} y="138" text-anchor="middle">
+      "The band’s households, poorest first"
+    </text>
+  </svg>
+}

@@ -1,0 +1,77 @@
+// The band that's being worked on, seen close up.
+import icons { Icon }
+import ../charts/close_up { CloseUp }
+import ../charts/incomes_chart { IncomesChart }
+import ../rules/band { Band }
+import ../rules/curve { Curve }
+import ../rules/poverty { fewest_poor, most_poor }
+import ../rules/shape { Shape, can_bend }
+import ../sheet/reading { limits_text }
+import ../work
+
+pub view BandPanel(shown: Curve) {
+  live bands = shown.survey.bands
+  live at = work.band_in_focus(@bands)
+  live band = @bands[@at]
+  live poorer = @bands[..@at].find_last_where(it => it.households > 0)
+  live richer =
+    @bands[@at + 1..].find_where(it => it.households > 0).map(skipped => @at + 1 + skipped)
+
+  <section class="panel" id="band">
+    <header>
+      <h2>"Band {@at + 1} " <small class="muted">{limits_text(work.typed, @at)}</small></h2>
+      <div class="row">
+        <div class="segmented" role="group" aria-label="This band’s shape">
+          <Preset at={@at} preset={:even} label="Even"/>
+          <Preset at={@at} preset={:smooth} label="Smooth"/>
+          <Preset at={@at} preset={:split} label="Split"/>
+        </div>
+        <Step to={@poorer} aria-label="Poorer band"><Icon name={icons.chevron_left}/></Step>
+        <Step to={@richer} aria-label="Richer band"><Icon name={icons.chevron_right}/></Step>
+      </div>
+    </header>
+    <CloseUp shown={shown} at={@at}/>
+    <IncomesChart
+      band={@band}
+      spread={shown.spreads[@at]}
+      is_open={work.typed.rows[@at].under.is_blank()}
+    />
+    <p class="hint">{hint(@band)}</p>
+  </section>
+}
+
+view Preset(at: Int, preset: Shape, label: Str) {
+  <button aria-pressed={work.shapes.get(at) == preset} on.click={work.reshape(at, preset)}>
+    {label}
+  </button>
+}
+
+view Step(to: Int?, children: view(), ...button) {
+  <button
+    class="icon ghost small"
+    disabled={to is none}
+    on.click={if to is some(at) { work.focus_on(at) }}
+    ...
+  >
+    children()
+  </button>
+}
+
+fn hint(band: Band) -> Text {
+  if not can_bend(band) {
+    return "This band’s figures leave its curve no room to move."
+  }
+
+  line =
+    work.poverty_line else return "Drag the curve, or tab to its handle and use the arrow keys."
+  (fewest, most) = (fewest_poor(band, line), most_poor(band, line))
+  if most == 0 {
+    return "Nobody in this band is poor, so its shape doesn’t move the poverty count."
+  }
+
+  if fewest == band.households {
+    return "All of this band is poor, so its shape doesn’t move the poverty count."
+  }
+
+  "From {fewest.with_commas()} to {most.with_commas()} of its {band.households.with_commas()} households could be under the poverty line."
+}
