@@ -38,6 +38,7 @@ h2 small { font-size: 0.8125rem; font-weight: 400 }
   align-items: center;
   justify-content: space-between;
   gap: 0.5rem 1rem;
+  min-height: 2rem;
 }
 
 header > * { align-self: center }
@@ -63,6 +64,16 @@ header > * { align-self: center }
 .details { display: grid; grid-template: auto 1fr / minmax(0, 1fr); gap: 1rem }
 
 #band { justify-content: space-between }
+
+.problems { display: grid; gap: 0.5rem; max-height: 24rem; margin: 0; padding: 0; overflow: auto; list-style: none }
+
+.problems li {
+  margin: 0;
+  padding: 0.625rem 0.75rem;
+  border-inline-start: 3px solid var(--coral);
+  background: color-mix(in srgb, var(--coral) 9%, var(--sheet));
+  overflow-wrap: anywhere;
+}
 
 /* Charts */
 

@@ -1,6 +1,8 @@
 import ./panels/band_panel { BandPanel }
+import ./panels/bands_table { BandsTable }
 import ./panels/headlines { Headlines }
 import ./panels/overview { Overview }
+import ./panels/rejection { Rejection }
 import ./work
 
 view Page() {
@@ -11,14 +13,17 @@ view Page() {
         <p>"The pins are published. What lies between them is up to you: drag the curve."</p>
       </hgroup>
     </header>
-    if work.shown is some(shown) {
-      <div class="bench">
+    <div class="bench">
+      if work.shown is some(shown) {
         <Overview shown={shown}/>
         <div class="details">
           <Headlines shown={shown}/>
           <BandPanel shown={shown}/>
         </div>
-      </div>
-    }
+      } else {
+        <Rejection/>
+      }
+    </div>
+    <BandsTable/>
   </main>
 }

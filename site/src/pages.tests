@@ -5,6 +5,13 @@ import test_tabs { BrowserTab, css }
 pub fn gini(tab: BrowserTab) -> List<Text> { tab.texts(css("#gini strong, #gini dd")) }
 pub fn poor(tab: BrowserTab) -> List<Text> { tab.texts(css("#poverty strong, #poverty dd")) }
 
+pub fn problems(tab: BrowserTab) -> List<Text> { tab.texts(css("#bands .problems li")) }
+
+pub fn enter(tab: BrowserTab, field: Str, text: Str) {
+  tab.type(field, text)
+  tab.press("enter")
+}
+
 // The corners of a polyline or a polygon.
 pub fn points(tab: BrowserTab, selector: Str) -> List<(F64, F64)> {
   listed = tab.attribute(css(selector), "points") else panic("{selector} has no points")

@@ -4,7 +4,7 @@ import ./rules/band { Band }
 import ./rules/curve { Curve }
 import ./rules/shape { Shape }
 import ./sheet/examples
-import ./sheet/reading { read }
+import ./sheet/reading { Problem, read }
 import ./sheet/sheet { Sheet }
 
 // A drag shows its shape at once, but only changes the sheet when it's let go. `offset` is how far
@@ -15,7 +15,7 @@ pub var typed = examples.five_bands()
 pub var drag: Drag? = none
 var chosen_band: Int? = none
 
-pub live verdict = read(@typed)
+live verdict = read(@typed)
 pub live poverty_line = @typed.amount(@typed.poverty_line)
 
 pub live shapes = List.filled_by(@typed.rows.size, at => {
@@ -27,6 +27,10 @@ pub live shown: Curve? = match @verdict {
   :accepted(survey) => Curve.shaped(survey, @shapes)
   :rejected(_) => none
 }
+
+pub live problems: List<Problem> = if @verdict is :rejected(found) { found } else { [] }
+
+pub fn is_at_fault(at: Int) -> Bool { @problems.any(problem => problem.bands.has(at)) }
 
 // Every change to the sheet goes through here. It ends any drag, whose band may have changed.
 pub fn change(make_change: fn(edit Sheet)) {

@@ -4,6 +4,8 @@ import ../work
 import ./plot { Frame, Point, pieces_of, points_text, ratio }
 import ./rope { RopeChart }
 
+const width = 596.0
+const height = 572.0
 const frame = Frame { left: 70.0, top: 14.0, width: 500.0, height: 500.0 }
 
 pub view LorenzChart(shown: Curve) {
@@ -13,8 +15,8 @@ pub view LorenzChart(shown: Curve) {
   <RopeChart
     id="lorenz"
     aria-label="Lorenz curve"
-    width={596.0}
-    height={572.0}
+    width={width}
+    height={height}
     pieces={@pieces}
     dot_size={if @pieces.size > 20 { 1.5 } else { 4.5 }}
   >
@@ -42,6 +44,10 @@ pub view LorenzChart(shown: Curve) {
     <li><span class="key key-poor"></span>"Households in poverty"</li>
     <li><span class="key key-focus"></span>"Band {@in_focus + 1}, in the close-up"</li>
   </ul>
+}
+
+pub view EmptyChart() {
+  <svg class="chart" viewBox="0 0 {width} {height}" opacity="0.5" aria-hidden="true"><Axes/></svg>
 }
 
 view Axes() {

@@ -3,7 +3,7 @@
 import json { Json }
 import ../rules/groups { Cents }
 import ../rules/shape { Shape }
-import ./numbers { money, read_amount }
+import ./numbers { money, read_amount, read_count }
 
 // That's enough for a table of percentiles.
 pub const max_bands = 100
@@ -33,3 +33,60 @@ pub Sheet is Json
 pub fn Sheet.amount(self, typed: Str) -> Cents? { read_amount(typed, @currency) }
 
 pub fn Sheet.money(self, cents: Int) -> Text { money(cents, @currency) }
+
+// A new band starts where the last one ends.
+pub fn Sheet.add_row(edit self) {
+  if @rows.size == max_bands { return }
+
+  from = @rows.last()?.under else "0"
+  @rows.push(Row { from })
+}
+
+pub fn Sheet.remove_row(edit self, at: Int) { _ = @rows.remove(at) }
+
+// Bands whose lower limits can't be read go last.
+pub fn Sheet.sort_rows(edit self) {
+  @rows = @rows.sorted_by(row => Int(@amount(row.from) else Int.max_value()))
+}
+
+pub table Cell | title: Str {
+  from         | "At least"
+  under        | "Under"
+  households   | "Households"
+  total        | "Total income"
+  average      | "Average income"
+}
+
+// Whether the cell is worked out from the others, and wasn't typed.
+pub fn Row.derives(self, cell: Cell) -> Bool {
+  cell == if @is_average { Cell.total } else { Cell.average }
+}
+
+pub fn Row.set(edit self, cell: Cell, text: Str) {
+  match cell {
+    :from => @from = text
+    :under => @under = text
+    :households => @households = text
+    :total | :average => {
+      @income = text
+      @is_average = cell == :average
+    }
+  }
+}
+
+pub fn Sheet.cell_text(self, row: Row, cell: Cell) -> Text {
+  match cell {
+    :from => row.from
+    :under => row.under
+    :households => row.households
+    :total | :average => if row.derives(cell) { @other_income(row) else "" } else { row.income }
+  }
+}
+
+// The band's average if its total was typed, and its total if its average was.
+fn Sheet.other_income(self, row: Row) -> Text? {
+  (amount, households) = (try @amount(row.income), try read_count(row.households))
+  if row.is_average { return money(try amount.checked_mul(households), "") }
+  if households == 0 { return none }
+  money((amount + households / 2) / households, "")
+}

@@ -1,0 +1,7 @@
+.survey-fields { display: flex; flex-wrap: wrap; align-items: end; gap: 0.75rem }
+.survey-fields label { flex: 1 1 8rem; min-width: 0 }
+.survey-fields label:first-child { flex: 2 1 16rem }
+
+.cell { width: 100%; min-width: 6rem; text-align: end; font-variant-numeric: tabular-nums }
+.derived { color: var(--muted-foreground); font-style: italic }
+.at-fault { border-color: var(--coral); background: color-mix(in srgb, var(--coral) 8%, var(--sheet)) }

@@ -1,0 +1,104 @@
+// The published figures, in fields that can be edited.
+import fields
+import icons { Icon }
+import extra/data_table
+import ../sheet/sheet { Cell, max_bands }
+import ../work
+import ./rejection { ProblemList }
+
+// The table draws each line from the sheet, so a line only has to say where it is.
+data Line { at: Int }
+Line is fields.Fields
+
+pub view BandsTable() {
+  live lines = List.filled_by(work.typed.rows.size, at => Line { at })
+  live columns = [data_table.column("at", "Band", sortable: false)]
+    + Cell.all.map(cell => data_table.column(cell.name, cell.title, numeric: true, has_data: false))
+    + [data_table.actions_column("Remove")]
+  live table = data_table.table(@lines, line => "{line.at}", @columns, is_paged: false)
+
+  <section class="panel" id="bands" tabindex="-1">
+    <header>
+      <h2>"The published bands"</h2>
+    </header>
+    <SurveyFields/>
+    <data_table.Table table={@table} label="Bands" empty="Add a band to begin.">
+      view cell(line, field) {
+        if Cell.from_name(field) is some(column) {
+          <CellField at={line.at} column={column}/>
+        } else if field == "at" {
+          <span class="badge" class.danger={work.is_at_fault(line.at)}>"{line.at + 1}"</span>
+        } else {
+          <button
+            class="icon ghost small"
+            aria-label="Remove band {line.at + 1}"
+            on.click={work.change((edit it) => it.remove_row(line.at))}
+          >
+            <Icon name={icons.x}/>
+          </button>
+        }
+      }
+    </data_table.Table>
+    <div class="row">
+      <button disabled={@lines.size >= max_bands} on.click={work.change((edit it) => it.add_row())}>
+        <Icon name={icons.plus}/>"Add a band"
+      </button>
+      <button class="ghost" on.click={work.change((edit it) => it.sort_rows())}>
+        "Sort by income"
+      </button>
+      <p class="hint end">
+        "Give a band’s total or its average. Leave the top band’s “Under” blank if it has no ceiling."
+      </p>
+    </div>
+    <div role="alert"><ProblemList/></div>
+  </section>
+}
+
+view SurveyFields() {
+  <div class="survey-fields">
+    <label>
+      "Title"
+      <input value={work.typed.title} on.change={work.change((edit it) => it.title = value)}/>
+    </label>
+    <label>
+      "Currency"
+      <input
+        maxlength="6"
+        value={work.typed.currency}
+        on.change={work.change((edit it) => it.currency = value)}
+      />
+    </label>
+    <label>
+      "Survey total (households)"
+      <input
+        inputmode="numeric"
+        value={work.typed.total}
+        on.change={work.change((edit it) => it.total = value)}
+      />
+    </label>
+    <label>
+      "Poverty line (per household)"
+      <input
+        inputmode="decimal"
+        aria-invalid={work.poverty_line is none and not work.typed.poverty_line.is_blank()}
+        value={work.typed.poverty_line}
+        on.change={work.change((edit it) => it.poverty_line = value)}
+      />
+    </label>
+  </div>
+}
+
+view CellField(at: Int, column: Cell) {
+  row = work.typed.rows.get(at) else return
+
+  <input
+    class="cell"
+    class.derived={row.derives(column)}
+    class.at-fault={work.is_at_fault(at)}
+    inputmode="decimal"
+    aria-label="{column.title}, band {at + 1}"
+    placeholder={if column == :under { "no ceiling" } else { "" }}
+    value={work.typed.cell_text(row, column)}
+    on.change={work.change((edit it) => it.rows[at].set(column, value))}
+  />
+}

@@ -1,0 +1,58 @@
+import test_tabs { css, open_tab }
+import ../pages { enter, gini, poor, problems }
+
+with test_tabs
+
+test "bands that overlap are named, and there are no figures until they're mended" {
+  tab = open_tab("/")
+  tab.click("Split")
+  enter(tab, "Under, band 2", "25000")
+  expect problems(tab)
+    == ["Band 2 (FJ$10,000 to under FJ$25,000) and Band 3 (FJ$20,000 to under FJ$35,000) overlap."]
+  expect tab.texts(css(".badge.danger")) == ["2", "3"]
+  expect gini(tab) == [] and tab.count(css(".rope")) == 0
+
+  enter(tab, "Under, band 2", "20000")
+  expect problems(tab) == [] and gini(tab)[0] == "0.4076"
+}
+
+test "a rejection doesn't move the table" {
+  tab = open_tab("/")
+  before = tab.bounding_box(css(".bench")).height
+  enter(tab, "Survey total (households)", "5")
+  expect tab.bounding_box(css(".bench")).height.is_near(before, 1.0)
+}
+
+test "a band keeps whichever of its total and its average was typed" {
+  tab = open_tab("/")
+  expect tab.value("Average income, band 1") == "6,600"
+  enter(tab, "Households, band 1", "30,001")
+  expect tab.value("Average income, band 1") == "6,687.78"
+  enter(tab, "Average income, band 1", "5000")
+  enter(tab, "Households, band 1", "30,400")
+  expect tab.value("Total income, band 1") == "152,000,000" and problems(tab) == []
+}
+
+test "a band can be removed, typed in again and sorted into its place" {
+  tab = open_tab("/")
+  tab.click("Remove band 4")
+  expect problems(tab)
+    == ["The bands’ households add up to 167,500, but the survey total is 200,000."]
+  tab.click("Add a band")
+  enter(tab, "At least, band 5", "35000")
+  enter(tab, "Under, band 5", "60000")
+  enter(tab, "Households, band 5", "32500")
+  expect problems(tab) == ["Band 5 needs its income."]
+  enter(tab, "Average income, band 5", "44700")
+  expect problems(tab)[0].ends_with("are out of order.")
+  tab.click("Sort by income")
+  expect gini(tab) == ["0.4043", "0.3821", "0.4170"]
+}
+
+test "a poverty line on a band's limit gives an exact count, and a bad one gives none" {
+  tab = open_tab("/")
+  enter(tab, "Poverty line (per household)", "20,000")
+  expect poor(tab) == ["96,600", "96,600", "96,600"]
+  enter(tab, "Poverty line (per household)", "lots")
+  expect poor(tab) == [] and gini(tab)[0] == "0.4043"
+}
