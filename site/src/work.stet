@@ -1,4 +1,6 @@
 // The page's state: the sheet, any drag that's under way, and all that follows from them.
+import storage
+import extra/undo { History }
 import ./charts/plot { Point }
 import ./rules/band { Band }
 import ./rules/curve { Curve }
@@ -11,10 +13,12 @@ import ./sheet/sheet { Sheet }
 // from the curve the pointer took hold of it.
 pub data Drag { at: Int, pointer: Int, offset: Point, shape: Shape }
 
-pub var typed = examples.five_bands()
+live saved = storage.slot("sheet", examples.five_bands(), on.outside_change: forget_history())
+pub var history = History<Sheet>.new(max_steps: 200)
 pub var drag: Drag? = none
 var chosen_band: Int? = none
 
+pub live typed = @saved.value
 live verdict = read(@typed)
 pub live poverty_line = @typed.amount(@typed.poverty_line)
 
@@ -35,9 +39,30 @@ pub fn is_at_fault(at: Int) -> Bool { @problems.any(problem => problem.bands.has
 // Every change to the sheet goes through here. It ends any drag, whose band may have changed.
 pub fn change(make_change: fn(edit Sheet)) {
   @drag = none
-  var next = @typed
+  var next = copy @typed
   make_change(edit next)
-  @typed = next
+  if next == @typed { return }
+
+  @history.record(@typed)
+  @saved.set(next)
+}
+
+pub fn step_back() {
+  @drag = none
+  var next = copy @typed
+  if @history.undo(edit next) { @saved.set(next) }
+}
+
+pub fn step_forward() {
+  @drag = none
+  var next = copy @typed
+  if @history.redo(edit next) { @saved.set(next) }
+}
+
+// Once another tab has changed the sheet, Undo here would erase its work.
+fn forget_history() {
+  @drag = none
+  @history.clear()
 }
 
 pub fn reshape(at: Int, chosen: Shape) { change((edit it) => it.rows[at].shape = chosen) }

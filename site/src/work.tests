@@ -1,0 +1,61 @@
+import test_tabs { BrowserTab, css, open_tab }
+import ./pages { enter, gini }
+
+with test_tabs
+
+// Pulls band 2 straight, and keeps hold of it.
+fn straighten(tab: BrowserTab) {
+  tab.point_at(css("#close-up"), 331.0, 98.0)
+  tab.pointer_down()
+  for y in [80.0, 50.0, 5.0] { tab.point_at(css("#close-up"), 331.0, y) }
+}
+
+test "a whole drag is one step to undo, and is kept after a reload" {
+  tab = open_tab("/")
+  straighten(tab)
+  tab.pointer_up()
+  tab.click("Undo")
+  expect gini(tab)[0] == "0.4043" and tab.is_disabled("Undo")
+  tab.press("ctrl+shift+z")
+  tab.reload()
+  expect gini(tab)[0] == "0.3975"
+}
+
+test "a press that changes nothing leaves nothing to undo" {
+  tab = open_tab("/")
+  tab.click("Smooth")
+  tab.point_at(css("#close-up"), 331.0, 98.0)
+  tab.pointer_down()
+  tab.pointer_up()
+  expect tab.is_disabled("Undo")
+}
+
+test "Undo in the middle of a drag ends the drag" {
+  tab = open_tab("/")
+  tab.click("Lowest Gini")
+  tab.click("All smooth")
+  straighten(tab)
+  tab.press("ctrl+z")
+  tab.point_at(css("#close-up"), 331.0, 150.0)
+  tab.pointer_up()
+  expect gini(tab)[0] == "0.3821"
+}
+
+test "another tab's change shows here, and ends a drag that's under way" {
+  (first, second) = (open_tab("/"), open_tab("/"))
+  enter(first, "Title", "Ours")
+  straighten(first)
+  second.click("Highest Gini")
+  first.pointer_up()
+  expect gini(first)[0] == "0.4170" and first.is_disabled("Undo")
+  expect gini(second)[0] == "0.4170" and second.value("Title") == "Ours"
+}
+
+test "the page works if what's saved is damaged, and if nothing can be saved" {
+  tab = open_tab("/")
+  tab.store(:local, "sheet", `{"rows": 7}`)
+  tab.reload()
+  tab.set_storage_full(true)
+  tab.click("Lowest Gini")
+  expect gini(tab)[0] == "0.3821"
+}
