@@ -1,11 +1,12 @@
-import icons { Icon }
 import widgets/shortcuts { Command }
+import widgets/toasts
 import widgets/tooltips
 import ./panels/band_panel { BandPanel }
 import ./panels/bands_table { BandsTable }
 import ./panels/headlines { Headlines }
 import ./panels/overview { Overview }
 import ./panels/rejection { Rejection }
+import ./panels/toolbar { Toolbar }
 import ./work
 
 type Action = undo | redo
@@ -47,29 +48,7 @@ view Page() {
       }
     </div>
     <BandsTable/>
+    <toasts.ToastList/>
     <tooltips.Tooltips/>
   </main>
-}
-
-view Toolbar() {
-  <div class="row">
-    <button
-      class="icon ghost"
-      aria-label="Undo"
-      data-tip="Undo"
-      disabled={not work.history.can_undo()}
-      on.click={work.step_back()}
-    >
-      <Icon name={icons.undo_2}/>
-    </button>
-    <button
-      class="icon ghost"
-      aria-label="Redo"
-      data-tip="Redo"
-      disabled={not work.history.can_redo()}
-      on.click={work.step_forward()}
-    >
-      <Icon name={icons.redo_2}/>
-    </button>
-  </div>
 }

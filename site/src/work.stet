@@ -1,6 +1,7 @@
 // The page's state: the sheet, any drag that's under way, and all that follows from them.
 import storage
 import extra/undo { History }
+import widgets/toasts
 import ./charts/plot { Point }
 import ./rules/band { Band }
 import ./rules/curve { Curve }
@@ -45,6 +46,14 @@ pub fn change(make_change: fn(edit Sheet)) {
 
   @history.record(@typed)
   @saved.set(next)
+}
+
+pub fn open(another: Sheet) {
+  @chosen_band = none
+  if another == @typed { return }
+
+  change((edit it) => it = another)
+  toasts.show("The table was replaced. Undo brings the last one back.")
 }
 
 pub fn step_back() {

@@ -1,0 +1,40 @@
+import icons { Icon }
+import widgets/menus { Menu, MenuItem }
+import ../sheet/examples
+import ../work
+import ./import_dialog { ImportDialog }
+
+pub view Toolbar() {
+  var is_importing = false
+
+  <div class="row">
+    <button
+      class="icon ghost"
+      aria-label="Undo"
+      data-tip="Undo"
+      disabled={not work.history.can_undo()}
+      on.click={work.step_back()}
+    >
+      <Icon name={icons.undo_2}/>
+    </button>
+    <button
+      class="icon ghost"
+      aria-label="Redo"
+      data-tip="Redo"
+      disabled={not work.history.can_redo()}
+      on.click={work.step_forward()}
+    >
+      <Icon name={icons.redo_2}/>
+    </button>
+    <Menu>
+      view label() { "Examples" <Icon name={icons.chevron_down}/> }
+      <MenuItem on.click={work.open(examples.five_bands())}>"Five wide bands"</MenuItem>
+      <MenuItem on.click={work.open(examples.ten_bands())}>"The same in ten bands"</MenuItem>
+      <MenuItem on.click={work.open(examples.village())}>"A village of 14 households"</MenuItem>
+      <MenuItem on.click={work.open(examples.misprinted())}>"A table with misprints"</MenuItem>
+      <MenuItem on.click={work.open(examples.blank())}>"A blank table"</MenuItem>
+    </Menu>
+    <button class="primary" on.click={@is_importing = true}>"Use your bands"</button>
+  </div>
+  if @is_importing { <ImportDialog on.close={@is_importing = false}/> }
+}

@@ -1,0 +1,59 @@
+import test_tabs { css, open_tab }
+import ../pages { gini, poor, problems }
+
+with test_tabs
+
+test "pasted bands replace the table, and Undo brings it back" {
+  tab = open_tab("/")
+  tab.click("Use your bands")
+  tab.type("Cells from a spreadsheet", "0\t100\t2\t50\n100\t\t2\t350")
+  tab.type("Households in the whole survey", "4")
+  tab.type("Poverty line, if there is one", "30")
+  tab.click("Draw the curve")
+
+  // The extremes are 25, 25, 175, 175 and 0, 50, 100, 250.
+  expect gini(tab)[1..] == ["0.3750", "0.5000"] and poor(tab)[1..] == ["1", "2"]
+  tab.click("Undo")
+  expect gini(tab)[0] == "0.4043"
+}
+
+test "a file can give averages" {
+  tab = open_tab("/")
+  tab.click("Use your bands")
+  tab.add_file(
+    "bands.csv",
+    "text/csv",
+    "From,Under,Households,Mean\n0,100,2,25\n100,,2,175\n".bytes,
+  )
+  tab.drop_files(css(".drop-zone"), ["bands.csv"])
+  tab.click("The incomes are averages, and not totals")
+  tab.type("Households in the whole survey", "4")
+  tab.click("Draw the curve")
+  expect gini(tab)[1..] == ["0.3750", "0.5000"]
+}
+
+test "cells that aren't bands are refused, and the table is left alone" {
+  tab = open_tab("/")
+  tab.click("Use your bands")
+  tab.type("Cells from a spreadsheet", "0-100\t2\t50")
+  tab.type("Households in the whole survey", "2")
+  tab.click("Draw the curve")
+  expect tab.is_visible("Band 1 has 3 columns, and needs 4.")
+  tab.click("Cancel")
+  expect gini(tab)[0] == "0.4043" and tab.is_disabled("Undo")
+}
+
+test "finer bands narrow the range, and each misprint is named" {
+  tab = open_tab("/")
+  tab.click("Examples")
+  tab.click("The same in ten bands")
+  expect "0.3821" < gini(tab)[1] < gini(tab)[2] < "0.4170"
+
+  tab.click("Examples")
+  tab.click("A table with misprints")
+  expect problems(tab) == [
+    "Band 2 (FJ$10,000 to under FJ$25,000) and Band 3 (FJ$20,000 to under FJ$35,000) overlap.",
+    "Band 4 (FJ$35,000 to under FJ$60,000) has an average income of FJ$4,470, which is too little for it.",
+    "The bands’ households add up to 203,600, but the survey total is 200,000.",
+  ]
+}

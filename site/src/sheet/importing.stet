@@ -1,0 +1,71 @@
+// Reading bands from a spreadsheet's cells, or from a CSV file.
+import csv
+import ./sheet { Row, max_bands }
+
+pub data Refusal { reason: Text }
+
+// This only sorts the cells into rows. The sheet then checks what they say, as if they'd been
+// typed.
+pub fn rows_from(text: Str, is_average: Bool) -> List<Row> {
+  // Pasted cells have more commas than tabs if their numbers are grouped.
+  separator: csv.Separator = if text.has('\t') { '\t' } else if text.has(';') { ';' } else { ',' }
+  var lines = csv.rows(csv.repair(text, separator), separator) catch e {
+    fail Refusal { reason: "The quotation marks on line {e.line} don’t match." }
+  }
+
+  lines.retain(cells => not cells.all(cell => cell.is_blank()))
+  if lines.first() is some(first) and is_heading(first) { _ = lines.remove(0) }
+  if lines.is_empty() { fail Refusal { reason: "There are no bands here yet." } }
+  if lines.size > max_bands {
+    fail Refusal { reason: "There are {lines.size} bands, and the page takes {max_bands}." }
+  }
+
+  var rows = List<Row>()
+  for at, cells in lines {
+    if cells.size < 4 or cells[4..].any(cell => not cell.is_blank()) {
+      fail Refusal {
+        reason: "Band {at + 1} has {cells.size.with_noun("column", "columns")}, and needs 4.",
+      }
+    }
+
+    rows.push(Row {
+      from: cells[0].trim(),
+      under: cells[1].trim(),
+      households: cells[2].trim(),
+      income: cells[3].trim(),
+      is_average,
+    })
+  }
+
+  rows
+}
+
+// A heading may hold a year, but none of its cells begins with a digit, as a count of households
+// does.
+fn is_heading(cells: [Text]) -> Bool {
+  not cells.any(cell => cell.trim().bytes.first() is some(byte) and byte.is_digit())
+}
+
+const two_bands = [
+  Row { from: "0", under: "1,000", households: "3", income: "1,500" },
+  Row { from: "1,000", households: "2", income: "9,000" },
+]
+
+expect rows_from("0\t1,000\t3\t1,500\n1,000\t\t2\t9,000\n\t\t\t\n", false) == two_bands
+
+expect rows_from("From;To;Homes;Income 2026\r\n0; 1,000;3;1,500;\r\n1,000;;2;9,000;", false)
+  == two_bands
+
+expect rows_from(`0,"1,000",3,"1,500"`, false) == two_bands[..1]
+
+expect rows_from("0,1,000,3,1,500", false) fails Refusal {
+  reason: "Band 1 has 6 columns, and needs 4.",
+}
+
+expect rows_from("From,To,Homes,Income", false) fails Refusal {
+  reason: "There are no bands here yet.",
+}
+
+expect rows_from("0,1,1,0\n".repeat(101), false) fails Refusal {
+  reason: "There are 101 bands, and the page takes 100.",
+}
