@@ -55,7 +55,7 @@ header > * { align-self: center }
   overflow-wrap: break-word;
 }
 
-.bench {
+.pair {
   display: grid;
   grid-template-columns: repeat(auto-fit, minmax(min(29rem, 100%), 1fr));
   gap: 1rem;
@@ -74,6 +74,10 @@ header > * { align-self: center }
   background: color-mix(in srgb, var(--coral) 9%, var(--sheet));
   overflow-wrap: anywhere;
 }
+
+.summary { font-family: var(--font-heading); font-size: 1.0625rem; line-height: 1.45 }
+td.estimate { color: var(--lagoon); font-weight: 700 }
+.method p { max-width: 44rem; line-height: 1.55 }
 
 /* Charts */
 

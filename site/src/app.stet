@@ -6,6 +6,7 @@ import ./panels/bands_table { BandsTable }
 import ./panels/headlines { Headlines }
 import ./panels/overview { Overview }
 import ./panels/rejection { Rejection }
+import ./panels/results { Method, Results }
 import ./panels/toolbar { Toolbar }
 import ./work
 
@@ -36,7 +37,7 @@ view Page() {
       </hgroup>
       <Toolbar/>
     </header>
-    <div class="bench">
+    <div class="pair bench">
       if work.shown is some(shown) {
         <Overview shown={shown}/>
         <div class="details">
@@ -48,6 +49,10 @@ view Page() {
       }
     </div>
     <BandsTable/>
+    <div class="pair">
+      if work.shown is some(shown) { <Results shown={shown}/> }
+      <Method/>
+    </div>
     <toasts.ToastList/>
     <tooltips.Tooltips/>
   </main>
