@@ -30,7 +30,8 @@ h1 { font-size: 1.75rem }
 h2 { font-size: 1rem }
 h2 small { font-size: 0.8125rem; font-weight: 400 }
 .hint { color: var(--muted-foreground); font-size: 0.8125rem }
-.row { --gap: 0.25rem }
+.row { --gap: 0.375rem }
+textarea { max-height: 12rem }
 
 .masthead, .panel > header {
   display: flex;
@@ -41,9 +42,10 @@ h2 small { font-size: 0.8125rem; font-weight: 400 }
   min-height: 2rem;
 }
 
-header > * { align-self: center }
+.panel h2, .panel p { margin: 0 }
 
 .panel {
+  --background: var(--sheet);
   display: flex;
   flex-direction: column;
   gap: 0.625rem;
@@ -77,6 +79,7 @@ header > * { align-self: center }
 
 .summary { font-family: var(--font-heading); font-size: 1.0625rem; line-height: 1.45 }
 td.estimate { color: var(--lagoon); font-weight: 700 }
+.method { gap: 0.875rem }
 .method p { max-width: 44rem; line-height: 1.55 }
 
 /* Charts */
@@ -101,11 +104,11 @@ td.estimate { color: var(--lagoon); font-weight: 700 }
 .poverty-line { stroke: var(--coral); stroke-width: 1.5; stroke-dasharray: 5 3 }
 .chart .poverty-label { fill: var(--coral); stroke: var(--sheet); stroke-width: 3; paint-order: stroke }
 
-.overview { position: relative }
+figure { position: relative; margin: 0 }
 
 .legend {
   position: absolute;
-  inset: 14% auto auto 17%;
+  inset: 5% auto auto 14%;
   display: grid;
   gap: 0.25rem;
   margin: 0;
@@ -128,5 +131,6 @@ td.estimate { color: var(--lagoon); font-weight: 700 }
 /* A chart's text shrinks with the chart, so it starts larger on a phone. */
 @media (width < 32rem) {
   .chart text { font-size: 18px }
-  .legend { position: static; padding: 0; border: 0 }
+  .chart .axis-title { font-size: 16px }
+  .legend { position: static; display: flex; flex-wrap: wrap; gap: 0 1rem; padding: 0; border: 0 }
 }

@@ -30,3 +30,9 @@ test "the estimates stand beside their ranges" {
   expect poor(tab) == ["58,866", "30,400", "87,773"]
   expect tab.is_visible("29.4% under FJ$14,000")
 }
+
+test "the page fits a phone" {
+  tab = open_tab("/")
+  tab.resize(360, 740)
+  expect not tab.overflows_horizontally(css("html"))
+}

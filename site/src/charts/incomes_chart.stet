@@ -4,7 +4,7 @@ import ../rules/groups { Group }
 import ../work
 import ./plot { Frame, Point, points_text, ratio }
 
-const frame = Frame { left: 86.0, top: 10.0, width: 490.0, height: 104.0 }
+const frame = Frame { left: 86.0, top: 24.0, width: 490.0, height: 104.0 }
 
 pub view IncomesChart(band: Band, spread: [Group], is_open: Bool) {
   // An open band's richest household could flatten all the rest, so its chart stops short.
@@ -33,14 +33,17 @@ pub view IncomesChart(band: Band, spread: [Group], is_open: Bool) {
   <svg
     class="chart"
     id="incomes"
-    viewBox="0 0 596 142"
+    viewBox="0 0 596 156"
     role="img"
     aria-label="What the band’s households earn"
   >
-    <line class="grid" x1={frame.x(0.0)} x2={frame.x(1.0)} y1={frame.top} y2={frame.top}/>
-    <text class="axis-title" x="0" y="68">"Incomes"</text>
-    <text class="edge" x="0" y={frame.y(0.0) + 4.0}>{work.typed.money(band.least)}</text>
-    <text class="edge" x="0" y={frame.top + 4.0}>
+    for side in 0..=1 {
+      y = frame.y(F64(side))
+      <line class="grid" x1="0" x2={frame.x(1.0)} y1={y} y2={y}/>
+    }
+    <text class="axis-title" x="0" y="82">"Incomes"</text>
+    <text class="edge" x="0" y={frame.y(0.0) + 20.0}>{work.typed.money(band.least)}</text>
+    <text class="edge" x="0" y={frame.top - 6.0}>
       {work.typed.money(@top)} if is_open { "+" }
     </text>
     <polygon class="earners" points={bars(spread)}/>
@@ -57,7 +60,7 @@ pub view IncomesChart(band: Band, spread: [Group], is_open: Bool) {
         <text class="poverty-label" x={frame.left + 4.0} y={y_of(line) - 6.0}>"Poverty line"</text>
       }
     }
-    <text x={frame.x(0.5)} y="138" text-anchor="middle">
+    <text x={frame.x(0.5)} y="152" text-anchor="middle">
       "The band’s households, poorest first"
     </text>
   </svg>

@@ -12,37 +12,43 @@ pub view LorenzChart(shown: Curve) {
   live pieces = pieces_of(shown, frame)
   live in_focus = work.band_in_focus(shown.survey.bands)
 
-  <RopeChart
-    id="lorenz"
-    aria-label="Lorenz curve"
-    width={width}
-    height={height}
-    pieces={@pieces}
-    dot_size={if @pieces.size > 20 { 1.5 } else { 4.5 }}
-  >
-    if @pieces.first_where(it => it.at == @in_focus) is some(piece) {
-      feet = [piece.end, piece.start].map(pin => Point { x: pin.x, y: frame.y(0.0) })
-      <polygon class="in-focus" points={points_text(piece.line() + feet)}/>
-    }
-    <Axes/>
-    if work.poverty_line is some(line) {
-      share = ratio(poor_households(shown, line).estimate, shown.survey.households)
-      <rect
-        class="poor"
-        x={frame.left}
-        y={frame.y(0.0) + 4.0}
-        width={share * frame.width}
-        height="6"
-      />
-    }
-    <polygon class="gap" points={points_text(@pieces.flat_map(piece => piece.line()))}/>
-  </RopeChart>
+  <figure>
+    <RopeChart
+      id="lorenz"
+      aria-label="Lorenz curve"
+      width={width}
+      height={height}
+      pieces={@pieces}
+      dot_size={if @pieces.size > 20 { 1.5 } else { 4.5 }}
+    >
+      if @pieces.first_where(it => it.at == @in_focus) is some(piece) {
+        feet = [piece.end, piece.start].map(pin => Point { x: pin.x, y: frame.y(0.0) })
+        <polygon class="in-focus" points={points_text(piece.line() + feet)}/>
+      }
+      <Axes/>
+      if work.poverty_line is some(line) {
+        share = ratio(poor_households(shown, line).estimate, shown.survey.households)
+        <rect
+          class="poor"
+          x={frame.left}
+          y={frame.y(0.0) + 4.0}
+          width={share * frame.width}
+          height="6"
+        />
+      }
+      <polygon class="gap" points={points_text(@pieces.flat_map(piece => piece.line()))}/>
+    </RopeChart>
+    <Legend in_focus={@in_focus}/>
+  </figure>
+}
+
+view Legend(in_focus: Int) {
   <ul class="legend">
     <li><span class="key key-pin"></span>"Published totals"</li>
     <li><span class="key key-rope"></span>"Your curve"</li>
     <li><span class="key key-room"></span>"Room that the bands allow"</li>
     <li><span class="key key-poor"></span>"Households in poverty"</li>
-    <li><span class="key key-focus"></span>"Band {@in_focus + 1}, in the close-up"</li>
+    <li><span class="key key-focus"></span>"Band {in_focus + 1}, in the close-up"</li>
   </ul>
 }
 

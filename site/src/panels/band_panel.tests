@@ -34,12 +34,12 @@ test "the drawings show the households that are counted as poor" {
   tab.click("Split")
   expect poor(tab)[0] == "64,824"
   expect number(tab, "#lorenz .poor", "width").is_near(500.0 * 0.32412, 0.01)
-  expect points(tab, "#incomes .poor").last() == (340.8, 119.0)  // That's 52% of the way along.
-  expect number(tab, ".poverty-line", "y1").is_near(114.0 - 104.0 * 0.4, 0.01)
+  expect points(tab, "#incomes .poor").last() == (340.8, 133.0)  // That's 52% of the way along.
+  expect number(tab, ".poverty-line", "y1").is_near(128.0 - 104.0 * 0.4, 0.01)
 
   // Everyone then earns FJ$14,800, which is 48% of the way up.
   tab.click("Even")
-  expect points(tab, ".earners") == [(86.0, 119.0), (86.0, 64.08), (576.0, 64.08), (576.0, 119.0)]
+  expect points(tab, ".earners") == [(86.0, 133.0), (86.0, 78.08), (576.0, 78.08), (576.0, 133.0)]
 }
 
 test "the close-up's room has its corner where a drag splits the band" {

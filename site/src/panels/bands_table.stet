@@ -12,7 +12,7 @@ Line is fields.Fields
 
 pub view BandsTable() {
   live lines = List.filled_by(work.typed.rows.size, at => Line { at })
-  live columns = [data_table.column("at", "Band", sortable: false)]
+  live columns = [data_table.column("at", "Band", sortable: false, width: 56)]
     + Cell.all.map(cell => data_table.column(cell.name, cell.title, numeric: true, has_data: false))
     + [data_table.actions_column("Remove")]
   live table = data_table.table(@lines, line => "{line.at}", @columns, is_paged: false)

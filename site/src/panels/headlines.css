@@ -1,6 +1,6 @@
 .headlines {
   display: grid;
-  grid-template-columns: repeat(auto-fit, minmax(14rem, 1fr));
+  grid-template-columns: repeat(auto-fit, minmax(10rem, 1fr));
   gap: 1rem;
 }
 
@@ -40,3 +40,11 @@ dl, dl div {
 
 dt { color: var(--muted-foreground) }
 dd { margin: 0; font-weight: 600 }
+
+/* Both figures stay side by side on a phone, where a drag above or below can be seen to move them. */
+@media (width < 32rem) {
+  section.panel { padding: 0.75rem }
+  h2 { font-size: 0.875rem }
+  p, dl div { flex-direction: column }
+  dl div:last-child { align-items: end }
+}
