@@ -36,3 +36,41 @@ test "the page fits a phone" {
   tab.resize(360, 740)
   expect not tab.overflows_horizontally(css("html"))
 }
+
+test "a hundred bands at the largest sizes can be dragged" {
+  set_time_limit(120s)
+  lines = List.filled_by(
+    100,
+    at => "{at * 10_000},{(at + 1) * 10_000},100000000,{(2 * at + 1) * 500_000_000_000}",
+  )
+  tab = open_tab("/")
+  tab.click("Use your bands")
+  tab.paste("Cells from a spreadsheet", lines.join("\n"))
+  tab.type("Households in the whole survey", "10,000,000,000")
+  tab.type("Poverty line, if there is one", "502,500")
+  tab.click("Draw the curve")
+
+  // These incomes are uniform, so the index is a third.
+  expect gini(tab) == ["0.3333", "0.3333", "0.3333"] and poor(tab)[0] == "5,025,000,000"
+  tab.point_at(css("#close-up"), 331.0, 98.0)
+  tab.pointer_down()
+  for y in reverse 0..10 { tab.point_at(css("#close-up"), 331.0, 10.0 * F64(y) + 1.0) }
+  expect poor(tab)[0] == "5,000,000,000"
+}
+
+test "random use never breaks the page" {
+  set_time_limit(120s)
+  open_tab("/").run_random_steps(80)
+}
+
+test "a band with nobody in it is passed over, and one with a single household can't be moved" {
+  tab = open_tab("/")
+  tab.click("Use your bands")
+  tab.type("Cells from a spreadsheet", "0,10,1,5\n10,20,0,0\n20,,2,45")
+  tab.type("Households in the whole survey", "3")
+  tab.click("Draw the curve")
+  expect tab.is_visible("This band’s figures leave its curve no room to move.")
+  expect tab.count(css("#lorenz .pin")) == 3 and tab.count(css(".handle")) == 1
+  tab.click("Richer band")
+  expect tab.texts(css("#band h2")) == ["Band 3 FJ$20 and over"]
+}

@@ -77,3 +77,18 @@ test "the keys move a handle" {
   for name in ["down", "down", "down", "up", "left", "right", "right"] { tab.press(name) }
   expect tab.attribute(css(handle), "aria-valuetext") == "10.0% of the way down, 55.0% along"
 }
+
+test "a finger on the curve drags it, and one beside the curve scrolls the page" {
+  tab = open_blank_tab()
+  tab.add_touch_screen()
+  tab.resize(390, 800)
+  tab.visit("/")
+  top = tab.bounding_box(chart).y
+  for (x, should_scroll) in [(229.0, false), (520.0, true)] {
+    tab.finger_down(chart, x, 458.0)
+    for y in [400.0, 300.0, 200.0] { tab.finger_move(chart, x, y) }
+    tab.finger_up()
+    expect (tab.bounding_box(chart).y < top) == should_scroll
+    expect gini(tab)[0] == "0.3975"
+  }
+}

@@ -1,8 +1,24 @@
 import icons { Icon }
+import widgets/dialog
 import widgets/menus { Menu, MenuItem }
 import ../sheet/examples
+import ../sheet/sheet { Sheet }
 import ../work
 import ./import_dialog { ImportDialog }
+
+// Undo doesn't outlast a reload, so a look at an example could lose figures that were typed by
+// hand.
+action show_example(example: Sheet) {
+  skip if running
+
+  if examples.has_own_figures(work.typed) {
+    detail = "Undo can bring it back, but only until this page is closed or reloaded."
+    if not await dialog.confirm("Replace your table?", detail: detail, accept: "Replace") { return }
+  }
+
+  work.open(example)
+  if example == examples.blank() { Window.focus("bands") }
+}
 
 pub view Toolbar() {
   var is_importing = false
@@ -28,11 +44,11 @@ pub view Toolbar() {
     </button>
     <Menu>
       view label() { "Examples" <Icon name={icons.chevron_down}/> }
-      <MenuItem on.click={work.open(examples.five_bands())}>"Five wide bands"</MenuItem>
-      <MenuItem on.click={work.open(examples.ten_bands())}>"The same in ten bands"</MenuItem>
-      <MenuItem on.click={work.open(examples.village())}>"A village of 14 households"</MenuItem>
-      <MenuItem on.click={work.open(examples.misprinted())}>"A table with misprints"</MenuItem>
-      <MenuItem on.click={work.open(examples.blank())}>"A blank table"</MenuItem>
+      <MenuItem on.click={show_example(examples.five_bands())}>"Five wide bands"</MenuItem>
+      <MenuItem on.click={show_example(examples.ten_bands())}>"The same in ten bands"</MenuItem>
+      <MenuItem on.click={show_example(examples.village())}>"A village of 14 households"</MenuItem>
+      <MenuItem on.click={show_example(examples.misprinted())}>"A table with misprints"</MenuItem>
+      <MenuItem on.click={show_example(examples.blank())}>"A blank table"</MenuItem>
     </Menu>
     <button class="primary" on.click={@is_importing = true}>"Use your bands"</button>
   </div>

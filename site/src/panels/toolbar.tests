@@ -1,5 +1,5 @@
 import test_tabs { css, open_tab }
-import ../pages { gini, poor, problems }
+import ../pages { enter, gini, poor, problems }
 
 with test_tabs
 
@@ -56,4 +56,17 @@ test "finer bands narrow the range, and each misprint is named" {
     "Band 4 (FJ$35,000 to under FJ$60,000) has an average income of FJ$4,470, which is too little for it.",
     "The bands’ households add up to 203,600, but the survey total is 200,000.",
   ]
+}
+
+test "an example only replaces typed figures if that's confirmed" {
+  tab = open_tab("/")
+  enter(tab, "Average income, band 1", "7,000")
+  for (answer, average) in [("Cancel", "7,000"), ("Replace", "")] {
+    tab.click("Examples")
+    tab.click("A blank table")
+    tab.click(answer)
+    expect tab.value("Average income, band 1") == average
+  }
+
+  expect tab.is_focused(css("#bands"))
 }

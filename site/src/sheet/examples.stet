@@ -58,6 +58,13 @@ pub fn misprinted() -> Sheet {
 
 pub fn blank() -> Sheet { Sheet { rows: [Row { from: "0" }] } }
 
+// Whether a sheet holds anything that picking an example wouldn't bring back, apart from its
+// shapes.
+pub fn has_own_figures(typed: Sheet) -> Bool {
+  unshaped = Sheet { ..typed, rows: typed.rows.map(it => Row { ..it, shape: :smooth }) }
+  not [five_bands(), ten_bands(), village(), misprinted(), blank()].has(unshaped)
+}
+
 fn row(from: Str, under: Str, households: Str, income: Str) -> Row {
   Row { from, under, households, income }
 }
