@@ -132,5 +132,5 @@ figure { position: relative; margin: 0 }
 @media (width < 32rem) {
   .chart text { font-size: 18px }
   .chart .axis-title { font-size: 16px }
-  .legend { position: static; display: flex; flex-wrap: wrap; gap: 0 1rem; padding: 0; border: 0 }
+  .legend { position: static; display: flex; flex-wrap: wrap; gap: 0 1rem; padding: 0.5rem 0 0; border: 0 }
 }

@@ -11,7 +11,14 @@ pub fn read_count(typed: Str) -> Count? { read_whole(typed.trim(), max_household
 // Reads an amount such as "12,500.50" or "FJ$ 900".
 pub fn read_amount(typed: Str, currency: Str) -> Cents? {
   text = typed.trim()
-  bare = text.strip_prefix(currency) else text
+
+  // A digit that's typed as the currency by mistake mustn't be taken off the amounts.
+  bare = if currency.bytes.any(byte => byte.is_digit()) {
+    text
+  } else {
+    text.strip_prefix(currency) else text
+  }
+
   (digits, decimals) = (bare.strip_prefix("$") else bare).trim().cut('.')
   units = try read_whole(digits, max_amount)
   cents = decimals else return units * 100
@@ -45,6 +52,7 @@ pub fn percent(part: Int, all: Int) -> Text {
 
 expect read_amount(" FJ$ 12,500.5", "FJ$") == 1_250_050
 expect read_amount("$0.07", "") == 7
+expect read_amount("14,000", "1") == 1_400_000
 expect read_count("200,000") == 200_000
 expect (gini_text(905), percent(2, 3), percent(1, 2000)) == ("0.0905", "66.7%", "0.1%")
 

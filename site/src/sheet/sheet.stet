@@ -46,7 +46,8 @@ pub fn Sheet.remove_row(edit self, at: Int) { _ = @rows.remove(at) }
 
 // Bands whose lower limits can't be read go last.
 pub fn Sheet.sort_rows(edit self) {
-  @rows = @rows.sorted_by(row => Int(@amount(row.from) else Int.max_value()))
+  currency = @currency
+  @rows.sort_by(row => read_amount(row.from, currency) else Int.max_value())
 }
 
 pub table Cell | title: Str {
