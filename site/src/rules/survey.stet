@@ -1,6 +1,6 @@
 // A published table of bands, and the check that turns it into a survey.
 import ./band { Band }
-import ./groups { Cents, Count }
+import ./groups { Cents, Count, Group, headcount, total_income }
 
 // Households that earn at least `from` and less than `under`. The top band may have no ceiling.
 pub data Published { from: Cents, under: Cents?, households: Count, income: Cents }
@@ -40,6 +40,22 @@ pub spec fn is_true_of(found: Contradiction, table: [Published], total: Int) -> 
     :wrong_total => table.sum(row => row.households) != total
     :no_income => table.sum(row => row.income) == 0
   }
+}
+
+// A band that was honestly tallied from real households is never said to earn too little or too
+// much.
+pub proof fn honest_band_passes(table: [Published], total: Count, at: Size, actual: [Group]) {
+  require at < table.size
+  require table[at].households == headcount(actual), table[at].income == total_income(actual)
+  require every group in actual {
+    group.earns >= table[at].from and if table[at].under is some(under) { group.earns < under }
+  }
+
+  claim not is_true_of(:too_little(at), table, total)
+    and not is_true_of(:too_much(at), table, total)
+
+  most = if table[at].under is some(under) { under - 1 } else { Int.max_value() }
+  groups.limits_bound_the_curve(actual, table[at].from, most, 0)
 }
 
 pub fn contradictions(table: [Published], total: Count) -> List<Contradiction> {
