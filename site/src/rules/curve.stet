@@ -1,5 +1,5 @@
-// A whole Lorenz curve. The page's rules are claims on this type, so it can't draw one that breaks
-// them.
+// A whole Lorenz curve. Its type asks only that each band's households fit that band, so a claim
+// about every Curve covers every population that the survey could have come from.
 import ./band { Band, fits }
 import ./groups { Group, headcount, is_rising, lies_under, lorenz, total_income }
 import ./shape { Shape }
@@ -15,8 +15,7 @@ pub type Curve {
 }
   claim all_fit(@spreads, @survey.bands) and @everyone == joined(@spreads)
 
-// These three follow from the claim above, so a Curve can stand for any population that the survey
-// could have come from.
+// The page's three rules about curves follow from the claim above.
 pub proof fn keeps_the_rules(curve: Curve) {
   spec bands = curve.survey.bands
 
@@ -104,11 +103,7 @@ fn Curve.of(survey: Survey, take spreads: List<List<Group>>) -> Curve {
   claim result.survey == survey and result.spreads == old spreads
 
   var everyone = List<Group>()
-  for at, spread in spreads {
-    invariant everyone == joined(spreads[..at])
-
-    everyone.extend(spread)
-  }
+  for spread in spreads { everyone.extend(spread) }
 
   Curve { survey, spreads, everyone }
 }

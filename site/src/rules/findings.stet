@@ -31,7 +31,10 @@ pub fn gini_index(shown: Curve) -> Finding {
       defined_gini(equal.everyone) <= defined_gini(other.everyone) <= defined_gini(unequal.everyone)
     }
   } by {
+    // The other curve is under the most equal one.
     gini.lower_curve_is_more_unequal(other.everyone, equal.everyone)
+
+    // It's also over the most unequal one.
     gini.lower_curve_is_more_unequal(unequal.everyone, other.everyone)
   }
 

@@ -51,9 +51,7 @@ pub fn income_of_poorest(groups: [Group], rank: Count) -> Cents {
   claim result == lorenz(groups, rank)
 
   var households = 0, income = 0
-  for at, group in groups {
-    invariant households == headcount(groups[..at]) and income == lorenz(groups[..at], rank)
-
+  for group in groups {
     income += (rank - households).clamp(0, group.households) * group.earns
     households += group.households
   }

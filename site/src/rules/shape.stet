@@ -47,7 +47,6 @@ fn room_at(band: Band, rank: Count) -> (Cents, Cents) {
   claim result.0 <= result.1
 
   (split, even) = (band.split(), band.even())
-  proof groups.limits_bound_the_curve(even, band.least, band.most, rank)
   (income_of_poorest(split, rank), income_of_poorest(even, rank))
 }
 

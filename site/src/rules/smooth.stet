@@ -33,8 +33,6 @@ pub fn smoothest_through(band: Band, mark: Mark) -> List<Group> {
   highest = (band.income - mark.income) / (band.households - mark.rank)
   var low = lowest, high = highest
   while low < high {
-    invariant band.least <= lowest <= low <= high <= highest <= band.most
-
     middle = low + (high - low) / 2
     (below, above) = cut(band, mark, middle)
     if log_densities(below).1 > log_densities(above).0 { low = middle + 1 } else { high = middle }

@@ -135,8 +135,6 @@ pub fn Survey.of(table: [Published], total: Count) -> Survey? {
   var bands = List<Band>()
   for at, row in table {
     invariant bands.size == at and every done in 0..at { describes(table[done], bands[done]) }
-    invariant bands.sum(band => band.households) == table[..at].sum(it => it.households)
-    invariant bands.sum(band => band.income) == table[..at].sum(it => it.income)
 
     bands.push(Band {
       households: row.households,

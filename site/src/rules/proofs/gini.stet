@@ -1,12 +1,5 @@
 part of gini
 
-proof fn area_before_last_group(groups: [Group], rank: Int) {
-  require groups.size > 0, rank <= headcount(groups[..groups.size - 1])
-  claim double_area(groups, rank) == double_area(groups[..groups.size - 1], rank)
-
-  if rank > 0 { area_before_last_group(groups, rank - 1) }
-}
-
 // The first `taken` households of the last group add one wide trapezoid.
 proof fn area_of_last_group(groups: [Group], taken: Int) {
   require groups.size > 0, 0 <= taken <= groups[groups.size - 1].households
@@ -16,14 +9,7 @@ proof fn area_of_last_group(groups: [Group], taken: Int) {
   claim double_area(groups, headcount(poorer) + taken)
     == double_area(poorer, headcount(poorer)) + taken * (2 * total_income(poorer) + taken * earns)
 
-  if taken == 0 {
-    area_before_last_group(groups, headcount(poorer))
-  } else {
-    area_of_last_group(groups, taken - 1)
-    prove lorenz(groups, headcount(poorer) + taken) == total_income(poorer) + taken * earns
-    prove lorenz(groups, headcount(poorer) + taken - 1)
-      == total_income(poorer) + (taken - 1) * earns
-  }
+  if taken > 0 { area_of_last_group(groups, taken - 1) }
 }
 
 proof fn lower_curve_has_less_area(lower: [Group], upper: [Group], rank: Int) {

@@ -11,12 +11,8 @@ pub proof fn limits_bound_the_curve(groups: [Group], least: Int, most: Int, rank
   last = groups.last() else return
   poorer = groups[..groups.size - 1]
   below = max(rank - headcount(poorer), 0)
-  above = last.households - below
   limits_bound_the_curve(poorer, least, most, rank - below)
   prove total_income(groups) == total_income(poorer) + last.households * last.earns
-  prove lorenz(groups, rank) == lorenz(poorer, rank - below) + below * last.earns
-  prove richer == headcount(poorer) - (rank - below) + above
-  prove above * least <= above * last.earns <= above * most
 }
 
 // Either nobody up to this rank earns more than `level`, or everybody after it does.
@@ -38,7 +34,6 @@ pub proof fn rising_curve_sags(groups: [Group], level: Int, rank: Int) {
   prove total_income(groups) == total_income(poorer) + last.households * last.earns
   prove lorenz(groups, rank) == lorenz(poorer, rank - below) + below * last.earns
   prove headcount(groups) - rank == headcount(poorer) - (rank - below) + above
-  prove above * (level + 1) <= above * last.earns
 }
 
 // The curve of two populations, one after the other, is their two curves end to end.
