@@ -1,10 +1,18 @@
 import test_tabs { BrowserTab, css, open_blank_tab, open_tab }
-import ../pages { gini, number, poor }
+import ../pages { gini, number, points, poor }
 
 with test_tabs
 
 const chart = css("#lorenz")
 const handle = `#lorenz [aria-label="Curve in band 2"]`
+
+fn open_phone() -> BrowserTab {
+  tab = open_blank_tab()
+  tab.add_touch_screen()
+  tab.resize(390, 800)
+  tab.visit("/")
+  tab
+}
 
 // Takes hold of the middle of band 2.
 fn grab(tab: BrowserTab) {
@@ -55,10 +63,7 @@ test "a drag that starts away from the curve moves nothing" {
 }
 
 test "a second finger neither takes over a drag nor ends it" {
-  tab = open_blank_tab()
-  tab.add_touch_screen()
-  tab.resize(390, 600)
-  tab.visit("/")
+  tab = open_phone()
   tab.finger_down(chart, 229.0, 458.0)
   tab.finger_down(chart, 384.0, 345.0, finger: 2)
   tab.finger_move(chart, 384.0, 300.0, finger: 2)
@@ -79,10 +84,7 @@ test "the keys move a handle" {
 }
 
 test "a finger on the curve drags it, and one beside the curve scrolls the page" {
-  tab = open_blank_tab()
-  tab.add_touch_screen()
-  tab.resize(390, 800)
-  tab.visit("/")
+  tab = open_phone()
   top = tab.bounding_box(chart).y
   for (x, should_scroll) in [(229.0, false), (520.0, true)] {
     tab.finger_down(chart, x, 458.0)
@@ -91,4 +93,33 @@ test "a finger on the curve drags it, and one beside the curve scrolls the page"
     expect (tab.bounding_box(chart).y < top) == should_scroll
     expect gini(tab)[0] == "0.3975"
   }
+}
+
+test "a touch that's interrupted puts the curve back" {
+  tab = open_phone()
+  tab.finger_down(chart, 229.0, 458.0)
+  tab.finger_move(chart, 229.0, 380.0)
+  expect gini(tab)[0] == "0.3975"
+  tab.cancel_touch()
+  expect gini(tab)[0] == "0.4043"
+}
+
+test "a curve that's taken from a little way off moves only as far as the pointer does" {
+  tab = open_tab("/")
+  tab.click("Even")
+  tab.point_at(css("#close-up"), 300.0, 48.0)
+  tab.pointer_down()
+  tab.point_at(css("#close-up"), 300.0, 98.0)
+
+  // It started level, at a height of 28.
+  expect points(tab, "#close-up .rope")
+    .any(((x, y)) => x.is_near(300.0, 1.0) and y.is_near(78.0, 1.0))
+}
+
+test "a press on a band's curve brings that band into the close-up" {
+  tab = open_tab("/")
+  tab.point_at(chart, 384.0, 345.0)
+  tab.pointer_down()
+  tab.pointer_up()
+  expect tab.texts(css("#band h2")) == ["Band 3 FJ$20,000 to under FJ$35,000"]
 }

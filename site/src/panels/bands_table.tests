@@ -56,3 +56,10 @@ test "a poverty line on a band's limit gives an exact count, and a bad one gives
   enter(tab, "Poverty line (per household)", "lots")
   expect poor(tab) == [] and gini(tab)[0] == "0.4043"
 }
+
+test "a new band starts where the last one ends" {
+  tab = open_tab("/")
+  tab.click("Remove band 5")
+  tab.click("Add a band")
+  expect tab.value("At least, band 5") == "60,000"
+}
