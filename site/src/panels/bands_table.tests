@@ -16,6 +16,16 @@ test "bands that overlap are named, and there are no figures until they're mende
   expect problems(tab) == [] and gini(tab)[0] == "0.4076"
 }
 
+test "a band with backwards limits is the one that's named and marked" {
+  tab = open_tab("/")
+  enter(tab, "Under, band 4", "30,000")
+  expect problems(tab)[0]
+    == "Band 4 (FJ$35,000 to under FJ$30,000) has to end above where it starts."
+  expect tab.texts(css("#rejection li")) == problems(tab)
+  expect tab.texts(css(".badge.danger")) == ["4"]
+  expect tab.count(css(".at-fault")) == 5 and tab.count(css(".at-fault[aria-label$='band 4']")) == 5
+}
+
 test "a rejection doesn't move the table" {
   tab = open_tab("/")
   before = tab.bounding_box(css(".bench")).height

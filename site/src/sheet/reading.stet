@@ -1,6 +1,6 @@
 // Turns a sheet into a survey, or into sentences that say why it isn't one.
 import ../rules/groups { Cents, Count }
-import ../rules/survey { Contradiction, Published, Survey, contradictions }
+import ../rules/survey { Contradiction, Published, Survey, contradictions, describes, is_true_of }
 import ./numbers { max_amount, read_count }
 import ./sheet { Row, Sheet }
 
@@ -11,11 +11,93 @@ pub type Reading = accepted(Survey) | rejected(List<Problem>)
 
 type Unreadable { reason: Text }
 
+// The band that a row's cells give, or none if one of them can't be read.
+spec fn stated_band(typed: Sheet, row: Row) -> Published? {
+  from = try typed.amount(row.from)
+  under = if row.under.is_blank() { none } else { some(try typed.amount(row.under)) }
+  households = try read_count(row.households)
+  amount = try typed.amount(row.income)
+  income = if row.is_average { amount * households } else { amount }
+  if income / 100 > max_amount { return none }
+  Published { from, under, households, income }
+}
+
+spec fn bands_at_fault(found: Contradiction) -> [Int] {
+  match found {
+    :backwards(at) | :too_little(at) | :too_much(at) => [at]
+    :clash(earlier, later) => [earlier, later]
+    :wrong_total | :no_income => []
+  }
+}
+
+// The problem marks just these bands, and its sentence calls them by their numbers.
+spec fn names(it: Problem, bands: [Int]) -> Bool {
+  it.bands == bands
+    and (if bands.size > 0 { it.message.starts_with("Band {bands[0] + 1} ") })
+    and (if bands.size > 1 { it.message.contains(" and Band {bands[1] + 1} ") })
+}
+
+// Every band that can't be read is named, and no other is marked.
+spec fn names_the_unreadable(problems: [Problem], stated: [Published?]) -> Bool {
+  misses_none = every at, band in stated {
+    band is not none or any it in problems { names(it, [at]) }
+  }
+
+  misses_none and every it in problems {
+    every at in it.bands { 0 <= at < stated.size and stated[at] is none }
+  }
+}
+
+// The bands of every contradiction are named, and no others are.
+spec fn names_the_contradictions(problems: [Problem], table: [Published], total: Int) -> Bool {
+  misses_none = every found: Contradiction {
+    if is_true_of(found, table, total) {
+      any it in problems { names(it, bands_at_fault(found)) }
+    }
+  }
+
+  misses_none and every it in problems {
+    any found: Contradiction {
+      is_true_of(found, table, total) and names(it, bands_at_fault(found))
+    }
+  }
+}
+
+// A table with no contradiction is accepted with the figures that it has, and any other is
+// rejected.
+spec fn is_verdict_on(verdict: Reading, table: [Published], total: Int) -> Bool {
+  match verdict {
+    :accepted(accepted) => accepted.households == total
+      and accepted.bands.size == table.size
+      and (every at, row in table { describes(row, accepted.bands[at]) })
+      and (every found: Contradiction { not is_true_of(found, table, total) })
+    :rejected(problems) => names_the_contradictions(problems, table, total)
+  }
+}
+
 pub fn read(typed: Sheet) -> Reading {
-  if typed.rows.is_empty() { return :rejected([problem([], "There are no bands yet.")]) }
+  spec stated = typed.rows.map(row => stated_band(typed, row))
+
+  claim if read_count(typed.total) is some(total) and not stated.has(none) {
+    is_verdict_on(result, stated.filter_map(it => it), total)
+  } else {
+    result is :rejected(problems) and names_the_unreadable(problems, stated)
+  }
+
+  // A rejection always gives a reason.
+  claim if result is :rejected(problems) { problems.size > 0 }
+
+  if typed.rows.is_empty() {
+    prove is_true_of(:no_income, stated.filter_map(it => it), read_count(typed.total) else 0)
+    return :rejected([problem([], "There are no bands yet.")])
+  }
 
   var table = List<Published>(), problems = List<Problem>()
   for at, row in typed.rows {
+    invariant table == stated[..at].filter_map(it => it)
+    invariant problems.is_empty() == not stated[..at].has(none)
+    invariant names_the_unreadable(problems, stated[..at])
+
     table.push(read_row(typed, row)) catch e {
       problems.push(problem([at], "Band {at + 1} {e.reason}."))
     }
@@ -26,6 +108,13 @@ pub fn read(typed: Sheet) -> Reading {
   )
 
   if not problems.is_empty() { return :rejected(problems) }
+  judge(typed, table, total)
+}
+
+fn judge(typed: Sheet, table: [Published], total: Count) -> Reading {
+  claim is_verdict_on(result, table, total)
+  claim if result is :rejected(problems) { problems.size > 0 }
+
   if Survey.of(table, total) is some(accepted) { return :accepted(accepted) }
   :rejected(contradictions(table, total).map(found => explain(found, typed, table, total)))
 }
@@ -38,6 +127,8 @@ pub fn limits_text(typed: Sheet, at: Int) -> Text {
 }
 
 fn read_row(typed: Sheet, row: Row) -> Published {
+  claim if succeeds { stated_band(typed, row) == result } else { stated_band(typed, row) is none }
+
   from = read_cell(typed, row.from, "lower limit")
   under = if row.under.is_blank() { none } else { some(read_cell(typed, row.under, "upper limit")) }
   households = read_count(row.households)
@@ -52,13 +143,16 @@ fn read_row(typed: Sheet, row: Row) -> Published {
 }
 
 fn read_cell(typed: Sheet, text: Str, name: Str) -> Cents {
+  if typed.amount(text) is some(cents) { return cents }
   if text.is_blank() { fail Unreadable { reason: "needs its {name}" } }
-  typed.amount(text) else fail Unreadable {
+  fail Unreadable {
     reason: "has “{text}” as its {name}, which should be an amount like 12,500.50, from 0 to 100 trillion",
   }
 }
 
 fn explain(found: Contradiction, typed: Sheet, table: [Published], total: Count) -> Problem {
+  claim names(result, bands_at_fault(found))
+
   match found {
     :backwards(at) => problem([at], "{name(typed, at)} has to end above where it starts.")
     :too_little(at) => problem(
@@ -72,7 +166,10 @@ fn explain(found: Contradiction, typed: Sheet, table: [Published], total: Count)
     :clash(earlier, later) => {
       is_swapped = table[later].ends_by(table[earlier].from)
       fault = if is_swapped { "are out of order" } else { "overlap" }
-      problem([earlier, later], "{name(typed, earlier)} and {name(typed, later)} {fault}.")
+      first = name(typed, earlier)
+      message = "{first} and {name(typed, later)} {fault}."
+      prove appears_at(message, " and Band {later + 1} ", first.size)
+      problem([earlier, later], message)
     }
     :wrong_total => {
       counted = table.sum(row => row.households).with_commas()

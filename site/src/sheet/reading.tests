@@ -47,3 +47,44 @@ test "an average is multiplied by the band's households" {
   typed.rows[0].income = "100,000,000,000,000"
   expect read(typed) == :rejected([problem([0], "Band 1 has an income of over 100 trillion.")])
 }
+
+test "a band with backwards limits is named and marked, whichever band it is" {
+  at = each(0..3)
+  var rows = List.filled_by(3, band => Row {
+    from: "{band * 10}",
+    under: "{band * 10 + 10}",
+    households: "1",
+    income: "{band * 10 + 5}",
+  })
+
+  rows[at] = Row { from: "{at * 10}", under: "{at * 10}", households: "0", income: "0" }
+  message = "Band {at + 1} (FJ${at * 10} to under FJ${at * 10}) has to end above where it starts."
+  expect read(Sheet { total: "2", rows }) == :rejected([Problem { bands: [at], message }])
+}
+
+test "a band that earns too little or too much is the only one marked" {
+  var typed = examples.five_bands()
+  at = each(1..4)
+  typed.rows[at].income = each("1", "9,000,000,000")
+  expect read(typed) is :rejected([only]) and only.bands == [at]
+}
+
+test "every band that can't be read is named, beside a total that can't be" {
+  var typed = Sheet { ..examples.five_bands(), total: "all" }
+  typed.rows[1].from = "-5"
+  typed.rows[2].under = "lots"
+  typed.rows[4].from = ""
+  advice = "which should be an amount like 12,500.50, from 0 to 100 trillion."
+  expect read(typed) == :rejected([
+    Problem { bands: [1], message: "Band 2 has “-5” as its lower limit, {advice}" },
+    Problem { bands: [2], message: "Band 3 has “lots” as its upper limit, {advice}" },
+    Problem { bands: [4], message: "Band 5 needs its lower limit." },
+    Problem { bands: [], message: "The survey total needs a whole number of households." },
+  ])
+}
+
+test "a table with no income is rejected, and no band is blamed" {
+  typed = Sheet { total: "3", rows: [Row { from: "0", under: "10", households: "3", income: "0" }] }
+  message = "No band has any income, so there are no shares to draw."
+  expect read(typed) == :rejected([Problem { bands: [], message }])
+}
