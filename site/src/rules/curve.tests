@@ -1,9 +1,13 @@
+import ./groups { income_of_poorest }
 import ./households { incomes, village }
 
 expect incomes(Curve.most_equal(village()).everyone) == [4, 4, 5, 14, 14, 35, 35]
 expect incomes(Curve.most_unequal(village()).everyone) == [0, 4, 9, 10, 18, 20, 50]
+expect income_of_poorest(Curve.most_equal(village()).everyone, 4) == 27
+expect income_of_poorest(Curve.most_unequal(village()).everyone, 4) == 23
 
 test "each band takes its own shape" {
   curve = Curve.shaped(village(), [:split, :even, :split])
   expect incomes(curve.everyone) == [0, 4, 9, 14, 14, 20, 50]
+  expect income_of_poorest(curve.everyone, 4) == 27
 }

@@ -1,7 +1,7 @@
 // The figures that a curve gives, each beside the lowest and highest that its survey allows.
 import ./curve { Curve, joined }
 import ./gini { defined_gini, gini_of }
-import ./groups { Cents, Count, income_of_poorest, lorenz }
+import ./groups { Cents }
 import ./poverty { fewest_poor, most_poor, poor_among }
 
 pub data Finding { lowest: Int, estimate: Int, highest: Int }
@@ -67,20 +67,4 @@ pub fn poor_households(shown: Curve, line: Cents) -> Finding {
 
   estimate = shown.everyone.sum(group => if group.earns < line { group.households } else { 0 })
   Finding { lowest, estimate, highest }
-}
-
-// What the poorest `rank` households earn between them.
-pub fn income_below(shown: Curve, rank: Count) -> Finding {
-  claim result.estimate == lorenz(shown.everyone, rank)
-  claim every other: Curve {
-    if other.survey == shown.survey {
-      result.lowest <= lorenz(other.everyone, rank) <= result.highest
-    }
-  }
-
-  Finding {
-    lowest: income_of_poorest(Curve.most_unequal(shown.survey).everyone, rank),
-    estimate: income_of_poorest(shown.everyone, rank),
-    highest: income_of_poorest(Curve.most_equal(shown.survey).everyone, rank),
-  }
 }

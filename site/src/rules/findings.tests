@@ -9,7 +9,6 @@ expect gini_index(mixed()) == Finding { lowest: 4221, estimate: 4813, highest: 4
 expect poor_households(mixed(), 15) == Finding { lowest: 4, estimate: 5, highest: 5 }
 expect poor_households(mixed(), 14) == Finding { lowest: 3, estimate: 3, highest: 4 }
 expect poor_households(mixed(), 10) == Finding { lowest: 3, estimate: 3, highest: 3 }
-expect income_below(mixed(), 4) == Finding { lowest: 23, estimate: 27, highest: 27 }
 
 test "the poverty range is the one that trying every population gives" {
   (income, line) = (each(12..=32), each(2..=9))

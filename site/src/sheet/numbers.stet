@@ -1,6 +1,7 @@
 // Reading the numbers that people type, and writing the ones that the page shows.
 import ../rules/gini { gini_scale }
 import ../rules/groups { Cents, Count }
+import ../rules/shares { thousandths }
 
 // These keep every sum and product of a full sheet within the integers that hold it.
 const max_households = 10_000_000_000
@@ -45,10 +46,9 @@ pub fn money(cents: Int, currency: Str) -> Text {
 
 pub fn gini_text(index: Int) -> Text { "{index / gini_scale}.{(index % gini_scale).zero_pad(4)}" }
 
-pub fn percent(part: Int, all: Int) -> Text {
-  tenths = Int((i128(part) * 2000 + all) / (i128(all) * 2))
-  "{tenths / 10}.{tenths % 10}%"
-}
+pub fn share_text(share: Int) -> Text { "{share / 10}.{share % 10}%" }
+
+pub fn percent(part: Int, all: Int) -> Text { share_text(thousandths(part, all)) }
 
 expect read_amount(" FJ$ 12,500.5", "FJ$") == 1_250_050
 expect read_amount("$0.07", "") == 7

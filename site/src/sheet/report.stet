@@ -2,8 +2,9 @@
 import csv
 import fields
 import ../rules/curve { Curve }
-import ../rules/findings { Finding, gini_index, income_below, poor_households }
-import ./numbers { gini_text, money, percent }
+import ../rules/findings { Finding, gini_index, poor_households }
+import ../rules/shares { share_of_poorest, share_of_richest }
+import ./numbers { gini_text, money, percent, share_text }
 import ./sheet { Sheet }
 
 pub data Measure { name: Text, lowest: Text, estimate: Text, highest: Text }
@@ -17,7 +18,11 @@ pub fn measures(typed: Sheet, shown: Curve) -> List<Measure> {
     listed.push(measure("Poverty rate", poor, count => percent(count, shown.survey.households)))
   }
 
-  listed + [share_of_poorest(shown, 2), share_of_poorest(shown, 4), share_of_richest(shown, 1)]
+  listed + [
+    measure("Income share, poorest 20%", share_of_poorest(shown, 2), share_text),
+    measure("Income share, poorest 40%", share_of_poorest(shown, 4), share_text),
+    measure("Income share, richest 10%", share_of_richest(shown, 1), share_text),
+  ]
 }
 
 fn measure(name: Str, found: Finding, text: fn(Int) -> Text) -> Measure {
@@ -28,36 +33,6 @@ fn measure(name: Str, found: Finding, text: fn(Int) -> Text) -> Measure {
     highest: text(found.highest),
   }
 }
-
-fn share_of_poorest(shown: Curve, tenths: Int) -> Measure {
-  name = "Income share, poorest {tenths * 10}%"
-  measure(name, income_of_tenths(shown, tenths), income => percent(income, shown.survey.income))
-}
-
-// The richest have the least when the others have the most.
-fn share_of_richest(shown: Curve, tenths: Int) -> Measure {
-  (all, others) = (shown.survey.income, income_of_tenths(shown, 10 - tenths))
-  theirs = Finding {
-    lowest: all - others.highest,
-    estimate: all - others.estimate,
-    highest: all - others.lowest,
-  }
-
-  measure("Income share, richest {tenths * 10}%", theirs, income => percent(income, all))
-}
-
-// A household that straddles the cut counts in proportion, as it does on the drawn curve.
-fn income_of_tenths(shown: Curve, tenths: Int) -> Finding {
-  cut = shown.survey.households * tenths
-  (before, after) = (income_below(shown, cut / 10), income_below(shown, cut / 10 + 1))
-  Finding {
-    lowest: part_way(before.lowest, after.lowest, cut % 10),
-    estimate: part_way(before.estimate, after.estimate, cut % 10),
-    highest: part_way(before.highest, after.highest, cut % 10),
-  }
-}
-
-fn part_way(from: Int, to: Int, tenths: Int) -> Int { from + (to - from) * tenths / 10 }
 
 pub fn summary(typed: Sheet, shown: Curve) -> Text {
   index = gini_index(shown)
