@@ -1,5 +1,6 @@
 import test_tabs { css, open_tab }
-import ../pages { enter }
+import ../pages { enter, gini }
+import ../sheet/downloads { band_totals }
 
 with test_tabs
 
@@ -42,4 +43,22 @@ test "the file lists households that add up to the published totals" {
   // A fifth is 2.8 households. They hold 2.8 × 90 of 5,160, and at least 0 + 60.02 + 0.8 × 149.99.
   expect lines.has(`"Income share, poorest 20%",3.5%,4.9%,4.9%`)
   expect lines[lines.size - 3..] == ["1,4,90,4,360", "2,7,300,11,2460", "3,3,900,14,5160"]
+}
+
+test "the file follows a drag, and still adds up to the published totals" {
+  tab = open_tab("/")
+  tab.point_at(css("#close-up"), 331.0, 98.0)
+  tab.pointer_down()
+  tab.point_at(css("#close-up"), 250.0, 50.0)
+  tab.pointer_up()
+  tab.click("Download CSV")
+  (text, estimate) = (tab.downloads()[0].text(), gini(tab)[0])
+  expect "0.3975" < estimate < "0.4043" and text.lines().has("Gini index,0.3821,{estimate},0.4170")
+  expect band_totals(text, 5) == [
+    (30_400, 200_640_000_00),
+    (66_200, 979_760_000_00),
+    (58_100, 1_528_030_000_00),
+    (32_500, 1_452_750_000_00),
+    (12_800, 1_254_400_000_00),
+  ]
 }

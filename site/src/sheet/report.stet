@@ -3,6 +3,7 @@ import csv
 import fields
 import ../rules/curve { Curve }
 import ../rules/findings { Finding, gini_index, poor_households }
+import ../rules/listing { list_households }
 import ../rules/shares { share_of_poorest, share_of_richest }
 import ./numbers { gini_text, money, percent, share_text }
 import ./sheet { Sheet }
@@ -63,16 +64,14 @@ pub fn csv_text(typed: Sheet, shown: Curve) -> Text {
 
   file.write_row([""])
   file.write_row(["Band", "Households", "Each earns", "Households so far", "Income so far"])
-  var households = 0, income = 0
-  for at, spread in shown.spreads {
-    for group in spread {
-      if group.households == 0 { continue }
-
-      households += group.households
-      income += group.households * group.earns
-      (earns, so_far) = (plain(money(group.earns, "")), plain(money(income, "")))
-      file.write_row(["{at + 1}", "{group.households}", earns, "{households}", so_far])
-    }
+  for entry in list_households(shown) {
+    file.write_row([
+      "{entry.band + 1}",
+      "{entry.group.households}",
+      plain(money(entry.group.earns, "")),
+      "{entry.households_so_far}",
+      plain(money(entry.income_so_far, "")),
+    ])
   }
 
   file.take_text()

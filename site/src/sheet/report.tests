@@ -1,3 +1,6 @@
+import ../rules/shape { Pull, Shape }
+import ./downloads { band_totals, listed_in }
+import ./examples
 import ./reading { read }
 import ./sheet { Row }
 
@@ -10,4 +13,92 @@ test "equal households hold equal shares, however few cents they have" {
   typed = Sheet { total: "1", rows: [Row { from: "0", households: "1", income: "0.07" }] }
   shares = measures(typed, curve_of(typed))[1..].map(it => "{it.lowest} {it.estimate} {it.highest}")
   expect shares == ["20.0% 20.0% 20.0%", "40.0% 40.0% 40.0%", "10.0% 10.0% 10.0%"]
+}
+
+test "the file's households add up to each band's published figures, whatever the curve's shape" {
+  var typed = examples.village()
+  shape = each(Shape.smooth, :even, :split, :pulled(Pull { along: 3000, depth: 7000 }))
+  for edit row in typed.rows { row.shape = shape }
+  expect band_totals(csv_text(typed, curve_of(typed)), 3)
+    == [(4, 360_00), (7, 2100_00), (3, 2700_00)]
+}
+
+// The rest is a slow, plain model. It works on each household's income in cents, poorest first, and
+// shares no code with the rules.
+type Income = Int where 0 <= it <= 900
+type Town = List<Income> where it.size <= 30
+
+// There's a gap after the second band, and the last has no ceiling.
+const limits = [(0, 150), (150, 301), (320, 500), (500, Int.max_value())]
+
+fn decimal(units: Int, places: Int) -> Text {
+  scale = 10.pow(places)
+  "{units / scale}.{(units % scale).zero_pad(places)}"
+}
+
+fn nearest(part: Int, all: Int) -> Int { (2 * part + all) / (2 * all) }
+
+fn tally(incomes: [Int]) -> List<(Int, Int)> {
+  limits.map(((from, under)) => {
+    inside = incomes.filter(income => from <= income < under)
+    (Int(inside.size), inside.sum())
+  })
+}
+
+// The measures in the report's order. Cutting each household in ten makes every tenth whole.
+fn plain_measures(incomes: [Int], line: Int) -> List<Int> {
+  (poor, all) = (incomes.count(income => income < line), incomes.sum())
+  differences = incomes.sum(one => incomes.sum(other => (one - other).abs()))
+  parts = incomes.flat_map(income => List.filled(10, income))
+  [
+    nearest(10_000 * differences, 2 * incomes.size * all),
+    poor,
+    nearest(1000 * poor, incomes.size),
+    nearest(100 * parts[..2 * incomes.size].sum(), all),
+    nearest(100 * parts[..4 * incomes.size].sum(), all),
+    nearest(100 * parts[9 * incomes.size..].sum(), all),
+  ]
+}
+
+fn digits_of(cell: Str) -> Int {
+  cell.replace(".", "").replace("%", "").to_int() else panic("that isn't a figure")
+}
+
+test "a town's true figures are in the file's ranges, and its estimates are its own households'" (
+  town: Town,
+  shapes: [Shape; 4],
+  line: Income,
+) {
+  actual = town.map(it => Int(it)).filter(it => not (301 <= it < 320)).sorted()
+  if actual.sum() == 0 { return }
+
+  published = tally(actual)
+  rows = List.filled_by(4, at => Row {
+    from: decimal(limits[at].0, 2),
+    under: if at < 3 { decimal(limits[at].1, 2) } else { "" },
+    households: "{published[at].0}",
+    income: decimal(published[at].1, 2),
+    shape: shapes[at],
+  })
+
+  typed = Sheet { total: "{actual.size}", poverty_line: decimal(line, 2), rows }
+  file = csv_text(typed, curve_of(typed))
+  expect band_totals(file, 4) == published
+
+  listed = listed_in(file).flat_map(it => List.filled(it.households, it.earns))
+  expect tally(listed) == published
+
+  (truth, estimates) = (plain_measures(actual, line), plain_measures(listed, line))
+  measured = csv.rows(file, ',').filter(cells => cells.size == 4)[1..]
+  expect measured.map(cells => digits_of(cells[2])) == estimates
+  for at, cells in measured {
+    expect digits_of(cells[1]) <= truth[at] <= digits_of(cells[3])
+  }
+}
+
+test "the file starts with the title and the summary, and a title can't run as a formula" {
+  typed = Sheet { ..examples.village(), title: "=1+1, or so" }
+  shown = curve_of(typed)
+  expect csv.rows(csv_text(typed, shown), ',')[..2]
+    == [["Title", "'=1+1, or so"], ["Summary", summary(typed, shown)]]
 }
