@@ -5,7 +5,7 @@ import ../rules/shares { thousandths }
 
 // These keep every sum and product of a full sheet within the integers that hold it.
 const max_households = 10_000_000_000
-pub const max_amount = 100_000_000_000_000
+pub const max_cents = 100_000_000_000_000 * 100
 
 pub fn read_count(typed: Str) -> Count? { read_whole(typed.trim(), max_households) }
 
@@ -21,10 +21,11 @@ pub fn read_amount(typed: Str, currency: Str) -> Cents? {
   }
 
   (digits, decimals) = (bare.strip_prefix("$") else bare).trim().cut('.')
-  units = try read_whole(digits, max_amount)
+  units = try read_whole(digits, max_cents / 100)
   cents = decimals else return units * 100
   if cents.size > 2 { return none }
-  units * 100 + try read_whole(cents.pad_end(2, fill: '0'), 99)
+  amount = units * 100 + try read_whole(cents.pad_end(2, fill: '0'), 99)
+  if amount <= max_cents { amount } else { none }
 }
 
 // A comma has to mark thousands, so that "1,5" is refused and isn't taken for 15.
@@ -59,6 +60,17 @@ expect (gini_text(905), percent(2, 3), percent(1, 2000)) == ("0.0905", "66.7%", 
 test "text that isn't plainly a number is refused" {
   typed = each("", "-5", "1,5", "1.234", ",100", "1e3", "2.-1", "ten", "100,000,000,000,001")
   expect read_amount(typed, "FJ$") is none and read_count(typed) is none
+}
+
+test "10 billion households and 100 trillion of income are read, and no more" {
+  expect read_count("10,000,000,000") == 10_000_000_000
+  expect read_count("10,000,000,001") is none
+  expect read_amount("100,000,000,000,000.00", "") == 10_000_000_000_000_000
+  expect read_amount("100,000,000,000,000.01", "") is none
+}
+
+test "a count is read with or without its commas" (count: u32) {
+  expect read_count("{count}") == Int(count) and read_count(Int(count).with_commas()) == Int(count)
 }
 
 test "an amount that's shown can be read back" (cents: u32) {

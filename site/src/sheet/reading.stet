@@ -1,7 +1,7 @@
 // Turns a sheet into a survey, or into sentences that say why it isn't one.
 import ../rules/groups { Cents, Count }
 import ../rules/survey { Contradiction, Published, Survey, contradictions, describes, is_true_of }
-import ./numbers { max_amount, read_count }
+import ./numbers { max_cents, read_count }
 import ./sheet { Row, Sheet }
 
 // `bands` has the positions of the bands that are at fault.
@@ -18,7 +18,7 @@ spec fn stated_band(typed: Sheet, row: Row) -> Published? {
   households = try read_count(row.households)
   amount = try typed.amount(row.income)
   income = if row.is_average { amount * households } else { amount }
-  if income / 100 > max_amount { return none }
+  if income > max_cents { return none }
   Published { from, under, households, income }
 }
 
@@ -84,6 +84,13 @@ pub fn read(typed: Sheet) -> Reading {
     result is :rejected(problems) and names_the_unreadable(problems, stated)
   }
 
+  // The limits are written out here, so that a change to one of their constants is noticed.
+  claim if result is :accepted(accepted) {
+    accepted.bands.size <= 100
+      and accepted.households <= 10_000_000_000
+      and every band in accepted.bands { band.income <= 100_000_000_000_000 * 100 }
+  }
+
   // A rejection always gives a reason.
   claim if result is :rejected(problems) { problems.size > 0 }
 
@@ -135,7 +142,7 @@ fn read_row(typed: Sheet, row: Row) -> Published {
     else fail Unreadable { reason: "needs a whole number of households" }
   amount = read_cell(typed, row.income, "income")
   income = i128(amount) * if row.is_average { households } else { 1 }
-  if income / 100 > max_amount {
+  if income > max_cents {
     fail Unreadable { reason: "has an income of over 100 trillion" }
   }
 

@@ -88,3 +88,24 @@ test "a table with no income is rejected, and no band is blamed" {
   message = "No band has any income, so there are no shares to draw."
   expect read(typed) == :rejected([Problem { bands: [], message }])
 }
+
+test "10 billion households are accepted, and one more is refused even if each band has fewer" {
+  poorer = Row { from: "0", under: "10", households: "9,999,999,999", income: "0" }
+  richer = Row { from: "10", households: "1", income: "20" }
+  var typed = Sheet { total: "10,000,000,000", rows: [poorer, richer] }
+  expect read(typed) is :accepted(largest) and largest.households == 10_000_000_000
+
+  typed.total = "10,000,000,001"
+  typed.rows[1].households = "2"
+  expect read(typed)
+    == :rejected([problem([], "The survey total needs a whole number of households.")])
+}
+
+test "an average may come to 100 trillion, and not a cent more" {
+  only = Row { from: "0", households: "2", income: "50,000,000,000,000", is_average: true }
+  var typed = Sheet { total: "2", rows: [only] }
+  expect read(typed) is :accepted(largest) and largest.income == 10_000_000_000_000_000
+
+  typed.rows[0].income = "50,000,000,000,000.01"
+  expect read(typed) == :rejected([problem([0], "Band 1 has an income of over 100 trillion.")])
+}

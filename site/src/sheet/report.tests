@@ -9,6 +9,10 @@ fn curve_of(typed: Sheet) -> Curve {
   Curve.shaped(survey, typed.rows.map(row => row.shape))
 }
 
+fn digits_of(cell: Str) -> Int {
+  cell.replace(".", "").replace("%", "").to_int() else panic("that isn't a figure")
+}
+
 test "equal households hold equal shares, however few cents they have" {
   typed = Sheet { total: "1", rows: [Row { from: "0", households: "1", income: "0.07" }] }
   shares = measures(typed, curve_of(typed))[1..].map(it => "{it.lowest} {it.estimate} {it.highest}")
@@ -21,6 +25,45 @@ test "the file's households add up to each band's published figures, whatever th
   for edit row in typed.rows { row.shape = shape }
   expect band_totals(csv_text(typed, curve_of(typed)), 3)
     == [(4, 360_00), (7, 2100_00), (3, 2700_00)]
+}
+
+test "the file starts with the title and the summary, and a title can't run as a formula" {
+  typed = Sheet { ..examples.village(), title: "=1+1, or so" }
+  shown = curve_of(typed)
+  expect csv.rows(csv_text(typed, shown), ',')[..2]
+    == [["Title", "'=1+1, or so"], ["Summary", summary(typed, shown)]]
+}
+
+// 100 bands, 10 billion households, and close to 100 trillion in every band.
+fn largest_table() -> Sheet {
+  var rows = List.filled_by(100, at => Row {
+    from: "{at * 1_000_000}",
+    under: if at < 99 { "{(at + 1) * 1_000_000}" } else { "" },
+    households: "{100_000_000_000_000 / (at * 1_000_000 + 400_000)}",
+    income: "99,999,999,999,999.99",
+  })
+
+  richer = rows[1..].sum(row => digits_of(row.households))
+  rows[0].households = "{10_000_000_000 - richer}"
+  Sheet { total: "10,000,000,000", rows }
+}
+
+test "nothing overflows in the report of a table that's at every limit at once" {
+  set_time_limit(120s)
+  var typed = Sheet { ..largest_table(), poverty_line: each("500,000", "99,999,999,999,999") }
+  shape = each(Shape.smooth, :even, :split, :pulled(Pull { along: 9999, depth: 5000 }))
+  for edit row in typed.rows { row.shape = shape }
+  expect band_totals(csv_text(typed, curve_of(typed)), 100)
+    == typed.rows.map(row => (digits_of(row.households), 9_999_999_999_999_999))
+}
+
+test "nothing overflows in the report of one band that's as wide as can be" (shape: Shape) {
+  households = each("1", "3", "9999999999")
+  income = each("0.01", "99999999999999.99")
+  only = Row { from: "0", under: each("", "100,000,000,000,000"), households, income, shape }
+  typed = Sheet { total: households, poverty_line: "99,999,999,999,999", rows: [only] }
+  expect band_totals(csv_text(typed, curve_of(typed)), 1)
+    == [(digits_of(households), digits_of(income))]
 }
 
 // The rest is a slow, plain model. It works on each household's income in cents, poorest first, and
@@ -60,10 +103,6 @@ fn plain_measures(incomes: [Int], line: Int) -> List<Int> {
   ]
 }
 
-fn digits_of(cell: Str) -> Int {
-  cell.replace(".", "").replace("%", "").to_int() else panic("that isn't a figure")
-}
-
 test "a town's true figures are in the file's ranges, and its estimates are its own households'" (
   town: Town,
   shapes: [Shape; 4],
@@ -94,11 +133,4 @@ test "a town's true figures are in the file's ranges, and its estimates are its 
   for at, cells in measured {
     expect digits_of(cells[1]) <= truth[at] <= digits_of(cells[3])
   }
-}
-
-test "the file starts with the title and the summary, and a title can't run as a formula" {
-  typed = Sheet { ..examples.village(), title: "=1+1, or so" }
-  shown = curve_of(typed)
-  expect csv.rows(csv_text(typed, shown), ',')[..2]
-    == [["Title", "'=1+1, or so"], ["Summary", summary(typed, shown)]]
 }
