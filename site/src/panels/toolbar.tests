@@ -17,6 +17,38 @@ test "pasted bands replace the table, and Undo brings it back" {
   expect gini(tab)[0] == "0.4043"
 }
 
+test "pasted bands keep the currency that was typed, and may be written in it" {
+  tab = open_tab("/")
+  enter(tab, "Currency", "WS$")
+  tab.click("Use your bands")
+  tab.type("Cells from a spreadsheet", "WS$0\tWS$100\t2\tWS$50\n100\t\t2\t350")
+  tab.type("Households in the whole survey", "4")
+  tab.type("Poverty line, if there is one", "WS$30")
+  tab.click("Draw the curve")
+  expect tab.value("Currency") == "WS$" and problems(tab) == []
+  expect tab.texts(css("#band h2")) == ["Band 1 WS$0 to under WS$100"]
+
+  // The smooth curve gives band 1's households about 8 and 42, so one of the four is poor.
+  expect tab.is_visible("25.0% under WS$30")
+
+  // The example's title would call her figures made up.
+  expect tab.value("Title") == ""
+}
+
+test "a file that's too large, or isn't text, is refused and leaves the cells alone" {
+  tab = open_tab("/")
+  tab.click("Use your bands")
+  tab.add_file("good.csv", "text/csv", "0,,1,5".bytes)
+  tab.add_file("large.csv", "text/csv", " ".repeat(200_001).bytes)
+  tab.add_file("binary.csv", "text/csv", [0x50, 0x4b, 0xc3, 0x28])
+  refusal = "That isn’t a table of bands in UTF-8 text. Paste its cells instead."
+  for name in ["good.csv", "large.csv", "good.csv", "binary.csv"] {
+    tab.drop_files(css(".drop-zone"), [name])
+    expect tab.is_visible(refusal) == (name != "good.csv")
+    expect tab.value("Cells from a spreadsheet") == "0,,1,5"
+  }
+}
+
 test "a file can give averages" {
   tab = open_tab("/")
   tab.click("Use your bands")

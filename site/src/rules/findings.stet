@@ -1,8 +1,11 @@
 // The figures that a curve gives, each beside the lowest and highest that its survey allows.
-import ./curve { Curve, joined }
+import ./band { Band, fits }
+import ./curve { Curve, all_fit, joined }
 import ./gini { defined_gini, gini_of }
-import ./groups { Cents }
-import ./poverty { fewest_poor, most_poor, poor_among }
+import ./groups { Cents, Group }
+import ./poverty { can_have_poor, fewest_poor, most_poor, poor_among }
+
+part proofs/findings
 
 pub data Finding { lowest: Int, estimate: Int, highest: Int }
 
@@ -45,6 +48,13 @@ pub fn gini_index(shown: Curve) -> Finding {
   }
 }
 
+// Some population that fits the bands has just this many poor.
+pub spec fn is_possible_count(bands: [Band], line: Int, count: Int) -> Bool {
+  any spreads: List<List<Group>> {
+    all_fit(spreads, bands) and poor_among(joined(spreads), line) == count
+  }
+}
+
 pub fn poor_households(shown: Curve, line: Cents) -> Finding {
   claim result.estimate == poor_among(shown.everyone, line)
   claim every other: Curve {
@@ -53,6 +63,11 @@ pub fn poor_households(shown: Curve, line: Cents) -> Finding {
     }
   }
 
+  // The range is no wider than it has to be.
+  claim is_possible_count(shown.survey.bands, line, result.lowest)
+  claim is_possible_count(shown.survey.bands, line, result.highest)
+
+  proof is_an_example([], [], line)
   var lowest = 0, highest = 0
   for at, band in shown.survey.bands {
     invariant every other: Curve {
@@ -61,8 +76,14 @@ pub fn poor_households(shown: Curve, line: Cents) -> Finding {
       }
     }
 
-    lowest += fewest_poor(band, line)
-    highest += most_poor(band, line)
+    invariant is_possible_count(shown.survey.bands[..at], line, lowest)
+    invariant is_possible_count(shown.survey.bands[..at], line, highest)
+
+    (fewest, most) = (fewest_poor(band, line), most_poor(band, line))
+    proof counts_add_up(shown.survey.bands, at, line, lowest, fewest)
+    proof counts_add_up(shown.survey.bands, at, line, highest, most)
+    lowest += fewest
+    highest += most
   }
 
   estimate = shown.everyone.sum(group => if group.earns < line { group.households } else { 0 })

@@ -2,8 +2,15 @@
 import ./band { Band, fits }
 import ./groups { Cents, Count, Group, all_earn_between, headcount, total_income }
 
+part proofs/poverty
+
 pub spec fn poor_among(groups: [Group], line: Int) -> Int {
   groups.sum(group => if group.earns < line { group.households } else { 0 })
+}
+
+// Some households that fit the band have just this many poor.
+pub spec fn can_have_poor(band: Band, line: Int, count: Int) -> Bool {
+  any actual: List<Group> { fits(actual, band) and poor_among(actual, line) == count }
 }
 
 // The fewest are poor when they all sit at the band's floor, and the others exactly on the line.
@@ -13,6 +20,8 @@ pub fn fewest_poor(band: Band, line: Cents) -> Count {
   } by {
     line_limits_income(actual, band.least, band.most, line)
   }
+
+  claim can_have_poor(band, line, result) by { count_is_reached(band, line, result) }
 
   if line <= band.least { return 0 }
   if line > band.most { return band.households }
@@ -27,6 +36,8 @@ pub fn most_poor(band: Band, line: Cents) -> Count {
     line_limits_income(actual, band.least, band.most, line)
   }
 
+  claim can_have_poor(band, line, result) by { count_is_reached(band, line, result) }
+
   if line <= band.least { return 0 }
   if line > band.most { return band.households }
   surplus = band.income - i128(band.households) * (line - 1)
@@ -40,19 +51,4 @@ fn households_to_cover(amount: i128, per_household: Int) -> Count {
   }
 
   if amount <= 0 { 0 } else { Int((amount - 1) / per_household + 1) }
-}
-
-proof fn line_limits_income(groups: [Group], least: Int, most: Int, line: Int) {
-  require all_earn_between(groups, least, most)
-
-  spec poor = poor_among(groups, line)
-  spec others = headcount(groups) - poor
-  claim poor >= 0 and others >= 0
-  claim if line <= least { poor == 0 }
-  claim if line > most { others == 0 }
-  claim poor * least + others * line <= total_income(groups) <= poor * (line - 1) + others * most
-
-  if groups.size > 0 {
-    line_limits_income(groups[..groups.size - 1], least, most, line)
-  }
 }

@@ -66,6 +66,12 @@ expect rows_from("From,To,Homes,Income", false) fails Refusal {
   reason: "There are no bands here yet.",
 }
 
+expect rows_from("0,10,3,15\n10,,2,\"90", false) fails Refusal {
+  reason: "The quotation marks on line 2 don’t match.",
+}
+
+expect rows_from("0,1,1,0\n".repeat(100), false).size == 100
+
 expect rows_from("0,1,1,0\n".repeat(101), false) fails Refusal {
   reason: "There are 101 bands, and the page takes 100.",
 }
