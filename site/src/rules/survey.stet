@@ -1,6 +1,6 @@
 // A published table of bands, and the check that turns it into a survey.
-import ./band { Band }
-import ./groups { Cents, Count, Group, headcount, total_income }
+import ./band { Band, fits }
+import ./groups { Cents, Count, Group, headcount, is_rising, total_income }
 
 // Households that earn at least `from` and less than `under`. The top band may have no ceiling.
 pub data Published { from: Cents, under: Cents?, households: Count, income: Cents }
@@ -116,6 +116,22 @@ fn Published.most(self) -> Int {
 pub spec fn describes(row: Published, band: Band) -> Bool {
   (band.households, band.income, band.least) == (row.households, row.income, row.from)
     and if row.under is some(under) { band.most == under - 1 } else { band.most >= row.income }
+}
+
+// The ranges are claimed of households that fit a survey's bands. Those are just the households
+// that would be published as its rows, so none are lost when an open band is given a ceiling.
+pub proof fn fitting_is_being_tallied(row: Published, band: Band, actual: [Group]) {
+  require describes(row, band), is_rising(actual)
+  require every group in actual { group.households > 0 }
+
+  spec is_within_limits = every group in actual {
+    group.earns >= row.from and if row.under is some(under) { group.earns < under }
+  }
+
+  claim fits(actual, band)
+    == (is_within_limits
+      and headcount(actual) == row.households
+      and total_income(actual) == row.income)
 }
 
 pub fn Survey.of(table: [Published], total: Count) -> Survey? {
