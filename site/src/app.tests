@@ -52,6 +52,7 @@ test "a hundred bands at the largest sizes can be dragged" {
   tab.type("Households in the whole survey", "10,000,000,000")
   tab.type("Poverty line, if there is one", "502,500")
   tab.click("Draw the curve")
+  expect tab.is_disabled("Add a band")
 
   // These incomes are uniform, so the index is a third.
   expect gini(tab) == ["0.3333", "0.3333", "0.3333"] and poor(tab)[0] == "5,025,000,000"

@@ -41,6 +41,29 @@ test "Undo in the middle of a drag ends the drag" {
   expect gini(tab)[0] == "0.3821"
 }
 
+test "Redo in the middle of a drag ends the drag" {
+  tab = open_tab("/")
+  tab.click("Highest Gini")
+  tab.click("Undo")
+  straighten(tab)
+  tab.press("ctrl+shift+z")
+  tab.pointer_up()
+  expect gini(tab)[0] == "0.4170"
+}
+
+test "the close-up moves to a band with households when its own band is removed" {
+  tab = open_tab("/")
+  tab.click("Use your bands")
+  tab.type("Cells from a spreadsheet", "0,10,2,9\n10,20,0,0\n20,30,2,45")
+  tab.type("Households in the whole survey", "4")
+  tab.click("Draw the curve")
+  tab.click("Richer band")
+  enter(tab, "Poverty line (per household)", "1,000")
+  tab.click("Remove band 3")
+  enter(tab, "Survey total (households)", "2")
+  expect tab.texts(css("#band h2")) == ["Band 1 FJ$0 to under FJ$10"]
+}
+
 test "another tab's change shows here, and ends a drag that's under way" {
   (first, second) = (open_tab("/"), open_tab("/"))
   enter(first, "Title", "Ours")

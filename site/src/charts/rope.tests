@@ -78,6 +78,7 @@ test "the keys move a handle" {
   tab.press_in(css(handle), "end")
   expect gini(tab)[0] == "0.4076"
   tab.press("home")
+  tab.press("ctrl+end")  // That one is the browser's.
   expect gini(tab)[0] == "0.3975"
   for name in ["down", "down", "down", "up", "left", "right", "right"] { tab.press(name) }
   expect tab.attribute(css(handle), "aria-valuetext") == "10.0% of the way down, 55.0% along"

@@ -63,7 +63,9 @@ test "a poverty line on a band's limit gives an exact count, and a bad one gives
   tab = open_tab("/")
   enter(tab, "Poverty line (per household)", "20,000")
   expect poor(tab) == ["96,600", "96,600", "96,600"]
+  expect tab.attribute("Poverty line (per household)", "aria-invalid") == "false"
   enter(tab, "Poverty line (per household)", "lots")
+  expect tab.attribute("Poverty line (per household)", "aria-invalid") == "true"
   expect poor(tab) == [] and gini(tab)[0] == "0.4043"
 }
 

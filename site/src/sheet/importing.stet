@@ -57,6 +57,7 @@ expect rows_from("From;To;Homes;Income 2026\r\n0; 1,000;3;1,500;\r\n1,000;;2;9,0
   == two_bands
 
 expect rows_from(`0,"1,000",3,"1,500"`, false) == two_bands[..1]
+expect rows_from(" 0; 1,000; 3; 1,500\n 1,000; ; 2; 9,000", false) == two_bands
 
 expect rows_from("0,1,000,3,1,500", false) fails Refusal {
   reason: "Band 1 has 6 columns, and needs 4.",

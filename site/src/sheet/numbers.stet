@@ -62,6 +62,10 @@ test "text that isn't plainly a number is refused" {
   expect read_amount(typed, "FJ$") is none and read_count(typed) is none
 }
 
+test "a misplaced comma, or a part of a cent, is refused" {
+  expect read_amount(each("1000,000", "1,0000", "1.001"), "") is none
+}
+
 test "10 billion households and 100 trillion of income are read, and no more" {
   expect read_count("10,000,000,000") == 10_000_000_000
   expect read_count("10,000,000,001") is none
