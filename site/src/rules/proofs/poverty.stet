@@ -51,13 +51,13 @@ proof fn count_is_reached(band: Band, line: Cents, poor: Count) {
 
   if line <= band.least or line > band.most {
     even = shared_evenly(band.households, band.income)
-    even_shares_fit(band)
     line_limits_income(even, band.least, band.most, line)
-    is_an_example(even, band, line)
     return
   }
 
   theirs = max(poor * band.least, band.income - others * band.most)
+
+  // The poor form a band of their own under the line, and the others form one that starts on it.
   even_shares_fit(Band { households: poor, income: theirs, least: band.least, most: line - 1 })
   even_shares_fit(Band {
     households: others,
