@@ -17,28 +17,35 @@ It's written in Stet, whose pages are experimental, and has been tried only in C
 
 ## The rules that it keeps
 
-These are proved for every input, of the code in site/src/rules:
+These are proved for every input, of the code in site/src/rules and site/src/sheet/reading.stet:
 
 - The curve passes through the published totals at the end of every band.
 - No household earns less than one before it on the curve, and each earns within its band's limits.
 - Household counts are whole, and add up to the survey total.
-- A table is rejected exactly when it has a contradiction. Every one is listed, and none falsely. They are: two bands that overlap or are out of order, limits that are backwards, an income that a band's limits rule out, counts that miss the survey total, and no income at all. A band that was tallied from real households is never said to earn too much or too little.
-- The Gini index is the one that the area under the curve defines, rounded to four places.
-- No population that gives the same table has an index outside the range, and some population reaches each end of it.
-- The poverty count is the curve's own, and no such population has a count outside its range. The same holds for the income of any number of the poorest households.
+- A table whose numbers can all be read is rejected exactly when it has a contradiction, and is otherwise accepted with those numbers. The contradictions are: two bands that overlap or are out of order, limits that are backwards, an income that a band's limits rule out, counts that miss the survey total, and no income at all. A band that was tallied from real households is never said to earn too much or too little.
+- A rejection always gives a reason. It names by number and marks every band that's in a contradiction, and marks no other. While a number can't be read, it does that for the unreadable bands instead.
+- No table is accepted with more than 100 bands, 10 billion households, or 100 trillion of income in a band.
+- The Gini index is the one that the area under the curve defines, rounded to four places. The poverty count is the curve's own. So are the income shares of the poorest and the richest, rounded to a tenth of a percent.
+- For each of those figures, no population that gives the same table is outside the range, once it's rounded in the same way, and some population reaches each end of it.
+- The households that are listed for the download are the curve's own. They add up to each band's published count and income, and their running totals are right.
 
-These are only tested:
+The proofs start at the numbers that were read from the cells, and stop at the values that go to the views and the file. These are only tested:
 
-- Reading what's typed or pasted, the wording of a rejection, and all that's drawn, shown, saved and exported, including the percentages.
+- Turning what's typed or pasted into numbers, including that a table right at the limits is read, and that pasted bands keep the currency.
+- The wording of a rejection after its bands' numbers.
+- That the right figure is written beside each name, in the table, the summary and the file, and the poverty rate. The file is read back for generated towns and shapes, and compared with a plain model.
+- That the drawn curve is the proved one, which is tried on generated bands and shapes, and all else that's shown, saved or undone.
 - That the curve follows the pointer, and that a smooth curve has the shape described below. Floats propose that shape, and proved integer code then fits it to the band, so a slip there can't break a rule above.
-- That the poverty range is no wider than it has to be, which is compared with every population of a small band.
-- That nothing overflows at the largest sizes. The proofs cover calls that return.
+- That nothing overflows, which is tried on a table that's at every limit at once.
+
+The proofs cover calls that return. Where the compiler can't rule them out, an overflow, an index out of range, a band whose income is outside its limits and a sheet of over 100 bands are checked at run time. They would stop that event or view, and not give a wrong figure.
 
 ## What it assumes
 
 - Every band has income limits. A table of deciles needs its cut-off incomes too.
 - A band includes its lower limit and not its upper, so enter "5,000–9,999" as 5,000 to under 10,000, and "no income" as 0 to under 0.01. A gap between bands means that nobody earns in it.
 - A household is poor if it earns less than the poverty line. Households aren't weighted by size, and the ranges leave out sampling error.
+- In an income share, a household that straddles the cut counts in proportion, as it does on the drawn curve.
 - Incomes are whole cents, and never negative. Numbers are written as 12,500.50. The page takes up to 100 bands, 10 billion households, and 100 trillion of income in a band.
 - A smooth band follows the cut-off exponential that has its average, which is the spread with the most entropy. A drag gives the band one more point to pass through, in place of any earlier one.
 - A smooth band rises in about 200 steps, so in a large band the poverty estimate moves by up to half a percent of its households at a time. The ranges don't depend on the steps.
