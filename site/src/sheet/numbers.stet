@@ -80,3 +80,15 @@ test "a count is read with or without its commas" (count: u32) {
 test "an amount that's shown can be read back" (cents: u32) {
   expect read_amount(money(cents, "FJ$"), "FJ$") == Int(cents)
 }
+
+test "a half that's written with a decimal comma isn't taken for 500" {
+  expect read_amount("0,500", "FJ$") is none and read_count("0,500") is none
+}
+
+test "a sign or a point isn't taken off an amount as its currency" {
+  expect read_amount("-50", "-") is none and read_amount(".50", ".") is none
+}
+
+test "a digit in the currency doesn't run into the amounts that are shown" {
+  expect money(14_000_00, "1") == "14,000"
+}
