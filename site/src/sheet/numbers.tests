@@ -1,0 +1,53 @@
+// Every text of up to `size` of these pieces.
+fn texts_from(pieces: [Str], size: Int) -> List<Text> {
+  var texts: List<Text> = [""]
+  if size == 0 { return texts }
+
+  for rest in texts_from(pieces, size - 1) {
+    for piece in pieces { texts.push("{piece}{rest}") }
+  }
+
+  texts
+}
+
+// A whole number is written in plain digits, which may be padded with zeros, or in thousands.
+fn count_spellings(count: Int) -> List<Text> {
+  List.filled_by(8, width => count.zero_pad(width)) + [count.with_commas()]
+}
+
+fn amount_spellings(cents: Int) -> List<Text> {
+  var endings: List<Text> = [".{(cents % 100).zero_pad(2)}"]
+  if cents % 10 == 0 { endings.push(".{cents % 100 / 10}") }
+  if cents % 100 == 0 { endings += ["", "."] }
+  count_spellings(cents / 100).flat_map(units => endings.map(ending => units + ending))
+}
+
+test "whatever is read as a number is one of the ways to write that number" {
+  for typed in texts_from(["0", "5", ",", ".", "-"], 6) {
+    if read_count(typed) is some(count) { expect count_spellings(count).has(typed) }
+    if read_amount(typed, "") is some(cents) { expect amount_spellings(cents).has(typed) }
+  }
+}
+
+test "no currency changes what a bare number is read as" {
+  texts = texts_from(["5", ",", ".", "-", "−", " "], 3)
+  for currency in texts {
+    for typed in texts {
+      expect read_amount(typed, currency) == read_amount(typed, "")
+    }
+  }
+}
+
+test "in any currency, an amount is shown with just its own digits, and reads back" (cents: u32) {
+  for currency in texts_from(["R", "$", "€", "1", ",", ".", "-", " "], 2) {
+    shown = money(cents, currency)
+    expect shown.bytes.filter(it => it.is_digit())
+      == money(cents, "").bytes.filter(it => it.is_digit())
+    expect read_amount(shown, currency) == Int(cents)
+  }
+}
+
+test "a real currency is shown as it was typed" {
+  currency = each("FJ$", "FJD ", "Rs.", "€", "Vatu ")
+  expect money(50_00, currency) == "{currency}50" and read_amount("{currency}50", currency) == 50_00
+}
