@@ -2,6 +2,7 @@
 import fields
 import icons { Icon }
 import extra/data_table
+import ../sheet/numbers { is_currency }
 import ../sheet/sheet { Cell, max_bands }
 import ../work
 import ./rejection { ProblemList }
@@ -64,6 +65,7 @@ view SurveyFields() {
       "Currency"
       <input
         maxlength="6"
+        aria-invalid={not is_currency(work.typed.currency)}
         value={work.typed.currency}
         on.change={work.change((edit it) => it.currency = value)}
       />

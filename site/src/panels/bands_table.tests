@@ -75,3 +75,11 @@ test "a new band starts where the last one ends" {
   tab.click("Add a band")
   expect tab.value("At least, band 5") == "60,000"
 }
+
+test "a currency that would run into the amounts is marked, and left out" {
+  tab = open_tab("/")
+  expect tab.attribute("Currency", "aria-invalid") == "false"
+  enter(tab, "Currency", "FJ$000")
+  expect tab.attribute("Currency", "aria-invalid") == "true"
+    and tab.is_visible("29.4% under 14,000")
+}

@@ -9,17 +9,17 @@ pub const max_cents = 100_000_000_000_000 * 100
 
 pub fn read_count(typed: Str) -> Count? { read_whole(typed.trim(), max_households) }
 
+// Text that could be taken for a part of the number after it is neither read nor written there.
+pub fn is_currency(text: Str) -> Bool {
+  not text.trim().starts_with(".")
+    and not text.bytes.any(byte => byte.is_digit())
+    and not [",", "-", "−", "–"].any(mark => text.contains(mark))
+}
+
 // Reads an amount such as "12,500.50" or "FJ$ 900".
 pub fn read_amount(typed: Str, currency: Str) -> Cents? {
   text = typed.trim()
-
-  // A digit that's typed as the currency by mistake mustn't be taken off the amounts.
-  bare = if currency.bytes.any(byte => byte.is_digit()) {
-    text
-  } else {
-    text.strip_prefix(currency) else text
-  }
-
+  bare = if is_currency(currency) { text.strip_prefix(currency.trim()) else text } else { text }
   (digits, decimals) = (bare.strip_prefix("$") else bare).trim().cut('.')
   units = try read_whole(digits, max_cents / 100)
   cents = decimals else return units * 100
@@ -28,20 +28,17 @@ pub fn read_amount(typed: Str, currency: Str) -> Cents? {
   if amount <= max_cents { amount } else { none }
 }
 
-// A comma has to mark thousands, so that "1,5" is refused and isn't taken for 15.
+// A comma has to mark thousands, so that "1,5" and "0,500" aren't taken for 15 and 500.
 fn read_whole(text: Str, limit: Int) -> Count? {
-  parts = text.split(',').list()
-  if parts.size > 1 {
-    if not (1 <= parts[0].size <= 3) or parts[1..].any(part => part.size != 3) { return none }
-  }
-
   number = try text.replace(",", "").parse_digits(10)
+  if text.has(',') and text != number.with_commas() { return none }
   if number <= limit { Count.of(number) } else { none }
 }
 
 // Leaves out the cents if there are none.
 pub fn money(cents: Int, currency: Str) -> Text {
-  units = "{currency}{(cents / 100).with_commas()}"
+  symbol = if is_currency(currency) { currency } else { "" }
+  units = "{symbol}{(cents / 100).with_commas()}"
   if cents % 100 == 0 { units } else { "{units}.{(cents % 100).zero_pad(2)}" }
 }
 
