@@ -109,3 +109,7 @@ test "an average may come to 100 trillion, and not a cent more" {
   typed.rows[0].income = "50,000,000,000,000.01"
   expect read(typed) == :rejected([problem([0], "Band 1 has an income of over 100 trillion.")])
 }
+
+test "a count that's whole, but too large, is told the limit" {
+  expect complaints((edit it) => it.total = "10,000,000,001")[0].contains("10 billion")
+}
