@@ -1,4 +1,5 @@
 import ./examples
+import ./sheet { Cell }
 
 fn complaints(change: fn(edit Sheet)) -> List<Text> {
   var typed = examples.five_bands()
@@ -112,4 +113,11 @@ test "an average may come to 100 trillion, and not a cent more" {
 
 test "a count that's whole, but too large, is told the limit" {
   expect complaints((edit it) => it.total = "10,000,000,001")[0].contains("10 billion")
+}
+
+test "any cell that's too large is told its limit" {
+  cell = Cell.all[each(0..Cell.all.size)]
+  limit = if cell == :households { "10 billion" } else { "100 trillion" }
+  too_large = "9".repeat(each(15, 30))
+  expect complaints((edit it) => it.rows[1].set(cell, too_large))[0].contains(limit)
 }
