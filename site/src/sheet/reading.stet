@@ -111,7 +111,8 @@ pub fn read(typed: Sheet) -> Reading {
   }
 
   total = read_count(typed.total) else return :rejected(
-    problems + [problem([], "The survey total needs a whole number of households.")]
+    problems
+      + [problem([], "The survey total needs a whole number of households, from 0 to 10 billion.")]
   )
 
   if not problems.is_empty() { return :rejected(problems) }
@@ -139,7 +140,7 @@ fn read_row(typed: Sheet, row: Row) -> Published {
   from = read_cell(typed, row.from, "lower limit")
   under = if row.under.is_blank() { none } else { some(read_cell(typed, row.under, "upper limit")) }
   households = read_count(row.households)
-    else fail Unreadable { reason: "needs a whole number of households" }
+    else fail Unreadable { reason: "needs a whole number of households, from 0 to 10 billion" }
   amount = read_cell(typed, row.income, "income")
   income = i128(amount) * if row.is_average { households } else { 1 }
   if income > max_cents {

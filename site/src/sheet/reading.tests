@@ -14,12 +14,12 @@ expect complaints((edit it) => it.rows[0].from = " FJ$0.00") == []
 expect complaints((edit it) => it.rows.clear()) == ["There are no bands yet."]
 
 expect complaints((edit it) => it.rows[2].households = "58,100.5")
-  == ["Band 3 needs a whole number of households."]
+  == ["Band 3 needs a whole number of households, from 0 to 10 billion."]
 
 expect complaints((edit it) => it.rows[4].income = " ") == ["Band 5 needs its income."]
 
 expect complaints((edit it) => it.total = "")
-  == ["The survey total needs a whole number of households."]
+  == ["The survey total needs a whole number of households, from 0 to 10 billion."]
 
 expect complaints((edit it) => it.total = "200,001")
   == ["The bands’ households add up to 200,000, but the survey total is 200,001."]
@@ -80,7 +80,10 @@ test "every band that can't be read is named, beside a total that can't be" {
     Problem { bands: [1], message: "Band 2 has “-5” as its lower limit, {advice}" },
     Problem { bands: [2], message: "Band 3 has “lots” as its upper limit, {advice}" },
     Problem { bands: [4], message: "Band 5 needs its lower limit." },
-    Problem { bands: [], message: "The survey total needs a whole number of households." },
+    Problem {
+      bands: [],
+      message: "The survey total needs a whole number of households, from 0 to 10 billion.",
+    },
   ])
 }
 
@@ -98,8 +101,9 @@ test "10 billion households are accepted, and one more is refused even if each b
 
   typed.total = "10,000,000,001"
   typed.rows[1].households = "2"
-  expect read(typed)
-    == :rejected([problem([], "The survey total needs a whole number of households.")])
+  expect read(typed) == :rejected([
+    problem([], "The survey total needs a whole number of households, from 0 to 10 billion."),
+  ])
 }
 
 test "an average may come to 100 trillion, and not a cent more" {
