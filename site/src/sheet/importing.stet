@@ -76,3 +76,15 @@ expect rows_from("0,1,1,0\n".repeat(100), false).size == 100
 expect rows_from("0,1,1,0\n".repeat(101), false) fails Refusal {
   reason: "There are 101 bands, and the page takes 100.",
 }
+
+test "a first band with no count isn't taken for a heading" {
+  expect rows_from("$0,$100,-,$500\n$100,,2,$900", false).size == 2
+}
+
+test "a semicolon in the heading isn't taken for the separator" {
+  expect rows_from("From,Under,Homes,Income (FJ$; yearly)\n0,100,1,50", false).size == 1
+}
+
+test "a space may come before a quoted cell" {
+  expect rows_from(`0, "1,000", 3, "1,500"`, false) == two_bands[..1]
+}
