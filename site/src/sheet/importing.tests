@@ -1,0 +1,47 @@
+data Figures { from: u32, under: u32?, households: u16?, income: u32 }
+type Bands = List<Figures> where 1 <= it.size <= 4
+
+const headings: List<List<Text>> = [
+  [],
+  ["From", "Under", "Homes 2026", "Income 2026"],
+  ["From (2026 FJ$)", "", "Homes, all", "Income (FJ$; yearly)"],
+]
+
+fn written(band: Figures, currency: Str) -> Row {
+  Row {
+    from: "{currency}{Int(band.from).with_commas()}",
+    under: band.under.map(it => "{currency}{Int(it).with_commas()}") else "",
+    households: band.households.map(it => Int(it).with_commas()) else "n/a",
+    income: "{currency}{Int(band.income).with_commas()}",
+  }
+}
+
+fn file_of(lines: [List<Text>], separator: Str, quotes_all: Bool) -> Text {
+  var file = ""
+  for cells in lines {
+    quoted = cells.map(it => if quotes_all or it.has(separator[0]) { "\"{it}\"" } else { "{it}" })
+    file.add("{quoted.join(separator)}\n")
+  }
+
+  file
+}
+
+test "every band comes through, cell for cell, however its table is written" (
+  bands: Bands,
+  quotes_all: Bool,
+) {
+  for currency in ["", "$", "Vatu "] {
+    rows = bands.map(band => written(band, currency))
+    for heading in headings {
+      var lines: List<List<Text>> = [heading]
+      for it in rows { lines.push([it.from, it.under, it.households, it.income]) }
+      for separator in ["\t", ";", "; ", ",", ", "] {
+        expect rows_from(file_of(lines, separator, quotes_all), false) == rows
+      }
+    }
+  }
+}
+
+test "a title over the bands is skipped, even if it ends in a year" {
+  expect rows_from("Fiji 2026\t\t\t\n0\t1,000\t3\t1,500", false) == two_bands[..1]
+}
