@@ -7,9 +7,9 @@ pub data Refusal { reason: Text }
 // This only sorts the cells into rows. The sheet then checks what they say, as if they'd been
 // typed.
 pub fn rows_from(text: Str, is_average: Bool) -> List<Row> {
-  // Pasted cells have more commas than tabs if their numbers are grouped.
-  separator: csv.Separator = if text.has('\t') { '\t' } else if text.has(';') { ';' } else { ',' }
-  var lines = csv.rows(csv.repair(text, separator), separator) catch e {
+  separator = separator_of(text)
+  repaired = csv.repair(text, separator, csv.Leniency { trim_around_quotes: true })
+  var lines = csv.rows(repaired, separator) catch e {
     fail Refusal { reason: "The quotation marks on line {e.line} don’t match." }
   }
 
@@ -40,11 +40,25 @@ pub fn rows_from(text: Str, is_average: Bool) -> List<Row> {
   rows
 }
 
-// A heading may hold a year, but none of its cells begins with a digit, as a count of households
-// does.
-fn is_heading(cells: [Text]) -> Bool {
-  not cells.any(cell => cell.trim().bytes.first() is some(byte) and byte.is_digit())
+// The first of several lines may be a heading, which can hold any mark. `csv.guess_separator` goes
+// by that line, and can then take the commas in pasted numbers for separators.
+fn separator_of(text: Str) -> csv.Separator {
+  lines = text.trim().replace("\r", "\n")
+  bands = lines.cut('\n').1 else text
+  if bands.has('\t') { '\t' } else if bands.has(';') { ';' } else { ',' }
 }
+
+// A heading may hold a year, but none of its cells begins with a digit, as a count does. Nor do its
+// first two end with one, as limits do in any currency, unless it's a lone title. A doubtful line
+// is kept, since the sheet then names it.
+fn is_heading(cells: [Text]) -> Bool {
+  filled = cells.map(cell => cell.trim()).filter(cell => not cell.is_empty())
+  has_count = filled.any(cell => cell[0].is_digit())
+  has_limit = filled.size > 1 and cells[..2].any(ends_in_digit)
+  not has_count and not has_limit
+}
+
+fn ends_in_digit(cell: Text) -> Bool { cell.trim().bytes.last() is some(byte) and byte.is_digit() }
 
 const two_bands = [
   Row { from: "0", under: "1,000", households: "3", income: "1,500" },

@@ -43,5 +43,6 @@ test "every band comes through, cell for cell, however its table is written" (
 }
 
 test "a title over the bands is skipped, even if it ends in a year" {
-  expect rows_from("Fiji 2026\t\t\t\n0\t1,000\t3\t1,500", false) == two_bands[..1]
+  title = each("Fiji 2026\t\t\t", "Fiji, all homes, 2026")
+  expect rows_from("{title}\n0\t1,000\t3\t1,500", false) == two_bands[..1]
 }
