@@ -62,3 +62,10 @@ test "the file follows a drag, and still adds up to the published totals" {
     (12_800, 1_254_400_000_00),
   ]
 }
+
+test "the file is marked as UTF-8, so that a spreadsheet shows its title and currency" {
+  tab = open_tab("/")
+  enter(tab, "Title", "Nadī’s homes, in €")
+  tab.click("Download CSV")
+  expect tab.downloads()[0].body.starts_with("\u{feff}Title,\"Nadī’s homes, in €\"")
+}
