@@ -74,7 +74,8 @@ pub fn csv_text(typed: Sheet, shown: Curve) -> Text {
     ])
   }
 
-  file.take_text()
+  // Without this mark, Excel doesn't read the file as UTF-8.
+  "\u{feff}{file.take_text()}"
 }
 
 fn plain(number: Str) -> Text { number.replace(",", "") }
