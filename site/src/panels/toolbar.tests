@@ -102,3 +102,20 @@ test "an example only replaces typed figures if that's confirmed" {
 
   expect tab.is_focused(css("#bands"))
 }
+
+test "pasted bands only replace typed figures if that's confirmed" {
+  tab = open_tab("/")
+  enter(tab, "Average income, band 1", "7,000")
+  tab.click("Use your bands")
+  tab.type("Cells from a spreadsheet", "0,,2,50")
+  tab.type("Households in the whole survey", "2")
+  tab.click("Draw the curve")
+  expect tab.is_visible("Replace your table?")
+
+  // Declining keeps both the table and what was pasted.
+  tab.press("escape")
+  expect open_tab("/").value("Average income, band 1") == "7,000"
+  tab.click("Draw the curve")
+  tab.click("Replace")
+  expect tab.value("Average income, band 1") == "25"
+}
