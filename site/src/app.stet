@@ -9,7 +9,13 @@ import ./panels/overview { Overview }
 import ./panels/rejection { Rejection }
 import ./panels/results { Method, Results }
 import ./panels/toolbar { Toolbar }
+import ./sheet/examples
 import ./work
+
+// Undo doesn't outlast a reload, so her own figures are only replaced once she has agreed.
+claim before work.open(_) {
+  examples.has_own_figures returned false or dialog.confirm returned true
+}
 
 type Action = undo | redo
 
