@@ -1,6 +1,7 @@
 // The page's state: the sheet, any drag that's under way, and all that follows from them.
 import storage
 import extra/undo { History }
+import widgets/dialog
 import widgets/toasts
 import ./charts/plot { Point }
 import ./rules/band { Band }
@@ -46,6 +47,14 @@ pub fn change(make_change: fn(edit Sheet)) {
 
   @history.record(@typed)
   @saved.set(next)
+}
+
+// It's true at once if the table has nothing of her own to lose.
+pub fn ask_to_replace() -> Bool {
+  if not examples.has_own_figures(@typed) { return true }
+
+  detail = "Undo can bring it back, but only until this page is closed or reloaded."
+  await dialog.confirm("Replace your table?", detail: detail, accept: "Replace")
 }
 
 pub fn open(another: Sheet) {

@@ -34,6 +34,7 @@ pub view ImportDialog(on.close) {
       return
     }
 
+    if not await work.ask_to_replace() { return }
     work.open(Sheet {
       currency: work.typed.currency,
       total: @total,
@@ -41,11 +42,11 @@ pub view ImportDialog(on.close) {
       rows,
     })
 
-    on.close()
+    await on.close()
   }
 
   <dialog.AlertDialog aria-label="Use your own bands" on.close={on.close()}>
-    <form on.submit={submit()}>
+    <form on.submit={await submit()}>
       <h2>"Use your own bands"</h2>
       <uploads.DropZone class="stack" on.files={if value.first() is some(file) { load(file) }}>
         <label>

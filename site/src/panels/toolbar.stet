@@ -1,21 +1,14 @@
 import icons { Icon }
-import widgets/dialog
 import widgets/menus { Menu, MenuItem }
 import ../sheet/examples
 import ../sheet/sheet { Sheet }
 import ../work
 import ./import_dialog { ImportDialog }
 
-// Undo doesn't outlast a reload, so a look at an example could lose figures that were typed by
-// hand.
 action show_example(example: Sheet) {
   skip if running
 
-  if examples.has_own_figures(work.typed) {
-    detail = "Undo can bring it back, but only until this page is closed or reloaded."
-    if not await dialog.confirm("Replace your table?", detail: detail, accept: "Replace") { return }
-  }
-
+  if not await work.ask_to_replace() { return }
   work.open(example)
   if example == examples.blank() { Window.focus("bands") }
 }

@@ -25,6 +25,7 @@ test "pasted bands keep the currency that was typed, and may be written in it" {
   tab.type("Households in the whole survey", "4")
   tab.type("Poverty line, if there is one", "WS$30")
   tab.click("Draw the curve")
+  tab.click("Replace")
   expect tab.value("Currency") == "WS$" and problems(tab) == []
   expect tab.texts(css("#band h2")) == ["Band 1 WS$0 to under WS$100"]
 
