@@ -1,5 +1,5 @@
 // What she has typed, but not yet entered, is never lost without a word.
-import test_tabs { css, open_tab }
+import test_tabs { BrowserTab, css, open_tab }
 
 with test_tabs
 
@@ -22,4 +22,55 @@ test "the browser asks before a reload loses a title that's being typed" {
   tab.type("Title", "Mine")
   tab.reload()
   expect tab.browser_messages() == ["Leave site?"]
+}
+
+// The labels of the text fields that can be used now, which the screen gives as `<Label: "text">`.
+fn field_labels(tab: BrowserTab) -> List<Text> {
+  labels = tab.screen().split('<').list()[1..].map(field => "{field.cut_text(": \"").0}")
+  expect labels.size >= 3
+  labels
+}
+
+test "in any field of the sheet, the browser asks about typing just until it's saved" {
+  set_time_limit(120s)
+  tab = open_tab("/")
+  tab.click("Examples")
+  tab.click("A blank table")
+  for at, label in field_labels(tab) {
+    tab.type(label, "7")
+    tab.reload()
+    expect tab.browser_messages().size == at + 1
+
+    tab.type(label, "8")
+    tab.press(if at % 2 == 0 { "enter" } else { "tab" })
+    tab.reload()
+    expect tab.browser_messages().size == at + 1 and tab.value(label) == "8"
+  }
+}
+
+test "any field of the import outlasts Escape, and is asked about before a reload" {
+  tab = open_tab("/")
+  tab.click("Use your bands")
+  for at, label in field_labels(tab) {
+    tab.type(label, "7")
+    tab.press("escape")
+    tab.click("Use your bands")
+    expect tab.value(label) == "7"
+
+    tab.reload()
+    expect tab.browser_messages().size == at + 1
+    tab.click("Use your bands")
+  }
+}
+
+test "an import that has been drawn leaves nothing to ask about" {
+  tab = open_tab("/")
+  tab.click("Use your bands")
+  tab.type(cells, "0,10,1,5")
+  tab.type("Households in the whole survey", "2")
+  tab.click("Draw the curve")
+  tab.click("Go to the table")
+  expect tab.is_focused(css("#bands"))
+  tab.reload()
+  expect tab.browser_messages() == []
 }
