@@ -1,5 +1,5 @@
 // What she has typed, but not yet entered, is never lost without a word.
-import test_tabs { BrowserTab, css, open_tab }
+import test_tabs { css, open_tab }
 
 with test_tabs
 
@@ -24,9 +24,9 @@ test "the browser asks before a reload loses a title that's being typed" {
   expect tab.browser_messages() == ["Leave site?"]
 }
 
-// The labels of the text fields that can be used now, which the screen gives as `<Label: "text">`.
-fn field_labels(tab: BrowserTab) -> List<Text> {
-  labels = tab.screen().split('<').list()[1..].map(field => "{field.cut_text(": \"").0}")
+// A screen gives each field as `<Label: "text">`.
+fn field_labels(screen: Str) -> List<Text> {
+  labels = screen.split('<').list()[1..].map(field => "{field.cut_text(": \"").0}")
   expect labels.size >= 3
   labels
 }
@@ -36,7 +36,7 @@ test "in any field of the sheet, the browser asks about typing just until it's s
   tab = open_tab("/")
   tab.click("Examples")
   tab.click("A blank table")
-  for at, label in field_labels(tab) {
+  for at, label in field_labels(tab.screen()) {
     tab.type(label, "7")
     tab.reload()
     expect tab.browser_messages().size == at + 1
@@ -51,7 +51,7 @@ test "in any field of the sheet, the browser asks about typing just until it's s
 test "any field of the import outlasts Escape, and is asked about before a reload" {
   tab = open_tab("/")
   tab.click("Use your bands")
-  for at, label in field_labels(tab) {
+  for at, label in field_labels(tab.screen().cut_text("[Cancel]").0) {
     tab.type(label, "7")
     tab.press("escape")
     tab.click("Use your bands")

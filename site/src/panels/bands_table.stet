@@ -1,6 +1,7 @@
 // The published figures, in fields that can be edited.
 import fields
 import icons { Icon }
+import router
 import extra/data_table
 import ../sheet/numbers { is_currency }
 import ../sheet/sheet { Cell, max_bands }
@@ -18,7 +19,23 @@ pub view BandsTable() {
     + [data_table.actions_column("Remove")]
   live table = data_table.table(@lines, line => "{line.at}", @columns, is_paged: false)
 
-  <section class="panel" id="bands" tabindex="-1">
+  // A field is only saved by Enter, or once the focus has left it.
+  var is_typing = false
+
+  task guard_typing {
+    run while @is_typing
+
+    await router.ask_before_leaving("Leave without saving this field?")
+  }
+
+  <section
+    class="panel"
+    id="bands"
+    tabindex="-1"
+    on.input={@is_typing = true}
+    on.change={@is_typing = false}
+    on.focusout={@is_typing = false}
+  >
     <header>
       <h2>"The published bands"</h2>
     </header>

@@ -1,4 +1,5 @@
 // Starts a new sheet from pasted cells or a file.
+import router
 import uploads
 import widgets/dialog
 import ../sheet/importing { rows_from }
@@ -8,11 +9,18 @@ import ../work
 // A hundred bands take a small part of this.
 const max_file_bytes = 200_000
 
+data Entry { cells: Text = "", total: Text = "", poverty_line: Text = "", is_average: Bool = false }
+
+// It outlasts the dialog, so that a stray Escape loses nothing.
+var entry = Entry {}
+
+task guard_entry {
+  run while @entry != Entry {}
+
+  await router.ask_before_leaving("Leave without drawing your bands?")
+}
+
 pub view ImportDialog(on.close) {
-  var cells = ""
-  var total = ""
-  var poverty_line = ""
-  var is_average = false
   var refusal = ""
 
   action load(file: File) {
@@ -25,11 +33,11 @@ pub view ImportDialog(on.close) {
       ""
     }
 
-    @cells = text else @cells
+    @entry.cells = text else @entry.cells
   }
 
   fn submit() {
-    rows = rows_from(@cells, @is_average) catch e {
+    rows = rows_from(@entry.cells, @entry.is_average) catch e {
       @refusal = e.reason
       return
     }
@@ -37,12 +45,18 @@ pub view ImportDialog(on.close) {
     if not await work.ask_to_replace() { return }
     work.open(Sheet {
       currency: work.typed.currency,
-      total: @total,
-      poverty_line: @poverty_line,
+      total: @entry.total,
+      poverty_line: @entry.poverty_line,
       rows,
     })
 
+    @entry = Entry {}
     await on.close()
+  }
+
+  fn cancel() {
+    @entry = Entry {}
+    on.close()
   }
 
   <dialog.AlertDialog aria-label="Use your own bands" on.close={on.close()}>
@@ -56,7 +70,7 @@ pub view ImportDialog(on.close) {
             rows="6"
             autofocus
             placeholder="0, 10000, 300, 1950000\n10000, , 700, 16800000"
-            value={edit @cells}
+            value={edit @entry.cells}
           ></textarea>
           <small>
             "A line for each band, with four columns: at least, under, households, income."
@@ -71,18 +85,18 @@ pub view ImportDialog(on.close) {
         </uploads.FileButton>
       </uploads.DropZone>
       <label>
-        <input type="checkbox" checked={edit @is_average}/>
+        <input type="checkbox" checked={edit @entry.is_average}/>
         "The incomes are averages, and not totals"
       </label>
       <label>
-        "Households in the whole survey" <input required inputmode="numeric" value={edit @total}/>
+        "Households in the whole survey" <input required inputmode="numeric" value={edit @entry.total}/>
       </label>
       <label>
-        "Poverty line, if there is one" <input inputmode="decimal" value={edit @poverty_line}/>
+        "Poverty line, if there is one" <input inputmode="decimal" value={edit @entry.poverty_line}/>
       </label>
       if not @refusal.is_empty() { <p class="danger" role="alert">{@refusal}</p> }
       <footer>
-        <button type="button" on.click={on.close()}>"Cancel"</button>
+        <button type="button" on.click={cancel()}>"Cancel"</button>
         <button class="primary">"Draw the curve"</button>
       </footer>
     </form>
