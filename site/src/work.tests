@@ -82,3 +82,10 @@ test "the page works if what's saved is damaged, and if nothing can be saved" {
   tab.click("Lowest Gini")
   expect gini(tab)[0] == "0.3821"
 }
+
+// A test can't kill its browser, so this looks in the one area that outlasts that.
+test "the sheet is saved where a crash can't undo it" {
+  tab = open_tab("/")
+  enter(tab, "Title", "Mine")
+  expect tab.stored(:unsent, "sheet") is some(text) and text.contains("Mine")
+}
