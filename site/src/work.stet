@@ -15,12 +15,15 @@ import ./sheet/sheet { Sheet }
 // from the curve the pointer took hold of it.
 pub data Drag { at: Int, pointer: Int, offset: Point, shape: Shape }
 
-live saved = storage.slot("sheet", examples.five_bands(), on.outside_change: forget_history())
+// Only `:unsent` outlasts a crash. Earlier releases saved in `:local`, which is read until there's
+// a newer sheet.
+live earlier = storage.slot("sheet", examples.five_bands())
+live saved = storage.slot("sheet", Sheet {}, area: :unsent, on.outside_change: forget_history())
 pub var history = History<Sheet>.new(max_steps: 200)
 pub var drag: Drag? = none
 var chosen_band: Int? = none
 
-pub live typed = @saved.value
+pub live typed = @saved.found else @earlier.value
 live verdict = read(@typed)
 pub live poverty_line = @typed.amount(@typed.poverty_line)
 

@@ -77,6 +77,7 @@ test "another tab's change shows here, and ends a drag that's under way" {
 test "the page works if what's saved is damaged, and if nothing can be saved" {
   tab = open_tab("/")
   tab.store(:local, "sheet", `{"rows": 7}`)
+  tab.store(:unsent, "sheet", `{"rows": 7}`)
   tab.reload()
   tab.set_storage_full(true)
   tab.click("Lowest Gini")
@@ -88,4 +89,13 @@ test "the sheet is saved where a crash can't undo it" {
   tab = open_tab("/")
   enter(tab, "Title", "Mine")
   expect tab.stored(:unsent, "sheet") is some(text) and text.contains("Mine")
+}
+
+test "a sheet that an earlier release saved is opened, and can be changed" {
+  tab = open_tab("/")
+  tab.store(:local, "sheet", `{"title": "Old", "total": "2", "rows": [{"from": "0"}]}`)
+  tab.reload()
+  enter(tab, "Households, band 1", "2")
+  tab.reload()
+  expect tab.value("Title") == "Old" and tab.value("Households, band 1") == "2"
 }
