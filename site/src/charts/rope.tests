@@ -124,3 +124,10 @@ test "a press on a band's curve brings that band into the close-up" {
   tab.pointer_up()
   expect tab.texts(css("#band h2")) == ["Band 3 FJ$20,000 to under FJ$35,000"]
 }
+
+test "with Shift, a key moves a handle by less than a pixel of the close-up" {
+  tab = open_tab("/")
+  tab.press_in(css(handle), "home")
+  for name in ["shift+down", "shift+left"] { tab.press(name) }
+  expect tab.attribute(css(handle), "aria-valuetext") == "0.2% of the way down, 49.8% along"
+}
