@@ -131,3 +131,30 @@ test "with Shift, a key moves a handle by less than a pixel of the close-up" {
   for name in ["shift+down", "shift+left"] { tab.press(name) }
   expect tab.attribute(css(handle), "aria-valuetext") == "0.2% of the way down, 49.8% along"
 }
+
+// Presses one of two keys for as long as that brings the handle nearer.
+fn steer(tab: BrowserTab, moved: Str, axis: Str, goal: F64, less: Str, more: Str) {
+  for modifier in ["", "shift+"] {
+    loop {
+      gap = goal - number(tab, moved, axis)
+      tab.press("{modifier}{if gap < 0.0 { less } else { more }}")
+      if (goal - number(tab, moved, axis)).abs() >= gap.abs() { break }
+    }
+  }
+}
+
+test "wherever a drag leaves the handle, the keys can bring it to within a pixel" {
+  set_time_limit(120s)
+  tab = open_tab("/")
+  moved = "#close-up .handle"
+  tab.point_at(css("#close-up"), 331.0, 98.0)
+  tab.pointer_down()
+  tab.point_at(css("#close-up"), each(123.0, 320.0, 490.0), each(45.0, 150.0))
+  tab.pointer_up()
+  (x, y) = (number(tab, moved, "cx"), number(tab, moved, "cy"))
+
+  tab.press_in(css(moved), "home")
+  steer(tab, moved, "cx", x, "left", "right")
+  steer(tab, moved, "cy", y, "up", "down")
+  expect number(tab, moved, "cx").is_near(x, 1.0) and number(tab, moved, "cy").is_near(y, 1.0)
+}
