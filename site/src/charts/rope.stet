@@ -7,6 +7,7 @@ import ./plot { Piece, Point, points_text }
 // How near the curve a press has to be to take hold of it.
 const reach = 30.0
 const key_step = whole / 20
+const fine_key_step = whole / 500  // That's under a pixel of the close-up.
 
 // `children` are drawn behind the curve.
 pub view RopeChart(
@@ -90,11 +91,12 @@ view Handle(piece: Piece, chosen: Shape, size: F64) {
   fn press(event: KeyEvent) {
     if event.ctrl or event.alt or event.meta { return }
 
+    step = if event.shift { fine_key_step } else { key_step }
     next: Shape = match event.key {
-      "ArrowUp" => chosen.nudged(piece.band, 0, -key_step)
-      "ArrowDown" => chosen.nudged(piece.band, 0, key_step)
-      "ArrowLeft" => chosen.nudged(piece.band, -key_step, 0)
-      "ArrowRight" => chosen.nudged(piece.band, key_step, 0)
+      "ArrowUp" => chosen.nudged(piece.band, 0, -step)
+      "ArrowDown" => chosen.nudged(piece.band, 0, step)
+      "ArrowLeft" => chosen.nudged(piece.band, -step, 0)
+      "ArrowRight" => chosen.nudged(piece.band, step, 0)
       "Home" => :even
       "End" => :split
       else => return
