@@ -62,7 +62,7 @@ pub fn Piece.room(self) -> List<Point> { @trace(@band.split()) + @trace(@band.ev
 pub fn Piece.nearest(self, to: Point) -> Point {
   line = @line()
   candidates = List.filled_by(line.size - 1, at => nearest_between(line[at], line[at + 1], to))
-  candidates.min_by(point => point.distance_to(to)) else @start
+  candidates.min_by(point => point.distance_to(to)) else panic("a piece has households")
 }
 
 pub fn Piece.distance_to(self, point: Point) -> F64 { @nearest(point).distance_to(point) }

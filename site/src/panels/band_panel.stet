@@ -62,8 +62,8 @@ fn hint(band: Band) -> Text {
     return "This band’s figures leave its curve no room to move."
   }
 
-  line =
-    work.poverty_line else return "Drag the curve, or tab to its handle and use the arrow keys, with Shift for small steps."
+  line = work.poverty_line
+    else return "Drag the curve, or tab to its handle and use the arrow keys, with Shift for small steps."
   (fewest, most) = (fewest_poor(band, line), most_poor(band, line))
   if most == 0 {
     return "Nobody in this band is poor, so its shape doesn’t move the poverty count."

@@ -1,5 +1,5 @@
 import test_tabs { css, open_tab }
-import ../pages { gini, number, points, poor }
+import ../pages { enter, gini, number, points, poor }
 
 with test_tabs
 
@@ -50,4 +50,12 @@ test "the close-up's room has its corner where a drag splits the band" {
   tab.point_at(css("#close-up"), 341.0, 175.0)
   tab.pointer_up()
   expect gini(tab)[0] == "0.4076" and tab.attribute("Split", "aria-pressed") == "true"
+}
+
+test "the close-up gives way when its own band can't be read, and then comes back" {
+  tab = open_tab("/")
+  enter(tab, "At least, band 2", "lots")
+  expect tab.count(css("#band")) == 0
+  tab.click("Undo")
+  expect tab.texts(css("#band h2")) == ["Band 2 FJ$10,000 to under FJ$20,000"]
 }

@@ -129,7 +129,7 @@ fn judge(typed: Sheet, table: [Published], total: Count) -> Reading {
 
 // Such as "FJ$10,000 to under FJ$20,000".
 pub fn limits_text(typed: Sheet, at: Int) -> Text {
-  row = read_row(typed, typed.rows[at]) catch _ { return "" }
+  row = read_row(typed, typed.rows[at]) catch _ { panic("only a band that was read has limits") }
   under = row.under else return "{typed.money(row.from)} and over"
   "{typed.money(row.from)} to under {typed.money(under)}"
 }
