@@ -9,11 +9,19 @@ It's written in Stet, whose pages are experimental, and has been tried only in C
     stet prove          # proves the claims
     stet release        # writes the site to site/dist
 
+## Open questions
+
+- **Should the ranges allow for rounding in the published figures?** They're taken as exact. So the true figure may lie a little outside a range, and an average of 9.60 that's printed as 10 is rejected from a band that ends at 10. The page could ask how the table was rounded, and widen its ranges.
+- **Should bands in the wrong order be sorted without asking?** They're rejected until **Sort by income** is pressed, with a sentence for each pair, which is 4,950 for 100 bands in reverse.
+- **Should the page keep more than one table?** It keeps one, and asks before replacing typed figures. It doesn't ask about a curve that was dragged on an example, which only Undo brings back.
+
 ## Using it
 
 1. Press **Use your bands** to paste cells or open a CSV file, or type in the table. Each band has two income limits, a count of households, and its total or average income. The top band may have no ceiling. The examples' figures are made up.
-2. Drag the curve, on the main chart or in the close-up. Escape gives up a drag. With the keyboard, tab to a handle and use the arrows, Home and End. Ctrl+Z undoes.
+2. Drag the curve, on the main chart or in the close-up. Escape gives up a drag. With the keyboard, tab to a handle and use the arrows (with Shift for small steps), Home and End. Ctrl+Z undoes.
 3. Copy the summary, or download the results with the households behind them.
+
+A field is saved by Enter or by leaving it, and the browser asks before a reload would lose what's being typed. Escape closes the import and keeps what's in it, and Cancel clears it.
 
 ## The rules that it keeps
 
@@ -22,20 +30,22 @@ These are proved for every input, of the code in site/src/rules and site/src/she
 - The curve passes through the published totals at the end of every band.
 - No household earns less than one before it on the curve, and each earns within its band's limits.
 - Household counts are whole, and add up to the survey total.
-- A table whose numbers can all be read is rejected exactly when it has a contradiction, and is otherwise accepted with those numbers. The contradictions are: two bands that overlap or are out of order, limits that are backwards, an income that a band's limits rule out, counts that miss the survey total, and no income at all. A band that was tallied from real households is never said to earn too much or too little.
+- A table whose numbers can all be read is rejected exactly when it has a contradiction, and is otherwise accepted with those numbers. The contradictions are: two bands that overlap or are out of order, limits that are backwards, an income that a band's limits rule out, counts that miss the survey total, and no income at all. A band that was tallied to the cent from real households is never said to earn too much or too little.
 - A rejection always gives a reason. It names by number and marks every band that's in a contradiction, and marks no other. While a number can't be read, it does that for the unreadable bands instead.
 - No table is accepted with more than 100 bands, 10 billion households, or 100 trillion of income in a band.
 - The Gini index is the one that the area under the curve defines, rounded to four places. The poverty count is the curve's own. So are the income shares of the poorest and the richest, rounded to a tenth of a percent.
 - For each of those figures, no population that gives the same table is outside the range, once it's rounded in the same way, and some population reaches each end of it.
 - The households that are listed for the download are the curve's own. They add up to each band's published count and income, and their running totals are right.
 
-The proofs start at the numbers that were read from the cells, and stop at the values that go to the views and the file. These are only tested:
+It's also proved, in site/src/app.stet, that an example or an import is only opened after a yes, or after a check has found no typed figures. That the check finds them is only tested.
+
+The other proofs start at the numbers that were read from the cells, and stop at the values that go to the views and the file. These are only tested:
 
 - Turning what's typed or pasted into numbers, including that a table right at the limits is read, and that pasted bands keep the currency.
 - The wording of a rejection after its bands' numbers.
 - That the right figure is written beside each name, in the table, the summary and the file, and the poverty rate. The file is read back for generated towns and shapes, and compared with a plain model.
 - That the drawn curve is the proved one, which is tried on generated bands and shapes, and all else that's shown, saved or undone.
-- That the curve follows the pointer, and that a smooth curve has the shape described below. Floats propose that shape, and proved integer code then fits it to the band, so a slip there can't break a rule above.
+- That the curve follows the pointer, the keys and the buttons such as **Highest Gini**, and that a smooth curve has the shape described below. Floats propose that shape, and proved integer code then fits it to the band, so a slip there can't break a rule above.
 - That nothing overflows, which is tried on a table that's at every limit at once.
 
 The proofs cover calls that return. Where the compiler can't rule them out, an overflow, an index out of range, a band whose income is outside its limits and a sheet of over 100 bands are checked at run time. They would stop that event or view, and not give a wrong figure.
@@ -44,9 +54,10 @@ The proofs cover calls that return. Where the compiler can't rule them out, an o
 
 - Every band has income limits. A table of deciles needs its cut-off incomes too.
 - A band includes its lower limit and not its upper, so enter "5,000–9,999" as 5,000 to under 10,000, and "no income" as 0 to under 0.01. A gap between bands means that nobody earns in it.
+- An import's first line is skipped if it's plainly a heading. A doubtful one, such as one with "2026 homes", becomes an unreadable Band 1 to remove.
 - A household is poor if it earns less than the poverty line. Households aren't weighted by size, and the ranges leave out sampling error.
 - In an income share, a household that straddles the cut counts in proportion, as it does on the drawn curve.
-- Incomes are whole cents, and never negative. Numbers are written as 12,500.50. The page takes up to 100 bands, 10 billion households, and 100 trillion of income in a band.
+- Incomes are whole cents, and never negative. Numbers are written as 12,500.50, so "1,500" is never one and a half. A currency with a digit, a dash, a comma or a leading point is ignored. The page takes up to 100 bands, 10 billion households, and 100 trillion of income in a band.
 - A smooth band follows the cut-off exponential that has its average, which is the spread with the most entropy. A drag gives the band one more point to pass through, in place of any earlier one.
 - A smooth band rises in about 200 steps, so in a large band the poverty estimate moves by up to half a percent of its households at a time. The ranges don't depend on the steps.
 
