@@ -89,10 +89,12 @@ pub view ImportDialog(on.close) {
         "The incomes are averages, and not totals"
       </label>
       <label>
-        "Households in the whole survey" <input required inputmode="numeric" value={edit @entry.total}/>
+        "Households in the whole survey"
+        <input required inputmode="numeric" value={edit @entry.total}/>
       </label>
       <label>
-        "Poverty line, if there is one" <input inputmode="decimal" value={edit @entry.poverty_line}/>
+        "Poverty line, if there is one"
+        <input inputmode="decimal" value={edit @entry.poverty_line}/>
       </label>
       if not @refusal.is_empty() { <p class="danger" role="alert">{@refusal}</p> }
       <footer>
