@@ -9,12 +9,6 @@ It's written in Stet, whose pages are experimental, and has been tried only in C
     stet prove          # proves the claims
     stet release        # writes the site to site/dist
 
-## Open questions
-
-- **Should the ranges allow for rounding in the published figures?** They're taken as exact. So the true figure may lie a little outside a range, and an average of 9.60 that's printed as 10 is rejected from a band that ends at 10. The page could ask how the table was rounded, and widen its ranges.
-- **Should bands in the wrong order be sorted without asking?** They're rejected until **Sort by income** is pressed, with a sentence for each pair, which is 4,950 for 100 bands in reverse.
-- **Should the page keep more than one table?** It keeps one, and asks before replacing typed figures. It doesn't ask about a curve that was dragged on an example, which only Undo brings back.
-
 ## Using it
 
 1. Press **Use your bands** to paste cells or open a CSV file, or type in the table. Each band has two income limits, a count of households, and its total or average income. The top band may have no ceiling. The examples' figures are made up.
@@ -22,6 +16,15 @@ It's written in Stet, whose pages are experimental, and has been tried only in C
 3. Copy the summary, or download the results with the households behind them.
 
 A field is saved by Enter or by leaving it, and the browser asks before a reload would lose what's being typed. Escape closes the import and keeps what's in it, and Cancel clears it.
+
+## Blank limits
+
+- A blank first "At least" means 0, and a blank last "Under" means no ceiling. Between two bands, a limit on one side serves for both. If both are blank, the cut-off is unknown: nobody in the earlier band earns more than anybody in the later one, though they may earn the same.
+- The ranges and the shaded room cover every population that gives the table, wherever its unknown cut-offs lie.
+- **Where a cut-off is unknown, the highest Gini is a safe bound,** which may be a little above the true one. **Highest Gini** comes within 0.0001 of it if the survey's average income is 100 or more. Every other end of a range is reached by some population.
+- Your estimate assumes a value for each unknown cut-off, on which households of either band may sit. It starts at the geometric mean of the two bands' averages, to the nearest cent that the table allows. It never changes a range, or gets a table rejected.
+- **Highest Gini** moves the assumed cut-offs, **Lowest Gini** has no need to, and **All smooth** puts them back.
+- When any "At least" is blank, **Sort by income** goes by the averages.
 
 ## The rules that it keeps
 
@@ -52,7 +55,8 @@ The proofs cover calls that return. Where the compiler can't rule them out, an o
 
 ## What it assumes
 
-- Every band has income limits. A table of deciles needs its cut-off incomes too.
+- Published figures are taken as exact. If they were rounded, the truth may lie a little outside a range.
+- Bands go poorest first, and are sorted only when you ask. The page keeps one table, and doesn't ask before it replaces an example that was only dragged.
 - A band includes its lower limit and not its upper, so enter "5,000–9,999" as 5,000 to under 10,000, and "no income" as 0 to under 0.01. A gap between bands means that nobody earns in it.
 - An import's first line is skipped if it's plainly a heading. A doubtful one, such as one with "2026 homes", becomes an unreadable Band 1 to remove.
 - A household is poor if it earns less than the poverty line. Households aren't weighted by size, and the ranges leave out sampling error.
