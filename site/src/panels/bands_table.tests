@@ -54,7 +54,10 @@ test "a band can be removed, typed in again and sorted into its place" {
   enter(tab, "Households, band 5", "32500")
   expect problems(tab) == ["Band 5 needs its income."]
   enter(tab, "Average income, band 5", "44700")
-  expect problems(tab)[0].ends_with("are out of order.")
+
+  // Band 4's "Under" is blank, so it takes the new band's "At least".
+  expect problems(tab)[0]
+    == "Band 4 (FJ$60,000 to under FJ$35,000) has to end above where it starts."
   tab.click("Sort by income")
   expect gini(tab) == ["0.4043", "0.3821", "0.4170"]
 }

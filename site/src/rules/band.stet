@@ -15,6 +15,14 @@ pub spec fn fits(groups: [Group], band: Band) -> Bool {
     and is_rising(groups)
 }
 
+// The two may overlap, but neither reaches past the other's average.
+pub spec fn precedes(poorer: Band, richer: Band) -> Bool {
+  poorer.least <= richer.least
+    and poorer.most <= richer.most
+    and poorer.income <= poorer.households * richer.least
+    and richer.income >= richer.households * poorer.most
+}
+
 // The most unequal sharing. Every household is at one of the limits, but for one that takes what's
 // left over.
 pub fn Band.split(self) -> List<Group> {

@@ -26,6 +26,19 @@ pub spec fn is_rising(groups: [Group]) -> Bool {
   }
 }
 
+// Nobody in an earlier band earns more than anybody in a later one.
+pub spec fn are_in_order(spreads: [List<Group>]) -> Bool {
+  every later in 0..spreads.size {
+    every earlier in 0..later { earn_no_more(spreads[earlier], spreads[later]) }
+  }
+}
+
+pub spec fn earn_no_more(poorer: [Group], richer: [Group]) -> Bool {
+  every low in poorer {
+    every high in richer { low.earns <= high.earns }
+  }
+}
+
 pub spec fn all_earn_between(groups: [Group], least: Int, most: Int) -> Bool {
   every group in groups { least <= group.earns <= most }
 }

@@ -35,3 +35,12 @@ pub fn village() -> Survey {
   ]
   Survey.of(table, 7) else panic("these bands agree")
 }
+
+// A table with no limits, from each band's households and income.
+pub fn unlimited(figures: [(Int, Int)]) -> List<Published> {
+  figures.map(((households, income)) => Published { from: none, under: none, households, income })
+}
+
+pub fn survey_of(table: [Published]) -> Survey {
+  Survey.of(table, table.sum(row => row.households)) else panic("these bands should agree")
+}

@@ -1,6 +1,9 @@
 // Turns a sheet into a survey, or into sentences that say why it isn't one.
 import ../rules/groups { Cents, Count }
-import ../rules/survey { Contradiction, Published, Survey, contradictions, describes, is_true_of }
+import ../rules/survey {
+  Contradiction, Published, Survey, contradictions, describes, highest_start, is_true_of,
+  lower_limit, lowest_end, upper_limit,
+}
 import ./numbers { max_cents, read_count }
 import ./sheet { Row, Sheet }
 
@@ -8,6 +11,8 @@ import ./sheet { Row, Sheet }
 pub data Problem { bands: List<Int>, message: Text }
 
 pub type Reading = accepted(Survey) | rejected(List<Problem>)
+
+const unknown_limit = "an unknown cut-off"
 
 type Unreadable { reason: Text }
 
@@ -25,7 +30,7 @@ spec fn stated_band(typed: Sheet, row: Row) -> Published? {
 spec fn bands_at_fault(found: Contradiction) -> [Int] {
   match found {
     :backwards(at) | :too_little(at) | :too_much(at) => [at]
-    :clash(earlier, later) => [earlier, later]
+    :clash(earlier, later) | :no_cut_off(earlier, later) => [earlier, later]
     :wrong_total | :no_income => []
   }
 }
@@ -68,8 +73,7 @@ spec fn names_the_contradictions(problems: [Problem], table: [Published], total:
 spec fn is_verdict_on(verdict: Reading, table: [Published], total: Int) -> Bool {
   match verdict {
     :accepted(accepted) => accepted.households == total
-      and accepted.bands.size == table.size
-      and (every at, row in table { describes(row, accepted.bands[at]) })
+      and describes(table, accepted.bands)
       and (every found: Contradiction { not is_true_of(found, table, total) })
     :rejected(problems) => names_the_contradictions(problems, table, total)
   }
@@ -129,9 +133,18 @@ fn judge(typed: Sheet, table: [Published], total: Count) -> Reading {
 
 // Such as "FJ$10,000 to under FJ$20,000".
 pub fn limits_text(typed: Sheet, at: Int) -> Text {
-  row = read_row(typed, typed.rows[at]) catch _ { panic("only a band that was read has limits") }
-  under = row.under else return "{typed.money(row.from)} and over"
-  "{typed.money(row.from)} to under {typed.money(under)}"
+  table = typed.rows.map(row => read_row(typed, row)) catch _ {
+    panic("only a table that was read has limits")
+  }
+
+  limits_between(typed, table, at, unknown_limit, unknown_limit)
+}
+
+// `start` and `end` stand for any unknown cut-offs.
+fn limits_between(typed: Sheet, table: [Published], at: Int, start: Str, end: Str) -> Text {
+  from = lower_limit(table, at).map(it => typed.money(it)) else "{start}"
+  if upper_limit(table, at) is some(under) { return "{from} to under {typed.money(under)}" }
+  if at + 1 == table.size { "{from} and over" } else { "{from} to {end}" }
 }
 
 fn read_row(typed: Sheet, row: Row) -> Published {
@@ -162,22 +175,30 @@ fn explain(found: Contradiction, typed: Sheet, table: [Published], total: Count)
   claim names(result, bands_at_fault(found))
 
   match found {
-    :backwards(at) => problem([at], "{name(typed, at)} has to end above where it starts.")
+    :backwards(at) => problem([at], "{name(typed, table, at)} has to end above where it starts.")
     :too_little(at) => problem(
       [at],
-      "{name(typed, at)} {earnings(typed, table[at], :down)}, which is too little for it.",
+      "{name(typed, table, at)} {earnings(typed, table[at], :down)}, which is too little for it.",
     )
     :too_much(at) => problem(
       [at],
-      "{name(typed, at)} {earnings(typed, table[at], :up)}, which is too much for it.",
+      "{name(typed, table, at)} {earnings(typed, table[at], :up)}, which is too much for it.",
     )
     :clash(earlier, later) => {
-      is_swapped = table[later].ends_by(table[earlier].from)
-      fault = if is_swapped { "are out of order" } else { "overlap" }
-      first = name(typed, earlier)
-      message = "{first} and {name(typed, later)} {fault}."
-      prove appears_at(message, " and Band {later + 1} ", first.size)
-      problem([earlier, later], message)
+      is_swapped = upper_limit(table, later) is some(under)
+        and lower_limit(table, earlier) is some(from)
+        and under <= from
+      blame_both(
+        typed,
+        table,
+        earlier,
+        later,
+        if is_swapped { "are out of order" } else { "overlap" },
+      )
+    }
+    :no_cut_off(earlier, later) => {
+      fault = "are out of order: {reach_text(typed, table, earlier)}, and {start_text(typed, table, later)}"
+      blame_both(typed, table, earlier, later, fault)
     }
     :wrong_total => {
       counted = table.sum(row => row.households).with_commas()
@@ -190,7 +211,35 @@ fn explain(found: Contradiction, typed: Sheet, table: [Published], total: Count)
   }
 }
 
-fn name(typed: Sheet, at: Int) -> Text { "Band {at + 1} ({limits_text(typed, at)})" }
+fn blame_both(typed: Sheet, table: [Published], earlier: Size, later: Size, fault: Str) -> Problem {
+  claim names(result, [earlier, later])
+
+  first = name(typed, table, earlier)
+  message = "{first} and {name(typed, table, later)} {fault}."
+  prove appears_at(message, " and Band {later + 1} ", first.size)
+  problem([earlier, later], message)
+}
+
+fn name(typed: Sheet, table: [Published], at: Int) -> Text {
+  if lower_limit(table, at) is none and upper_limit(table, at) is none { return "Band {at + 1}" }
+  "Band {at + 1} ({limits_between(typed, table, at, unknown_limit, unknown_limit)})"
+}
+
+// These two say whether it's a band's limit or its income that leaves no room for a cut-off.
+fn reach_text(typed: Sheet, table: [Published], at: Int) -> Text {
+  end = lowest_end(table, at)
+  if lower_limit(table, at) == end { return "the first starts at {typed.money(end)}" }
+  "someone in the first earns at least {typed.money(end)}"
+}
+
+fn start_text(typed: Sheet, table: [Published], at: Int) -> Text {
+  start = highest_start(table, at)
+  if upper_limit(table, at) is some(under) and under - 1 == start {
+    return "the second is under {typed.money(under)}"
+  }
+
+  "someone in the second earns at most {typed.money(start)}"
+}
 
 // The average is rounded away from the band, so that it never looks as if it were inside.
 fn earnings(typed: Sheet, row: Published, rounding: Round) -> Text {
