@@ -31,9 +31,11 @@ pub live shapes = List.filled_by(@typed.rows.size, at => {
   if @drag is some(held) and held.at == at { held.shape } else { @typed.rows[at].shape }
 })
 
+pub live placings = @typed.rows.map(row => row.cut_off)
+
 // It's none while the table is rejected.
 pub live shown: Curve? = match @verdict {
-  :accepted(survey) => Curve.shaped(survey, @shapes)
+  :accepted(survey) => Curve.shaped(survey, @shapes, @placings)
   :rejected(_) => none
 }
 

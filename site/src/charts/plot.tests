@@ -1,4 +1,4 @@
-import ../rules/households { Small, incomes }
+import ../rules/households { Small, incomes, unmoved }
 import ../rules/survey { Published, Survey }
 
 const frame = Frame { left: 10.0, top: 20.0, width: 300.0, height: 200.0 }
@@ -12,7 +12,7 @@ fn tallied(extras: [List<Small>; 4], shapes: [Shape]) -> Curve? {
     income: extras[at].sum(extra => 50 * at + extra),
   })
 
-  Curve.shaped(try Survey.of(table, table.sum(row => row.households)), shapes)
+  Curve.shaped(try Survey.of(table, table.sum(row => row.households)), shapes, unmoved(4))
 }
 
 // Whether this is where the poorest `rank` of these households belong in the frame.

@@ -1,19 +1,23 @@
-// A whole Lorenz curve. Its type asks only that each band's households fit that band, so a claim
-// about every Curve covers every population that the survey could have come from.
+// A whole Lorenz curve. Its type asks only that each band's households fit that band, in order,
+// so a claim about every Curve covers every population that the survey could have come from.
 import ./band { Band, fits }
-import ./groups { Group, headcount, is_rising, lies_under, lorenz, total_income }
+import ./cut_offs { Placing, assumed_bands, narrows }
+import ./groups { Group, are_in_order, headcount, is_rising, lies_under, lorenz, total_income }
 import ./shape { Shape }
 import ./survey { Survey }
 
 part proofs/curve
 
-// `spreads` has the households of each band, and `everyone` has them all in one list.
+// `spreads` has the households of each band, and `everyone` has them all in one list. `assumed`
+// has the bands between the cut-offs that they were shaped in, which no range may depend on.
 pub type Curve {
   pub readonly survey: Survey,
+  pub readonly assumed: List<Band>,
   pub readonly spreads: List<List<Group>>,
   pub readonly everyone: List<Group>,
 }
   claim all_fit(@spreads, @survey.bands) and @everyone == joined(@spreads)
+  claim are_in_order(@spreads)
 
 // The page's three rules about curves follow from the claim above.
 pub proof fn keeps_the_rules(curve: Curve) {
@@ -39,7 +43,7 @@ pub proof fn keeps_the_rules(curve: Curve) {
   }
 
   totals_add_up(curve.spreads, bands)
-  rises_across_bands(curve.spreads, bands)
+  rises_across_bands(curve.spreads)
 }
 
 pub spec fn all_fit(spreads: [List<Group>], bands: [Band]) -> Bool {
@@ -51,11 +55,15 @@ pub spec fn joined(spreads: [List<Group>]) -> [Group] {
   joined(spreads[..spreads.size - 1]) + last
 }
 
-pub fn Curve.shaped(survey: Survey, shapes: [Shape]) -> Curve {
+pub fn Curve.shaped(survey: Survey, shapes: [Shape], placings: [Placing]) -> Curve {
   require shapes.size == survey.bands.size
   claim result.survey == survey
 
-  Curve.of(survey, List.filled_by(shapes.size, at => shapes[at].spread(survey.bands[at])))
+  // Every household keeps within the cut-offs that are shown as assumed.
+  claim all_fit(result.spreads, result.assumed) and narrows(result.assumed, survey.bands)
+
+  assumed = assumed_bands(survey, placings)
+  Curve.of(survey, assumed, List.filled_by(shapes.size, at => shapes[at].spread(assumed[at])))
 }
 
 pub fn Curve.most_equal(survey: Survey) -> Curve {
@@ -75,7 +83,7 @@ pub fn Curve.most_equal(survey: Survey) -> Curve {
     joins_under(other.spreads, spreads)
   }
 
-  Curve.of(survey, spreads)
+  Curve.of(survey, survey.bands, spreads)
 }
 
 pub fn Curve.most_unequal(survey: Survey) -> Curve {
@@ -95,15 +103,15 @@ pub fn Curve.most_unequal(survey: Survey) -> Curve {
     joins_under(spreads, other.spreads)
   }
 
-  Curve.of(survey, spreads)
+  Curve.of(survey, survey.bands, spreads)
 }
 
-fn Curve.of(survey: Survey, take spreads: List<List<Group>>) -> Curve {
-  proved require all_fit(spreads, survey.bands)
-  claim result.survey == survey and result.spreads == old spreads
+fn Curve.of(survey: Survey, assumed: [Band], take spreads: List<List<Group>>) -> Curve {
+  proved require all_fit(spreads, survey.bands), are_in_order(spreads)
+  claim result.survey == survey and result.assumed == assumed and result.spreads == old spreads
 
   var everyone = List<Group>()
   for spread in spreads { everyone.extend(spread) }
 
-  Curve { survey, spreads, everyone }
+  Curve { survey, assumed, spreads, everyone }
 }

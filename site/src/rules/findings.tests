@@ -1,8 +1,8 @@
 import ./band { Band }
-import ./households { village }
+import ./households { unmoved, village }
 
 // Its households earn 0, 4, 9, 14, 14, 20 and 50.
-fn mixed() -> Curve { Curve.shaped(village(), [:split, :even, :split]) }
+fn mixed() -> Curve { Curve.shaped(village(), [:split, :even, :split], unmoved(3)) }
 
 // The gaps between all pairs add up to 328, 374 and 382, and 7 households times 111 is 777.
 expect gini_index(mixed()) == Finding { lowest: 4221, estimate: 4813, highest: 4916 }

@@ -1,5 +1,6 @@
 // Helpers for the tests of the rules.
 import ./band { Band }
+import ./cut_offs { Placing }
 import ./groups { Group }
 import ./survey { Published, Survey }
 
@@ -44,3 +45,5 @@ pub fn unlimited(figures: [(Int, Int)]) -> List<Published> {
 pub fn survey_of(table: [Published]) -> Survey {
   Survey.of(table, table.sum(row => row.households)) else panic("these bands should agree")
 }
+
+pub fn unmoved(bands: Size) -> List<Placing> { List.filled(bands, Placing.start) }

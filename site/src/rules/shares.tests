@@ -1,8 +1,8 @@
-import ./households { village }
+import ./households { unmoved, village }
 
 // Its households earn 0, 4, 9, 14, 14, 35 and 35, or 111 in all. The extremes are 4, 4, 5, 14, 14,
 // 35, 35 and 0, 4, 9, 10, 18, 20, 50.
-fn mixed() -> Curve { Curve.shaped(village(), [:split, :even, :even]) }
+fn mixed() -> Curve { Curve.shaped(village(), [:split, :even, :even], unmoved(3)) }
 
 // Half is 3.5 households, who hold 13 + 5 or 13 + 7.
 expect share_of_poorest(mixed(), 5) == Finding { lowest: 162, estimate: 180, highest: 180 }

@@ -6,7 +6,7 @@ import ./sheet { Row }
 
 fn curve_of(typed: Sheet) -> Curve {
   :accepted(survey) = read(typed) else panic("this table should be accepted")
-  Curve.shaped(survey, typed.rows.map(row => row.shape))
+  Curve.shaped(survey, typed.rows.map(row => row.shape), typed.rows.map(row => row.cut_off))
 }
 
 fn digits_of(cell: Str) -> Int {

@@ -1,6 +1,7 @@
 // The statistician's work, as she typed it. It's kept as text so that a mistake can be shown and
 // mended where it stands.
 import json { Json }
+import ../rules/cut_offs { Placing }
 import ../rules/groups { Cents }
 import ../rules/shape { Shape }
 import ./numbers { money, read_amount, read_count }
@@ -8,7 +9,8 @@ import ./numbers { money, read_amount, read_count }
 // That's enough for a table of percentiles.
 pub const max_bands = 100
 
-// `income` is the whole band's, or each household's if `is_average`.
+// `income` is the whole band's, or each household's if `is_average`. `cut_off` is about the one
+// between this band and the next.
 pub data Row {
   from: Text = "",
   under: Text = "",
@@ -16,6 +18,7 @@ pub data Row {
   income: Text = "",
   is_average: Bool = false,
   shape: Shape = :smooth,
+  cut_off: Placing = :start,
 }
 
 pub Row is Json

@@ -27,20 +27,20 @@ proof fn passes_through(spreads: [List<Group>], bands: [Band], pin: Int) {
   groups.curves_join(joined(spreads[..last]), spreads[last], rank)
 }
 
-proof fn rises_across_bands(spreads: [List<Group>], bands: [Band]) {
-  require all_fit(spreads, bands)
-  require every later in 0..bands.size {
-    every earlier in 0..later { bands[earlier].most < bands[later].least }
-  }
-
+pub proof fn rises_across_bands(spreads: [List<Group>]) {
+  require are_in_order(spreads), every spread in spreads { is_rising(spread) }
   claim is_rising(joined(spreads))
-  claim if bands.last() is some(top) {
-    every group in joined(spreads) { group.earns <= top.most }
-  }
 
-  if bands.size > 0 {
-    rises_across_bands(spreads[..bands.size - 1], bands[..bands.size - 1])
-  }
+  last = spreads.last() else return
+  rises_across_bands(spreads[..spreads.size - 1])
+  all_earn_no_more(spreads[..spreads.size - 1], last)
+}
+
+pub proof fn all_earn_no_more(spreads: [List<Group>], richer: [Group]) {
+  require every spread in spreads { groups.earn_no_more(spread, richer) }
+  claim groups.earn_no_more(joined(spreads), richer)
+
+  if spreads.size > 0 { all_earn_no_more(spreads[..spreads.size - 1], richer) }
 }
 
 proof fn joins_under(lower: [List<Group>], upper: [List<Group>]) {
