@@ -2,7 +2,9 @@
 // so a claim about every Curve covers every population that the survey could have come from.
 import ./band { Band, fits }
 import ./cut_offs { Placing, assumed_bands, narrows }
-import ./groups { Group, are_in_order, headcount, is_rising, lies_under, lorenz, total_income }
+import ./groups {
+  Count, Group, are_in_order, headcount, is_rising, lies_under, lorenz, total_income,
+}
 import ./shape { Shape }
 import ./survey { Survey }
 
@@ -84,6 +86,41 @@ pub fn Curve.most_equal(survey: Survey) -> Curve {
   }
 
   Curve.of(survey, survey.bands, spreads)
+}
+
+// Two neighbors can't both have all the room at an unknown cut-off, so no one curve is the lowest
+// everywhere. This one is the lowest on both sides of the household that comes after `rank`.
+pub fn Curve.lowest_at(survey: Survey, rank: Count) -> Curve {
+  claim result.survey == survey
+  claim every other: Curve {
+    if other.survey == survey { is_lower_at(result.everyone, other.everyone, rank) }
+  }
+
+  (bands, at) = (survey.bands, band_after(survey.bands, rank))
+  spreads =
+    List.filled_by(bands.size, it => if it == at { bands[it].split() } else { bands[it].even() })
+  Curve.of(survey, bands, spreads)
+}
+
+pub spec fn is_lower_at(lower: [Group], upper: [Group], rank: Int) -> Bool {
+  headcount(lower) == headcount(upper)
+    and total_income(lower) == total_income(upper)
+    and lorenz(lower, rank) <= lorenz(upper, rank)
+    and lorenz(lower, rank + 1) <= lorenz(upper, rank + 1)
+}
+
+// The band of the household that comes after `rank`. It's past the last band if there's none.
+fn band_after(bands: [Band], rank: Count) -> Size {
+  claim result <= bands.size and bands[..result].sum(it => it.households) <= rank
+  claim if result < bands.size { rank < bands[..result + 1].sum(it => it.households) }
+
+  var households = 0
+  for at, band in bands {
+    households += band.households
+    if rank < households { return at }
+  }
+
+  bands.size
 }
 
 pub fn Curve.most_unequal(survey: Survey) -> Curve {

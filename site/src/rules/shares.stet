@@ -1,8 +1,9 @@
 // The share of all income that the poorest or the richest households hold, worked out exactly and
 // rounded once. A share is counted in thousandths, so 157 stands for 15.7%.
-import ./curve { Curve }
+import ./curve { Curve, is_lower_at }
 import ./findings { Finding }
-import ./groups { Group, headcount, income_of_poorest, lies_under, lorenz, total_income }
+import ./groups { Group, headcount, income_of_poorest, lorenz, total_income }
+import ./survey { Survey }
 
 pub type Tenths = Int where 0 <= it <= 10
 
@@ -46,7 +47,7 @@ pub fn share_of_poorest(shown: Curve, tenths: Tenths) -> Finding {
     }
   }
 
-  (equal, unequal) = (Curve.most_equal(shown.survey), Curve.most_unequal(shown.survey))
+  (equal, unequal) = (Curve.most_equal(shown.survey), poorest_at(shown.survey, tenths))
   prove every other: Curve {
     if other.survey == shown.survey {
       poorest_share(unequal.everyone, tenths)
@@ -79,7 +80,7 @@ pub fn share_of_richest(shown: Curve, tenths: Tenths) -> Finding {
     }
   }
 
-  (equal, unequal) = (Curve.most_equal(shown.survey), Curve.most_unequal(shown.survey))
+  (equal, unequal) = (Curve.most_equal(shown.survey), poorest_at(shown.survey, 10 - tenths))
   prove every other: Curve {
     if other.survey == shown.survey {
       richest_share(equal.everyone, tenths)
@@ -87,8 +88,8 @@ pub fn share_of_richest(shown: Curve, tenths: Tenths) -> Finding {
         <= richest_share(unequal.everyone, tenths)
     }
   } by {
-    lower_curve_favors_the_rich(other.everyone, equal.everyone, tenths)
-    lower_curve_favors_the_rich(unequal.everyone, other.everyone, tenths)
+    lower_curve_favors_the_rich(other.everyone, equal.everyone, 10 - tenths)
+    lower_curve_favors_the_rich(unequal.everyone, other.everyone, 10 - tenths)
   }
 
   Finding {
@@ -96,6 +97,11 @@ pub fn share_of_richest(shown: Curve, tenths: Tenths) -> Finding {
     estimate: share_between(shown.everyone, 10 - tenths, 10),
     highest: share_between(unequal.everyone, 10 - tenths, 10),
   }
+}
+
+// The population whose poorest tenths hold the least.
+fn poorest_at(survey: Survey, tenths: Tenths) -> Curve {
+  Curve.lowest_at(survey, survey.households * tenths / 10)
 }
 
 pub fn thousandths(part: i128, all: i128) -> Int {
@@ -121,10 +127,9 @@ fn held_below(groups: [Group], tenths: Tenths) -> i128 {
 }
 
 proof fn lower_curve_favors_the_rich(lower: [Group], upper: [Group], tenths: Tenths) {
-  require lies_under(lower, upper)
+  require is_lower_at(lower, upper, headcount(lower) * tenths / 10)
   claim poorest_share(lower, tenths) <= poorest_share(upper, tenths)
-  claim richest_share(lower, tenths) >= richest_share(upper, tenths)
+  claim richest_share(lower, 10 - tenths) >= richest_share(upper, 10 - tenths)
 
   prove held_by_poorest(lower, tenths) <= held_by_poorest(upper, tenths)
-  prove held_by_poorest(lower, 10 - tenths) <= held_by_poorest(upper, 10 - tenths)
 }
