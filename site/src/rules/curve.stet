@@ -124,6 +124,7 @@ fn band_after(bands: [Band], rank: Count) -> Size {
 }
 
 pub fn Curve.most_unequal(survey: Survey) -> Curve {
+  proved require every at in 0..survey.bands.size { not survey.is_unknown_after(at) }
   claim result.survey == survey
   claim every other: Curve {
     if other.survey == survey { lies_under(result.everyone, other.everyone) }

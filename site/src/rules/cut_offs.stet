@@ -4,10 +4,11 @@ import ./band { Band }
 import ./bisection { bisect }
 import ./groups { Cents }
 import ./survey { Survey }
+import ./trade_off { most_unequal_cut_offs }
 
 // Where she wants the cut-off above a band, if it's unknown. It's only a wish, which is followed as
 // far as the table allows, so none is impossible for any table.
-pub type Placing = start | moved(to: Cents)
+pub type Placing = start | most_unequal | moved(to: Cents)
 pub Placing is Json
 
 // The bands have the same figures between limits that are no wider, and none ends above the start
@@ -26,11 +27,18 @@ pub fn assumed_bands(survey: Survey, placings: [Placing]) -> List<Band> {
   require placings.size == survey.bands.size
   claim narrows(result, survey.bands)
 
+  unequal: List<Int> = if placings.has(:most_unequal) { most_unequal_cut_offs(survey) } else { [] }
   var assumed = List<Band>()
   for at, band in survey.bands {
     least = max(band.least, assumed.last()?.most else 0)
     most = if survey.is_unknown_after(at) {
-      wished(survey, at, placings[at]).clamp(max(least, survey.bands[at + 1].least), band.most)
+      wished = match placings[at] {
+        :start => starting_value(survey, at)
+        :most_unequal => unequal[at]
+        :moved(to) => to
+      }
+
+      wished.clamp(max(least, survey.bands[at + 1].least), band.most)
     } else {
       band.most
     }
@@ -39,13 +47,6 @@ pub fn assumed_bands(survey: Survey, placings: [Placing]) -> List<Band> {
   }
 
   assumed
-}
-
-fn wished(survey: Survey, at: Size, placing: Placing) -> Int {
-  match placing {
-    :start => starting_value(survey, at)
-    :moved(to) => to
-  }
 }
 
 // The geometric mean of the averages on either side, to the nearest cent. It looks past an empty

@@ -2,8 +2,10 @@
 import ./band { Band, fits }
 import ./curve { Curve, all_fit, joined }
 import ./gini { defined_gini, gini_of }
+import ./gini_bound { gini_bound }
 import ./groups { Cents, Group }
 import ./poverty { can_have_poor, fewest_poor, most_poor, poor_among }
+import ./survey { Survey }
 
 part proofs/findings
 
@@ -24,28 +26,42 @@ pub fn gini_index(shown: Curve) -> Finding {
     other.survey == shown.survey and defined_gini(other.everyone) == result.lowest
   }
 
-  claim any other: Curve {
-    other.survey == shown.survey and defined_gini(other.everyone) == result.highest
+  // Where a cut-off is unknown, the highest may be a little above any population's.
+  claim if every at in 0..shown.survey.bands.size { not shown.survey.is_unknown_after(at) } {
+    any other: Curve {
+      other.survey == shown.survey and defined_gini(other.everyone) == result.highest
+    }
   }
 
-  (equal, unequal) = (Curve.most_equal(shown.survey), Curve.most_unequal(shown.survey))
+  equal = Curve.most_equal(shown.survey)
   prove every other: Curve {
-    if other.survey == shown.survey {
-      defined_gini(equal.everyone) <= defined_gini(other.everyone) <= defined_gini(unequal.everyone)
-    }
+    if other.survey == shown.survey { defined_gini(equal.everyone) <= defined_gini(other.everyone) }
   } by {
     // The other curve is under the most equal one.
     gini.lower_curve_is_more_unequal(other.everyone, equal.everyone)
-
-    // It's also over the most unequal one.
-    gini.lower_curve_is_more_unequal(unequal.everyone, other.everyone)
   }
 
   Finding {
     lowest: gini_of(equal.everyone),
     estimate: gini_of(shown.everyone),
-    highest: gini_of(unequal.everyone),
+    highest: highest_gini(shown.survey),
   }
+}
+
+fn highest_gini(survey: Survey) -> Int {
+  if not survey.unknown_cut_offs().is_empty() { return gini_bound(survey) }
+
+  unequal = Curve.most_unequal(survey)
+  prove every other: Curve {
+    if other.survey == survey {
+      defined_gini(other.everyone) <= defined_gini(unequal.everyone)
+    }
+  } by {
+    // The other curve is over the most unequal one.
+    gini.lower_curve_is_more_unequal(unequal.everyone, other.everyone)
+  }
+
+  gini_of(unequal.everyone)
 }
 
 // Some population that fits the bands has just this many poor.

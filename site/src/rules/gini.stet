@@ -37,6 +37,11 @@ pub fn gini_of(groups: [Group]) -> Int {
 
   square = households * income
   if square == 0 { return 0 }
+  gini_from_area(area, square)
+}
+
+// `area` is twice that under a curve, and `square` is its households times its income.
+pub fn gini_from_area(area: i128, square: i128) -> Int {
   Int(gini_scale - (gini_scale * area + (square - 1) / 2) / square)
 }
 

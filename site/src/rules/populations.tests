@@ -2,7 +2,7 @@
 // as each household's income, and shares no code with the rules.
 import random
 import ./curve { Curve }
-import ./findings { Finding, poor_households }
+import ./findings { Finding, gini_index, poor_households }
 import ./shares { share_of_poorest, share_of_richest }
 import ./survey { Published, Survey }
 
@@ -113,4 +113,21 @@ test "the ranges of poverty and of the shares are those of every population" (se
   tenths = Int(seed % 11)
   expect_range(share_of_poorest(shown, tenths), all.map(it => share(it, 0, tenths)))
   expect_range(share_of_richest(shown, tenths), all.map(it => share(it, 10 - tenths, 10)))
+}
+
+fn gini(incomes: [Int]) -> Int {
+  gaps = incomes.sum(one => incomes.sum(other => (one - other).abs()))
+  nearest(10_000 * gaps, 2 * incomes.size * incomes.sum())
+}
+
+// Half a cent on every cut-off moves the index by no more than half a cent over the average income.
+test "the Gini's range covers every population, and is over by half a cent's worth at most" (
+  seed: u32,
+) {
+  table = small_table(seed)
+  survey = accepted(table) else return
+  (found, indexes) = (gini_index(Curve.most_equal(survey)), populations(table).map(it => gini(it)))
+  highest = indexes.max() else panic("an accepted table has a population")
+  expect indexes.min() == found.lowest
+  expect highest <= found.highest <= highest + 5000 * survey.households / survey.income
 }

@@ -67,6 +67,13 @@ pub fn Survey.is_unknown_after(self, at: Int) -> Bool {
   0 <= at < @bands.size - 1 and @bands[at + 1].least <= @bands[at].most
 }
 
+// The bands that have an unknown cut-off after them.
+pub fn Survey.unknown_cut_offs(self) -> List<Int> {
+  claim every at: Int { result.has(at) == @is_unknown_after(at) }
+
+  List.filled_by(@bands.size, at => Int(at)).filter(at => @is_unknown_after(at))
+}
+
 // What each contradiction means.
 pub spec fn is_true_of(found: Contradiction, table: [Published], total: Int) -> Bool {
   match found {
