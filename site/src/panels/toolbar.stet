@@ -39,6 +39,7 @@ pub view Toolbar() {
       view label() { "Examples" <Icon name={icons.chevron_down}/> }
       <MenuItem on.click={show_example(examples.five_bands())}>"Five wide bands"</MenuItem>
       <MenuItem on.click={show_example(examples.ten_bands())}>"The same in ten bands"</MenuItem>
+      <MenuItem on.click={show_example(examples.deciles())}>"Deciles with no cut-offs"</MenuItem>
       <MenuItem on.click={show_example(examples.village())}>"A village of 14 households"</MenuItem>
       <MenuItem on.click={show_example(examples.misprinted())}>"A table with misprints"</MenuItem>
       <MenuItem on.click={show_example(examples.blank())}>"A blank table"</MenuItem>

@@ -36,6 +36,19 @@ pub fn ten_bands() -> Sheet {
   }
 }
 
+// Each tenth of the households has its average, and no limits.
+pub fn deciles() -> Sheet {
+  averages = [
+    "5,400", "9,800", "12,700", "15,600", "18,800", "22,800", "27,500", "33,700", "44,500",
+    "80,000",
+  ]
+  Sheet {
+    ..five_bands(),
+    title: "Fiji in deciles (made-up figures)",
+    rows: averages.map(income => Row { households: "20,000", income, is_average: true }),
+  }
+}
+
 // It's small enough that each household can be seen.
 pub fn village() -> Sheet {
   Sheet {
@@ -59,10 +72,14 @@ pub fn misprinted() -> Sheet {
 pub fn blank() -> Sheet { Sheet { rows: [Row { from: "0" }] } }
 
 // Whether a sheet holds anything that picking an example wouldn't bring back, apart from its
-// shapes.
+// shapes and its assumed cut-offs.
 pub fn has_own_figures(typed: Sheet) -> Bool {
-  unshaped = Sheet { ..typed, rows: typed.rows.map(it => Row { ..it, shape: :smooth }) }
-  not [five_bands(), ten_bands(), village(), misprinted(), blank()].has(unshaped)
+  unshaped = Sheet {
+    ..typed,
+    rows: typed.rows.map(it => Row { ..it, shape: :smooth, cut_off: :start }),
+  }
+
+  not [five_bands(), ten_bands(), deciles(), village(), misprinted(), blank()].has(unshaped)
 }
 
 fn row(from: Str, under: Str, households: Str, income: Str) -> Row {

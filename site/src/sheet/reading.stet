@@ -18,7 +18,7 @@ type Unreadable { reason: Text }
 
 // The band that a row's cells give, or none if one of them can't be read.
 spec fn stated_band(typed: Sheet, row: Row) -> Published? {
-  from = try typed.amount(row.from)
+  from = if row.from.is_blank() { none } else { some(try typed.amount(row.from)) }
   under = if row.under.is_blank() { none } else { some(try typed.amount(row.under)) }
   households = try read_count(row.households)
   amount = try typed.amount(row.income)
@@ -150,7 +150,7 @@ fn limits_between(typed: Sheet, table: [Published], at: Int, start: Str, end: St
 fn read_row(typed: Sheet, row: Row) -> Published {
   claim if succeeds { stated_band(typed, row) == result } else { stated_band(typed, row) is none }
 
-  from = read_cell(typed, row.from, "lower limit")
+  from = if row.from.is_blank() { none } else { some(read_cell(typed, row.from, "lower limit")) }
   under = if row.under.is_blank() { none } else { some(read_cell(typed, row.under, "upper limit")) }
   households = read_count(row.households)
     else fail Unreadable { reason: "needs a whole number of households, from 0 to 10 billion" }

@@ -74,12 +74,12 @@ test "every band that can't be read is named, beside a total that can't be" {
   var typed = Sheet { ..examples.five_bands(), total: "all" }
   typed.rows[1].from = "-5"
   typed.rows[2].under = "lots"
-  typed.rows[4].from = ""
+  typed.rows[4].income = ""
   advice = "which should be an amount like 12,500.50, from 0 to 100 trillion."
   expect read(typed) == :rejected([
     Problem { bands: [1], message: "Band 2 has “-5” as its lower limit, {advice}" },
     Problem { bands: [2], message: "Band 3 has “lots” as its upper limit, {advice}" },
-    Problem { bands: [4], message: "Band 5 needs its lower limit." },
+    Problem { bands: [4], message: "Band 5 needs its income." },
     Problem {
       bands: [],
       message: "The survey total needs a whole number of households, from 0 to 10 billion.",
@@ -124,4 +124,41 @@ test "any cell that's too large is told its limit" {
   limit = if cell == :households { "10 billion" } else { "100 trillion" }
   too_large = "9".repeat(each(15, 30))
   expect complaints((edit it) => it.rows[1].set(cell, too_large))[0].contains(limit)
+}
+
+test "clearing one side of every limit changes nothing" {
+  var typed = examples.five_bands()
+  cell = each(Cell.from, :under)
+  for edit row in typed.rows { row.set(cell, " ") }
+  expect read(typed) == read(examples.five_bands())
+}
+
+// A sheet with no limits, from each band's households and total.
+pub fn without_limits(total: Str, figures: [(Str, Str)]) -> Sheet {
+  Sheet { total, rows: figures.map(((households, income)) => Row { households, income }) }
+}
+
+test "two bands with the same average are rejected only if it isn't whole cents" {
+  expect read(without_limits("5", [("2", "200"), ("3", "300")])) is :accepted(_)
+
+  message = "Band 1 (FJ$0 to an unknown cut-off) and Band 2 are out of order: "
+    + "someone in the first earns at least FJ$0.02, and someone in the second earns at most FJ$0.01."
+  expect read(without_limits("4", [("2", "0.03"), ("2", "0.03")]))
+    == :rejected([problem([0, 1], message)])
+}
+
+test "bands that contradict each other across an empty band are named, and it isn't" {
+  typed = without_limits("4", [("2", "600"), ("0", "0"), ("2", "400")])
+  message = "Band 1 (FJ$0 to an unknown cut-off) and Band 3 are out of order: "
+    + "someone in the first earns at least FJ$300, and someone in the second earns at most FJ$200."
+  expect read(typed) == :rejected([problem([0, 2], message)])
+}
+
+test "limits that are backwards across an unknown cut-off are named" {
+  var typed = without_limits("1", [("0", "0"), ("0", "0"), ("1", "900")])
+  typed.rows[0].from = "500"
+  typed.rows[2].from = "500"
+  message = "Band 1 (FJ$500 to an unknown cut-off) and Band 2 (an unknown cut-off to under FJ$500) "
+    + "are out of order: the first starts at FJ$500, and the second is under FJ$500."
+  expect read(typed) == :rejected([problem([0, 1], message)])
 }

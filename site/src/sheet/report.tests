@@ -1,7 +1,7 @@
 import ../rules/shape { Pull, Shape }
 import ./downloads { band_totals, listed_in }
 import ./examples
-import ./reading { read }
+import ./reading { read, without_limits }
 import ./sheet { Row }
 
 fn curve_of(typed: Sheet) -> Curve {
@@ -32,6 +32,23 @@ test "the file starts with the title and the summary, and a title can't run as a
   shown = curve_of(typed)
   expect csv.rows(csv_text(typed, shown), ',')[..2]
     == [["Title", "'=1+1, or so"], ["Summary", summary(typed, shown)]]
+}
+
+fn ranges(typed: Sheet) -> List<Text> {
+  measures(typed, curve_of(typed)).map(it => "{it.lowest} to {it.highest}")
+}
+
+test "with no limits, the five bands allow more" {
+  var typed = examples.five_bands()
+  for edit row in typed.rows { row = Row { ..row, from: "", under: "" } }
+  found = ranges(typed)
+  expect found[..2] == ["0.3821 to 0.4183", "16,069 to 92,294"] and found[4] == "13.7% to 17.3%"
+}
+
+test "a few households with no limits are counted whole" {
+  typed = Sheet { ..without_limits("5", [("3", "300"), ("2", "800")]), poverty_line: "150" }
+  expect ranges(typed)[..2] == ["0.3273 to 0.4727", "1 to 4"]
+  expect ranges(without_limits("5", [("2", "200"), ("3", "300")]))[0] == "0.0000 to 0.0000"
 }
 
 // 100 bands, 10 billion households, and close to 100 trillion in every band.

@@ -25,3 +25,9 @@ test "reshaping an example doesn't make its figures her own, and typing one does
   typed.rows[1].set(:total, "2,101")
   expect examples.has_own_figures(typed)
 }
+
+test "nor does moving an example's cut-off make its figures her own" {
+  var typed = examples.deciles()
+  typed.rows[1].cut_off = :moved(11_000_00)
+  expect not examples.has_own_figures(typed)
+}
