@@ -4,7 +4,7 @@ import ../rules/groups { Cents, Count }
 import ../rules/shares { thousandths }
 
 // These keep every sum and product of a full sheet within the integers that hold it.
-const max_households = 10_000_000_000
+pub const max_households = 10_000_000_000
 pub const max_cents = 100_000_000_000_000 * 100
 
 pub fn read_count(typed: Str) -> Count? { read_whole(typed.trim(), max_households) }

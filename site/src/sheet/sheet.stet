@@ -4,7 +4,7 @@ import json { Json }
 import ../rules/cut_offs { Placing }
 import ../rules/groups { Cents }
 import ../rules/shape { Shape }
-import ./numbers { money, read_amount, read_count }
+import ./numbers { max_households, money, read_amount, read_count }
 
 // That's enough for a table of percentiles.
 pub const max_bands = 100
@@ -45,12 +45,49 @@ pub fn Sheet.add_row(edit self) {
   @rows.push(Row { from })
 }
 
-pub fn Sheet.remove_row(edit self, at: Int) { _ = @rows.remove(at) }
+// The band before it has a new neighbor, so the cut-off between them starts afresh.
+pub fn Sheet.remove_row(edit self, at: Int) {
+  _ = @rows.remove(at)
+  if at > 0 { @rows[at - 1].cut_off = :start }
+}
 
-// Bands whose lower limits can't be read go last.
+// Bands go by their lower limits, or by their averages if any of those is blank. Those that can't
+// be read go last.
 pub fn Sheet.sort_rows(edit self) {
-  currency = @currency
-  @rows.sort_by(row => read_amount(row.from, currency) else Int.max_value())
+  sorted = if @rows.any(row => row.from.is_blank()) {
+    @rows_by_average()
+  } else {
+    @rows.sorted_by(row => @amount(row.from) else Int.max_value())
+  }
+
+  if sorted != @rows { @rows = sorted.map(row => Row { ..row, cut_off: :start }) }
+}
+
+// An empty band with no limits could go anywhere, so it keeps its place.
+fn Sheet.rows_by_average(self) -> List<Row> {
+  var sorted =
+    @rows.filter(row => not row.fits_anywhere()).sorted_by(row => @level(row) else i128.max_value())
+  for at, row in @rows {
+    if row.fits_anywhere() { sorted.insert(at, row) }
+  }
+
+  sorted
+}
+
+fn Row.fits_anywhere(self) -> Bool {
+  read_count(@households) == 0 and @from.is_blank() and @under.is_blank()
+}
+
+// The band's average, in parts of a cent that are small enough to tell any two apart. An empty band
+// has none, and goes by an income within its limits.
+fn Sheet.level(self, row: Row) -> i128? {
+  parts = i128(max_households) * max_households
+  households = try read_count(row.households)
+  if households == 0 {
+    return parts * (@amount(row.from) else ((try @amount(row.under)) - 1))
+  }
+
+  parts * (try @amount(row.income)) / if row.is_average { 1 } else { households }
 }
 
 pub table Cell | title: Str {

@@ -7,9 +7,44 @@ test "the first band starts at nothing, and none is added after the hundredth" {
 }
 
 test "bands are sorted by amount, with ties as they were and the unreadable last" {
-  var typed = Sheet { rows: ["?", "1,000", "FJ$90", "", "90", "200"].map(from => Row { from }) }
+  var typed = Sheet { rows: ["?", "1,000", "FJ$90", "-", "90", "200"].map(from => Row { from }) }
   typed.sort_rows()
-  expect typed.rows.map(row => row.from) == ["FJ$90", "90", "200", "1,000", "?", ""]
+  expect typed.rows.map(row => row.from) == ["FJ$90", "90", "200", "1,000", "?", "-"]
+}
+
+fn sorted(rows: [Row]) -> List<Row> {
+  var typed = Sheet { rows }
+  typed.sort_rows()
+  typed.rows
+}
+
+test "if any lower limit is blank, bands are sorted by their exact averages" {
+  rows = [
+    Row { from: "900", households: "100", income: "500" },
+    Row { from: "800", households: "2", income: "7", is_average: true },
+    Row { households: "10,000,000,000", income: "70,000,000,000.01" },
+    Row { from: "700", households: "9,999,999,999", income: "69,999,999,993.01" },
+    Row { from: "0", households: "1", income: "?" },
+  ]
+  expect sorted(rows.reversed()) == rows
+}
+
+test "an empty band is sorted by its limit, and keeps its place if it has none" {
+  (poorer, richer) = (Row { households: "1", income: "5" }, Row { households: "1", income: "20" })
+  empty = Row { households: "0", income: "0" }
+  expect sorted([richer, empty, poorer]) == [poorer, empty, richer]
+
+  limited = each(Row { ..empty, from: "10" }, Row { ..empty, under: "20" })
+  expect sorted([richer, poorer, limited]) == [poorer, limited, richer]
+}
+
+test "a moved cut-off starts afresh once the bands are reordered, or one beside it is removed" {
+  var typed = examples.deciles()
+  typed.rows[1].cut_off = :moved(11_000_00)
+  expect sorted(typed.rows) == typed.rows
+  expect sorted(typed.rows.reversed()) == examples.deciles().rows
+  typed.remove_row(2)
+  expect typed.rows[1].cut_off == :start
 }
 
 test "a total or an average that can't be worked out is left blank" {
