@@ -73,7 +73,8 @@ pub view ImportDialog(on.close) {
             value={edit @entry.cells}
           ></textarea>
           <small>
-            "A line for each band, with four columns: at least, under, households, income."
+            "A line for each band, with four columns: at least, under, households, income. "
+            "If no limits are published, two will do: households, income."
           </small>
         </label>
         <uploads.FileButton

@@ -71,7 +71,7 @@ test "cells that aren't bands are refused, and the table is left alone" {
   tab.type("Cells from a spreadsheet", "0-100\t2\t50")
   tab.type("Households in the whole survey", "2")
   tab.click("Draw the curve")
-  expect tab.is_visible("Band 1 has 3 columns, and needs 4.")
+  expect tab.is_visible("Band 1 has 3 columns, and needs 2 or 4.")
   tab.click("Cancel")
   expect gini(tab)[0] == "0.4043" and tab.is_disabled("Undo")
 }

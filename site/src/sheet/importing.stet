@@ -14,20 +14,24 @@ pub fn rows_from(text: Str, is_average: Bool) -> List<Row> {
   }
 
   lines.retain(cells => not cells.all(cell => cell.is_blank()))
-  if lines.first() is some(first) and is_heading(first) { _ = lines.remove(0) }
+  if starts_with_heading(lines) { _ = lines.remove(0) }
   if lines.is_empty() { fail Refusal { reason: "There are no bands here yet." } }
   if lines.size > max_bands {
     fail Refusal { reason: "There are {lines.size} bands, and the page takes {max_bands}." }
   }
 
+  // Two columns may come with blank cells after them, as four may.
+  columns = if lines[0].size < 4 or lines.all(cells => is_blank_after(cells, 2)) { 2 } else { 4 }
   var rows = List<Row>()
-  for at, cells in lines {
-    if cells.size < 4 or cells[4..].any(cell => not cell.is_blank()) {
+  for at, line in lines {
+    if line.size < columns or not is_blank_after(line, columns) {
+      needed = if at == 0 { "2 or 4" } else { "{columns}" }
       fail Refusal {
-        reason: "Band {at + 1} has {cells.size.with_noun("column", "columns")}, and needs 4.",
+        reason: "Band {at + 1} has {line.size.with_noun("column", "columns")}, and needs {needed}.",
       }
     }
 
+    cells = List<Text>.filled(4 - columns, "") + line
     rows.push(Row {
       from: cells[0].trim(),
       under: cells[1].trim(),
@@ -40,6 +44,10 @@ pub fn rows_from(text: Str, is_average: Bool) -> List<Row> {
   rows
 }
 
+fn is_blank_after(cells: [Text], columns: Int) -> Bool {
+  cells[min(columns, cells.size)..].all(cell => cell.is_blank())
+}
+
 // The first of several lines may be a heading, which can hold any mark. `csv.guess_separator` goes
 // by that line, and can then take the commas in pasted numbers for separators.
 fn separator_of(text: Str) -> csv.Separator {
@@ -49,13 +57,23 @@ fn separator_of(text: Str) -> csv.Separator {
 }
 
 // A heading may hold a year, but none of its cells begins with a digit, as a count does. Nor do its
-// first two end with one, as limits do in any currency, unless it's a lone title. A doubtful line
-// is kept, since the sheet then names it.
-fn is_heading(cells: [Text]) -> Bool {
+// first two end with one, as amounts do in any currency, unless it's a lone title. If the line
+// could be a band with no limits, that goes for all its cells. A doubtful line is kept, since the
+// sheet then names it.
+fn starts_with_heading(lines: [List<Text>]) -> Bool {
+  cells = lines.first() else return false
   filled = cells.map(cell => cell.trim()).filter(cell => not cell.is_empty())
   has_count = filled.any(cell => cell[0].is_digit())
-  has_limit = filled.size > 1 and cells[..2].any(ends_in_digit)
-  not has_count and not has_limit
+  has_no_limits = cells.size > 2
+    and cells[..2].all(cell => cell.is_blank())
+    and lines[1..].any(line => line[0].is_blank())
+  has_amount = if has_no_limits {
+    cells.any(ends_in_digit)
+  } else {
+    filled.size > 1 and cells[..2].any(ends_in_digit)
+  }
+
+  not has_count and not has_amount
 }
 
 fn ends_in_digit(cell: Text) -> Bool { cell.trim().bytes.last() is some(byte) and byte.is_digit() }
@@ -74,7 +92,7 @@ expect rows_from(`0,"1,000",3,"1,500"`, false) == two_bands[..1]
 expect rows_from(" 0; 1,000; 3; 1,500\n 1,000; ; 2; 9,000", false) == two_bands
 
 expect rows_from("0,1,000,3,1,500", false) fails Refusal {
-  reason: "Band 1 has 6 columns, and needs 4.",
+  reason: "Band 1 has 6 columns, and needs 2 or 4.",
 }
 
 expect rows_from("From,To,Homes,Income", false) fails Refusal {

@@ -46,3 +46,37 @@ test "a title over the bands is skipped, even if it ends in a year" {
   title = each("Fiji 2026\t\t\t", "Fiji, all homes, 2026")
   expect rows_from("{title}\n0\t1,000\t3\t1,500", false) == two_bands[..1]
 }
+
+test "bands with no limits come through, from two columns or from four" (
+  bands: Bands,
+  quotes_all: Bool,
+) {
+  for currency in ["", "$", "Vatu "] {
+    rows = bands.map(band => Row { ..written(band, currency), from: "", under: "" })
+      + [Row { households: "7", income: "7" }]
+    for (before, after) in [(0, 0), (0, 1), (0, 2), (2, 0)] {
+      var pairs: List<List<Text>> = [["Homes", "Income (2026 FJ$)"]]
+      for it in rows { pairs.push([it.households, it.income]) }
+      lines = pairs.map(pair => List<Text>.filled(before, "") + pair + List<Text>.filled(after, ""))
+      for separator in ["\t", ";", ", "] {
+        for first in [0, 1] {
+          expect rows_from(file_of(lines[first..], separator, quotes_all), false) == rows
+        }
+      }
+    }
+  }
+}
+
+test "two columns and four aren't mixed, since a short line may have lost its figures" {
+  expect rows_from("0,10,3,15\n10,20", false) fails Refusal {
+    reason: "Band 2 has 2 columns, and needs 4.",
+  }
+
+  expect rows_from("3,15\n10,20,2,30", false) fails Refusal {
+    reason: "Band 2 has 4 columns, and needs 2.",
+  }
+}
+
+test "a heading over bands with limits needn't name those" {
+  expect rows_from("\t\tHomes\tIncome 2026\n0\t1,000\t3\t1,500", false) == two_bands[..1]
+}
