@@ -10,6 +10,7 @@
   --sand: light-dark(#f8dc9f, #5c4517);
   --sand-edge: light-dark(#b97f14, #cf9d3d);
   --focus-wash: light-dark(#f1ece2, #2e2924);
+  --plum: light-dark(#7038a0, #d3aef5);
   --coral: light-dark(#b93d27, #ff9078);
 }
 

@@ -4,4 +4,6 @@
 
 .cell { width: 100%; min-width: 6rem; text-align: end; font-variant-numeric: tabular-nums }
 .derived { color: var(--muted-foreground); font-style: italic }
+.assumed { min-width: 11rem; border-style: dashed; border-color: var(--plum); text-overflow: ellipsis }
+.assumed::placeholder { color: var(--plum); font-style: italic; opacity: 1 }
 .at-fault { border-color: var(--coral); background: color-mix(in srgb, var(--coral) 8%, var(--sheet)) }

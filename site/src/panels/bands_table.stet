@@ -3,7 +3,7 @@ import fields
 import icons { Icon }
 import router
 import extra/data_table
-import ../sheet/numbers { is_currency }
+import ../sheet/numbers { is_currency, money }
 import ../sheet/sheet { Cell, max_bands }
 import ../work
 import ./rejection { ProblemList }
@@ -65,7 +65,7 @@ pub view BandsTable() {
         "Sort by income"
       </button>
       <p class="hint end">
-        "Give a band’s total or its average. Leave the top band’s “Under” blank if it has no ceiling."
+        "Give a band’s total or its average. Leave blank any limit that isn’t published."
       </p>
     </div>
     <div role="alert"><ProblemList/></div>
@@ -107,17 +107,27 @@ view SurveyFields() {
   </div>
 }
 
+// It's none unless the cell is at an unknown cut-off of a table that's accepted.
+fn assumed_text(at: Int, column: Cell) -> Text? {
+  shown = try work.shown
+  cents = try shown.assumed_after(try column.band_below(at))
+  "{money(cents, "")} (assumed)"
+}
+
 view CellField(at: Int, column: Cell) {
+  live assumed = assumed_text(at, column)
+
   row = work.typed.rows.get(at) else return
 
   <input
     class="cell"
     class.derived={row.derives(column)}
+    class.assumed={@assumed is not none}
     class.at-fault={work.is_at_fault(at)}
     inputmode="decimal"
     aria-label="{column.title}, band {at + 1}"
-    placeholder={if column == :under { "no ceiling" } else { "" }}
+    placeholder={@assumed else work.typed.blank_text(at, column)}
     value={work.typed.cell_text(row, column)}
-    on.change={work.change((edit it) => it.rows[at].set(column, value))}
+    on.change={work.change((edit it) => it.set(at, column, value))}
   />
 }

@@ -2,6 +2,7 @@
 import ../charts/lorenz_chart { LorenzChart }
 import ../rules/curve { Curve }
 import ../rules/shape { Shape }
+import ../rules/survey { Survey }
 import ../work
 
 pub view Overview(shown: Curve) {
@@ -11,19 +12,23 @@ pub view Overview(shown: Curve) {
         if work.typed.title.is_blank() { "Lorenz curve" } else { {work.typed.title} }
       </h2>
       <div class="segmented" role="group" aria-label="The whole curve’s shape">
-        <Preset preset={:even} label="Lowest Gini"/>
-        <Preset preset={:smooth} label="All smooth"/>
-        <Preset preset={:split} label="Highest Gini"/>
+        <Preset survey={shown.survey} preset={:even} label="Lowest Gini"/>
+        <Preset survey={shown.survey} preset={:smooth} label="All smooth"/>
+        <Preset survey={shown.survey} preset={:split} label="Highest Gini"/>
       </div>
     </header>
     <LorenzChart shown={shown}/>
   </section>
 }
 
-view Preset(preset: Shape, label: Str) {
+view Preset(survey: Survey, preset: Shape, label: Str) {
+  live shaped = work.typed.all_shaped(preset, survey.unknown_cut_offs())
+
   <button
-    aria-pressed={work.shapes.all(it => it == preset)}
-    on.click={work.change((edit it) => for edit row in it.rows { row.shape = preset })}
+    aria-pressed={
+      work.shapes.all(it => it == preset) and work.placings == @shaped.rows.map(row => row.cut_off)
+    }
+    on.click={work.change((edit it) => it = @shaped)}
   >
     {label}
   </button>

@@ -3,7 +3,7 @@
 import ./band { Band, fits }
 import ./cut_offs { Placing, assumed_bands, narrows }
 import ./groups {
-  Count, Group, are_in_order, headcount, is_rising, lies_under, lorenz, total_income,
+  Cents, Count, Group, are_in_order, headcount, is_rising, lies_under, lorenz, total_income,
 }
 import ./shape { Shape }
 import ./survey { Survey }
@@ -66,6 +66,11 @@ pub fn Curve.shaped(survey: Survey, shapes: [Shape], placings: [Placing]) -> Cur
 
   assumed = assumed_bands(survey, placings)
   Curve.of(survey, assumed, List.filled_by(shapes.size, at => shapes[at].spread(assumed[at])))
+}
+
+// The value that's assumed for the cut-off above a band, or none if that isn't unknown.
+pub fn Curve.assumed_after(self, at: Int) -> Cents? {
+  if @survey.is_unknown_after(at) { @assumed[at].most } else { none }
 }
 
 pub fn Curve.most_equal(survey: Survey) -> Curve {

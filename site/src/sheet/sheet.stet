@@ -51,6 +51,18 @@ pub fn Sheet.remove_row(edit self, at: Int) {
   if at > 0 { @rows[at - 1].cut_off = :start }
 }
 
+// Gives every band one shape, and puts the cut-offs after the `unknown` bands where that needs
+// them. An even band fits between any.
+pub fn Sheet.all_shaped(self, chosen: Shape, unknown: [Int]) -> Sheet {
+  var rows = @rows.map(row => Row { ..row, shape: chosen })
+  for at in unknown {
+    if chosen == :smooth { rows[at].cut_off = :start }
+    if chosen == :split { rows[at].cut_off = :most_unequal }
+  }
+
+  Sheet { ..self, rows }
+}
+
 // Bands go by their lower limits, or by their averages if any of those is blank. Those that can't
 // be read go last.
 pub fn Sheet.sort_rows(edit self) {
@@ -113,6 +125,32 @@ pub fn Row.set(edit self, cell: Cell, text: Str) {
       @is_average = cell == :average
     }
   }
+}
+
+// Typing a limit makes it a published one, so what was assumed for it is forgotten.
+pub fn Sheet.set(edit self, at: Int, cell: Cell, text: Str) {
+  @rows[at].set(cell, text)
+  if cell.band_below(at) is some(below) and not text.is_blank() { @rows[below].cut_off = :start }
+}
+
+// For a cell that holds a limit, the band that ends there.
+pub fn Cell.band_below(self, at: Int) -> Int? {
+  match self {
+    :from if at > 0 => at - 1
+    :under => at
+    else => none
+  }
+}
+
+// What a limit's cell stands for while it's blank.
+pub fn Sheet.blank_text(self, at: Int, cell: Cell) -> Text {
+  other_side = match cell {
+    :from => @rows.get(at - 1)?.under else "0"
+    :under => @rows.get(at + 1)?.from else "no ceiling"
+    else => return ""
+  }
+
+  if other_side.is_blank() { "unknown" } else { other_side }
 }
 
 pub fn Sheet.cell_text(self, row: Row, cell: Cell) -> Text {

@@ -1,0 +1,95 @@
+// A table of quintiles with no cut-offs, on the page.
+import test_tabs { BrowserTab, css, open_tab }
+import ./pages { enter, gini, poor, problems }
+
+with test_tabs
+
+const starts: List<Text> = ["12,000", "21,000", "28,000", "48,000"]
+const widest: List<Text> = ["0.3676", "0.4297", "17,143", "64,761"]
+
+fn open_quintiles() -> BrowserTab {
+  tab = open_tab("/")
+  tab.click("Use your bands")
+  tab.paste(
+    "Cells from a spreadsheet",
+    [8000, 18000, 24500, 32000, 72000].map(it => "40000\t{it}").join("\n"),
+  )
+  tab.click("The incomes are averages, and not totals")
+  tab.type("Households in the whole survey", "200,000")
+  tab.type("Poverty line, if there is one", "14,000")
+  tab.click("Draw the curve")
+  tab
+}
+
+fn ranges(tab: BrowserTab) -> List<Text> { gini(tab)[1..] + poor(tab)[1..] }
+
+fn stand_ins(tab: BrowserTab, column: Str) -> List<Text> {
+  List.filled_by(5, at => tab.attribute("{column}, band {at + 1}", "placeholder") else "")
+}
+
+// The cut-offs that the table marks as assumed.
+fn assumed(tab: BrowserTab) -> List<Text> {
+  stand_ins(tab, "Under").filter_map(it => it.strip_suffix(" (assumed)").map(amount => "{amount}"))
+}
+
+test "each cut-off starts at the geometric mean, and the ranges cover wherever it lies" {
+  tab = open_quintiles()
+  marked = starts.map(it => "{it} (assumed)")
+  expect stand_ins(tab, "At least") == ["0"] + marked
+    and stand_ins(tab, "Under") == marked + ["no ceiling"]
+  expect tab.count(css("#bands .assumed")) == 8 and ranges(tab) == widest
+
+  richest = tab.texts(css("#results tbody tr:last-child > *"))
+  expect (richest[1], richest[3]) == ("23.3%", "36.2%")
+}
+
+test "typing a limit makes it a published one, and clearing it makes it unknown again" {
+  set_time_limit(120s)
+  tab = open_quintiles()
+  tab.click("Highest Gini")
+  enter(tab, "Under, band 1", "12,000")
+  expect assumed(tab).size == 3 and poor(tab)[1..] == ["40,000", "64,761"]
+  expect stand_ins(tab, "At least")[1] == "12,000"
+
+  for at in 1..4 { enter(tab, "Under, band {at + 1}", starts[at]) }
+  expect assumed(tab) == [] and ranges(tab) == ["0.3676", "0.4112", "40,000", "57,142"]
+
+  tab.click("Highest Gini")
+  for at in 0..4 { enter(tab, "Under, band {at + 1}", "") }
+  expect assumed(tab) == starts and ranges(tab) == widest
+}
+
+test "swapped averages are named and marked, and sorting mends them" {
+  tab = open_quintiles()
+  enter(tab, "Average income, band 2", "24500")
+  enter(tab, "Average income, band 3", "18000")
+  expect problems(tab) == [
+    "Band 2 and Band 3 are out of order: someone in the first earns at least FJ$24,500, "
+      + "and someone in the second earns at most FJ$18,000.",
+  ]
+  expect tab.texts(css(".badge.danger")) == ["2", "3"] and stand_ins(tab, "Under")[0] == "unknown"
+  tab.click("Sort by income")
+  expect ranges(tab) == widest
+}
+
+test "the whole curve reaches each end of the range, and All smooth puts the cut-offs back" {
+  tab = open_quintiles()
+  smooth = gini(tab)[0]
+  for (button, index) in [
+    ("Highest Gini", "0.4297"),
+    ("Lowest Gini", "0.3676"),
+    ("All smooth", smooth[..]),
+  ] {
+    tab.click(button)
+    expect gini(tab)[0] == index and ranges(tab) == widest
+    expect tab.attribute(button, "aria-pressed") == "true"
+    expect (assumed(tab) == starts) == (button == "All smooth")
+  }
+}
+
+test "the example of deciles assumes nine cut-offs" {
+  tab = open_tab("/")
+  tab.click("Examples")
+  tab.click("Deciles with no cut-offs")
+  expect problems(tab) == [] and tab.count(css("#bands .assumed")) == 2 * 9
+}
