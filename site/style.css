@@ -104,6 +104,9 @@ td.estimate { color: var(--lagoon); font-weight: 700 }
 .poor { fill: var(--coral) }
 .poverty-line { stroke: var(--coral); stroke-width: 1.5; stroke-dasharray: 5 3 }
 .chart .poverty-label { fill: var(--coral); stroke: var(--sheet); stroke-width: 3; paint-order: stroke }
+.chart .assumed { fill: none; stroke: var(--plum); stroke-dasharray: 3 3 }
+.cut-off .assumed { stroke-width: 2 }
+.chart .cut-off text { fill: var(--plum); stroke: var(--sheet); stroke-width: 4; stroke-linejoin: round; paint-order: stroke }
 
 figure { position: relative; margin: 0 }
 
@@ -126,6 +129,7 @@ figure { position: relative; margin: 0 }
 .key-pin { background: radial-gradient(circle, var(--foreground) 4px, transparent 4.5px) }
 .key-rope { height: 3px; background: var(--lagoon) }
 .key-poor { height: 6px; background: var(--coral) }
+.key-assumed { height: 0; border-top: 2px dashed var(--plum) }
 .key-focus { background: var(--focus-wash) }
 .key-room { border: 1px solid var(--sand-edge); background: var(--sand) }
 

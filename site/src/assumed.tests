@@ -1,6 +1,6 @@
 // A table of quintiles with no cut-offs, on the page.
 import test_tabs { BrowserTab, css, open_tab }
-import ./pages { enter, gini, poor, problems }
+import ./pages { enter, gini, number, points, poor, problems }
 
 with test_tabs
 
@@ -92,4 +92,25 @@ test "the example of deciles assumes nine cut-offs" {
   tab.click("Examples")
   tab.click("Deciles with no cut-offs")
   expect problems(tab) == [] and tab.count(css("#bands .assumed")) == 2 * 9
+}
+
+test "the close-up marks its cut-offs as assumed" {
+  tab = open_quintiles()
+  expect tab.texts(css("#band h2")) == ["Band 2 FJ$12,000 (assumed) to FJ$21,000 (assumed)"]
+  expect tab.texts(css(".cut-off text")) == ["Assumed FJ$12,000", "Assumed FJ$21,000"]
+  expect tab.texts(css("#incomes .edge")) == ["FJ$8,000", "FJ$24,500"]
+  expect number(tab, ".cut-off:first-of-type .assumed", "y1")
+    .is_near(128.0 - 104.0 * 4.0 / 16.5, 0.01)
+}
+
+test "the shaded room and the band's own range don't follow the cut-offs" {
+  tab = open_quintiles()
+  rooms = ["#close-up .room", "#lorenz [data-band='2'] .room"]
+  (before, lowest) = (rooms.map(it => points(tab, it)), points(tab, "#close-up .assumed"))
+  tab.click("Highest Gini")
+  tab.press_in(css(`#lorenz [aria-label="Curve in band 2"]`), "end")
+  expect rooms.map(it => points(tab, it)) == before and points(tab, "#close-up .assumed") != lowest
+  expect tab.is_visible(
+    "From 0 to 24,761 of its 40,000 households could be under the poverty line."
+  )
 }

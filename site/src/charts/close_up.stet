@@ -33,7 +33,8 @@ pub view CloseUp(shown: Curve, at: Int) {
 fn stretched(shown: Curve, at: Int) -> Piece {
   unscaled = Piece {
     at,
-    band: shown.survey.bands[at],
+    band: shown.assumed[at],
+    widest: shown.survey.bands[at],
     spread: shown.spreads[at],
     start: Point { x: frame.x(0.0), y: frame.top },
     end: Point { x: frame.x(1.0), y: frame.top },

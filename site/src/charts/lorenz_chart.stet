@@ -10,7 +10,7 @@ const frame = Frame { left: 70.0, top: 14.0, width: 500.0, height: 500.0 }
 
 pub view LorenzChart(shown: Curve) {
   live pieces = pieces_of(shown, frame)
-  live in_focus = work.band_in_focus(shown.survey.bands)
+  live in_focus = work.band_in_focus(shown.assumed)
 
   <figure>
     <RopeChart
@@ -38,15 +38,18 @@ pub view LorenzChart(shown: Curve) {
       }
       <polygon class="gap" points={points_text(@pieces.flat_map(piece => piece.line()))}/>
     </RopeChart>
-    <Legend in_focus={@in_focus}/>
+    <Legend in_focus={@in_focus} has_assumed={not shown.survey.unknown_cut_offs().is_empty()}/>
   </figure>
 }
 
-view Legend(in_focus: Int) {
+view Legend(in_focus: Int, has_assumed: Bool) {
   <ul class="legend">
     <li><span class="key key-pin"></span>"Published totals"</li>
     <li><span class="key key-rope"></span>"Your curve"</li>
     <li><span class="key key-room"></span>"Room that the bands allow"</li>
+    if has_assumed {
+      <li><span class="key key-assumed"></span>"Lowest with the assumed cut-offs"</li>
+    }
     <li><span class="key key-poor"></span>"Households in poverty"</li>
     <li><span class="key key-focus"></span>"Band {in_focus + 1}, in the close-up"</li>
   </ul>

@@ -19,9 +19,11 @@ pub fn Frame.y(self, share: F64) -> F64 { @top + (1.0 - share) * @height }
 
 // One band's piece of the curve, hung between two pins. It sags below the straight line between
 // them by `sag_scale` for each cent that its poorer households fall short of an equal share.
+// `band` is between its assumed cut-offs, and `widest` is as wide as the table lets it be.
 pub data Piece {
   key at: Int,
   band: Band,
+  widest: Band,
   spread: List<Group>,
   start: Point,
   end: Point,
@@ -44,7 +46,16 @@ pub fn pieces_of(shown: Curve, frame: Frame) -> List<Piece> {
       y: frame.y(ratio(income, survey.income)),
     }
 
-    pieces.push(Piece { at, band, spread: shown.spreads[at], start, end, sag_scale })
+    pieces.push(Piece {
+      at,
+      band: shown.assumed[at],
+      widest: band,
+      spread: shown.spreads[at],
+      start,
+      end,
+      sag_scale,
+    })
+
     start = end
   }
 
@@ -55,8 +66,13 @@ pub fn Piece.point_at(self, rank: Count) -> Point { @place(rank, income_of_poore
 
 pub fn Piece.line(self) -> List<Point> { @trace(@spread) }
 
-// The outline of everywhere that the curve may go.
-pub fn Piece.room(self) -> List<Point> { @trace(@band.split()) + @trace(@band.even()).reversed() }
+// The outline of everywhere that the curve may go, wherever the unknown cut-offs lie.
+pub fn Piece.room(self) -> List<Point> {
+  @trace(@widest.split()) + @trace(@widest.even()).reversed()
+}
+
+// The lowest that the curve goes between the cut-offs that are now assumed.
+pub fn Piece.lowest_line(self) -> List<Point> { @trace(@band.split()) }
 
 // The point of the curve that's nearest to another.
 pub fn Piece.nearest(self, to: Point) -> Point {

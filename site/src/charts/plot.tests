@@ -1,4 +1,4 @@
-import ../rules/households { Small, incomes, unmoved }
+import ../rules/households { Small, incomes, survey_of, unlimited, unmoved }
 import ../rules/survey { Published, Survey }
 
 const frame = Frame { left: 10.0, top: 20.0, width: 300.0, height: 200.0 }
@@ -55,4 +55,14 @@ test "the drawn curve never goes back, or bends the wrong way" (
     expect step.x > 0.0 and -step.y / step.x >= slope - 1e-6
     slope = -step.y / step.x
   }
+}
+
+test "each band's room reaches the curve that's lowest there, wherever the cut-off is assumed" {
+  survey = survey_of(unlimited([(3, 300), (2, 800)]))
+  pieces = pieces_of(
+    Curve.shaped(survey, [:smooth, :smooth], [:moved(each(100, 250, 400)), :start]),
+    frame,
+  )
+  expect pieces[0].room().any(it => is_plotted(it, [0, 0, 300, 400, 400], 2))
+  expect pieces[1].room().any(it => is_plotted(it, [100, 100, 100, 100, 700], 4))
 }

@@ -57,6 +57,9 @@ pub view RopeChart(
       line = points_text(piece.line())
       <g class="piece" data-band={piece.at + 1}>
         <polygon class="room" points={points_text(piece.room())}/>
+        if piece.band != piece.widest {
+          <polyline class="assumed" points={points_text(piece.lowest_line())}/>
+        }
         <polyline class="rope" points={line}/>
 
         // A finger drags the curve here, and scrolls the page anywhere else.

@@ -6,12 +6,13 @@ import ../rules/band { Band }
 import ../rules/curve { Curve }
 import ../rules/poverty { fewest_poor, most_poor }
 import ../rules/shape { Shape, can_bend }
+import ../rules/survey { Survey }
 import ../sheet/reading { limits_text }
 import ../work
 
 pub view BandPanel(shown: Curve) {
   live bands = shown.survey.bands
-  live at = work.band_in_focus(@bands)
+  live at = work.band_in_focus(shown.assumed)
   live band = @bands[@at]
   live poorer = @bands[..@at].find_last_where(it => it.households > 0)
   live richer =
@@ -19,7 +20,7 @@ pub view BandPanel(shown: Curve) {
 
   <section class="panel" id="band">
     <header>
-      <h2>"Band {@at + 1} " <small class="muted">{limits_text(work.typed, @at)}</small></h2>
+      <h2>"Band {@at + 1} " <small class="muted">{limits_text(work.typed, shown, @at)}</small></h2>
       <div class="row">
         <div class="segmented" role="group" aria-label="This band’s shape">
           <Preset at={@at} preset={:even} label="Even"/>
@@ -31,12 +32,8 @@ pub view BandPanel(shown: Curve) {
       </div>
     </header>
     <CloseUp shown={shown} at={@at}/>
-    <IncomesChart
-      band={@band}
-      spread={shown.spreads[@at]}
-      is_open={work.typed.rows[@at].under.is_blank()}
-    />
-    <p class="hint">{hint(@band)}</p>
+    <IncomesChart shown={shown} at={@at} is_open={is_open(shown.survey, @at)}/>
+    <p class="hint">{hint(@band, shown.assumed[@at])}</p>
   </section>
 }
 
@@ -57,9 +54,19 @@ view Step(to: Int?, children: view(), ...button) {
   </button>
 }
 
-fn hint(band: Band) -> Text {
+// Whether neither a limit nor a richer household is above the band.
+fn is_open(survey: Survey, at: Int) -> Bool {
+  if at + 1 == survey.bands.size { return work.typed.rows[at].under.is_blank() }
+  survey.is_unknown_after(at) and survey.bands[at + 1].households == 0 and is_open(survey, at + 1)
+}
+
+fn hint(band: Band, assumed: Band) -> Text {
   if not can_bend(band) {
     return "This band’s figures leave its curve no room to move."
+  }
+
+  if not can_bend(assumed) {
+    return "An assumed cut-off leaves this band’s curve no room to move."
   }
 
   line = work.poverty_line

@@ -1,4 +1,5 @@
 // Turns a sheet into a survey, or into sentences that say why it isn't one.
+import ../rules/curve { Curve }
 import ../rules/groups { Cents, Count }
 import ../rules/survey {
   Contradiction, Published, Survey, contradictions, describes, highest_start, is_true_of,
@@ -11,8 +12,6 @@ import ./sheet { Row, Sheet }
 pub data Problem { bands: List<Int>, message: Text }
 
 pub type Reading = accepted(Survey) | rejected(List<Problem>)
-
-const unknown_limit = "an unknown cut-off"
 
 type Unreadable { reason: Text }
 
@@ -132,19 +131,23 @@ fn judge(typed: Sheet, table: [Published], total: Count) -> Reading {
 }
 
 // Such as "FJ$10,000 to under FJ$20,000".
-pub fn limits_text(typed: Sheet, at: Int) -> Text {
+pub fn limits_text(typed: Sheet, shown: Curve, at: Int) -> Text {
   table = typed.rows.map(row => read_row(typed, row)) catch _ {
     panic("only a table that was read has limits")
   }
 
-  limits_between(typed, table, at, unknown_limit, unknown_limit)
+  limits_between(typed, table, at, shown.assumed_after(at - 1), shown.assumed_after(at))
 }
 
-// `start` and `end` stand for any unknown cut-offs.
-fn limits_between(typed: Sheet, table: [Published], at: Int, start: Str, end: Str) -> Text {
-  from = lower_limit(table, at).map(it => typed.money(it)) else "{start}"
+// `start` and `end` are the values that are assumed for its unknown cut-offs, if any are.
+fn limits_between(typed: Sheet, table: [Published], at: Int, start: Cents?, end: Cents?) -> Text {
+  from = lower_limit(table, at).map(it => typed.money(it)) else cut_off_text(typed, start)
   if upper_limit(table, at) is some(under) { return "{from} to under {typed.money(under)}" }
-  if at + 1 == table.size { "{from} and over" } else { "{from} to {end}" }
+  if at + 1 == table.size { "{from} and over" } else { "{from} to {cut_off_text(typed, end)}" }
+}
+
+fn cut_off_text(typed: Sheet, assumed: Cents?) -> Text {
+  assumed.map(it => "{typed.money(it)} (assumed)") else "an unknown cut-off"
 }
 
 fn read_row(typed: Sheet, row: Row) -> Published {
@@ -222,7 +225,7 @@ fn blame_both(typed: Sheet, table: [Published], earlier: Size, later: Size, faul
 
 fn name(typed: Sheet, table: [Published], at: Int) -> Text {
   if lower_limit(table, at) is none and upper_limit(table, at) is none { return "Band {at + 1}" }
-  "Band {at + 1} ({limits_between(typed, table, at, unknown_limit, unknown_limit)})"
+  "Band {at + 1} ({limits_between(typed, table, at, none, none)})"
 }
 
 // These two say whether it's a band's limit or its income that leaves no room for a cut-off.
