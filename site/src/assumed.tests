@@ -1,11 +1,14 @@
 // A table of quintiles with no cut-offs, on the page.
 import test_tabs { BrowserTab, css, open_tab }
 import ./pages { enter, gini, number, points, poor, problems }
+import ./sheet/downloads { listed_in }
 
 with test_tabs
 
 const starts: List<Text> = ["12,000", "21,000", "28,000", "48,000"]
 const widest: List<Text> = ["0.3676", "0.4297", "17,143", "64,761"]
+const first = "Assumed cut-off between bands 1 and 2"
+const chart = css("#incomes")
 
 fn open_quintiles() -> BrowserTab {
   tab = open_tab("/")
@@ -113,4 +116,84 @@ test "the shaded room and the band's own range don't follow the cut-offs" {
   expect tab.is_visible(
     "From 0 to 24,761 of its 40,000 households could be under the poverty line."
   )
+}
+
+// Takes the first cut-off to this height of the chart, and keeps hold of it.
+fn pull_first(tab: BrowserTab, y: F64) {
+  tab.point_at(chart, 150.0, number(tab, "[aria-label='{first}']", "cy"))
+  tab.pointer_down()
+  tab.point_at(chart, 160.0, y)
+}
+
+test "a dragged cut-off stops at each band's average, and is kept after a reload" {
+  set_time_limit(120s)
+  tab = open_quintiles()
+  pull_first(tab, 2.0)
+  tab.pointer_up()
+  expect assumed(tab) == ["18,000"] + starts[1..] and ranges(tab) == widest
+  expect tab.is_visible("An assumed cut-off leaves this band’s curve no room to move.")
+  tab.click("Download CSV")
+  expect listed_in(tab.downloads()[0].text()).all(it => it.band != 2 or it.earns == 18_000_00)
+
+  tab.reload()
+  expect assumed(tab)[0] == "18,000" and tab.attribute("All smooth", "aria-pressed") == "false"
+  pull_first(tab, 150.0)
+  tab.pointer_up()
+  expect assumed(tab)[0] == "8,000" and ranges(tab) == widest
+  tab.click("All smooth")
+  expect assumed(tab) == starts
+}
+
+test "a cut-off follows the pointer, is given up by Escape, and is one step to undo" {
+  tab = open_quintiles()
+  smooth = poor(tab)[0]
+  pull_first(tab, 80.0)
+  expect number(tab, "[aria-label='{first}']", "cy").is_near(80.0, 1.0) and poor(tab)[0] != smooth
+  tab.press("escape")
+  tab.point_at(chart, 160.0, 70.0)
+  tab.pointer_up()
+  expect assumed(tab) == starts
+
+  pull_first(tab, 80.0)
+  tab.point_at(chart, 160.0, 70.0)
+  tab.pointer_up()
+  expect assumed(tab) != starts
+  tab.click("Undo")
+  expect assumed(tab) == starts
+}
+
+test "a press on a cut-off that doesn't move it leaves nothing to undo" {
+  tab = open_quintiles()
+  enter(tab, "Average income, band 1", "8001")
+  tab.reload()
+  pull_first(tab, number(tab, "[aria-label='{first}']", "cy"))
+  tab.pointer_up()
+  expect tab.is_disabled("Undo")
+}
+
+test "the keys move a cut-off" {
+  tab = open_quintiles()
+  for (name, value) in [
+    ("up", "12,500"), ("shift+down", "12,480"), ("end", "18,000"), ("up", "18,000"),
+    ("left", "17,500"), ("home", "8,000"), ("down", "8,000"), ("ctrl+z", "17,500"),
+  ] {
+    tab.press_in(first, name)
+    expect assumed(tab)[0] == value and tab.is_focused(first)
+  }
+}
+
+test "an edit that rules out a moved cut-off brings it along, and isn't rejected" {
+  tab = open_quintiles()
+  tab.press_in(first, "end")
+  enter(tab, "Average income, band 2", "15,000")
+  expect problems(tab) == [] and assumed(tab)[0] == "15,000"
+}
+
+test "a limit that's typed in another tab ends a drag of that cut-off" {
+  tab = open_quintiles()
+  other = open_tab("/")
+  pull_first(tab, 80.0)
+  enter(other, "Under, band 1", "12,000")
+  tab.pointer_up()
+  expect assumed(tab) == starts[1..] and tab.value("Under, band 1") == "12,000"
 }

@@ -6,14 +6,18 @@ import widgets/toasts
 import ./charts/plot { Point }
 import ./rules/band { Band }
 import ./rules/curve { Curve }
+import ./rules/cut_offs { Placing, after_move }
 import ./rules/shape { Shape }
 import ./sheet/examples
 import ./sheet/reading { Problem, read }
 import ./sheet/sheet { Sheet }
 
-// A drag shows its shape at once, but only changes the sheet when it's let go. `offset` is how far
-// from the curve the pointer took hold of it.
-pub data Drag { at: Int, pointer: Int, offset: Point, shape: Shape }
+// What a drag has hold of, and where it has taken it. A cut-off is the one `after` a band.
+pub type Grip = curve(Shape) | cut_off(after: Int, to: Int)
+
+// A drag shows at once, but only changes the sheet when it's let go. `at` is its band, and `offset`
+// is how far from the curve or the cut-off the pointer took hold of it.
+pub data Drag { at: Int, pointer: Int, offset: Point, grip: Grip }
 
 // Only `:unsent` outlasts a crash. Earlier releases saved in `:local`, which is read until there's
 // a newer sheet.
@@ -28,10 +32,20 @@ live verdict = read(@typed)
 pub live poverty_line = @typed.amount(@typed.poverty_line)
 
 pub live shapes = List.filled_by(@typed.rows.size, at => {
-  if @drag is some(held) and held.at == at { held.shape } else { @typed.rows[at].shape }
+  if @drag is some(held) and held.at == at and held.grip is :curve(pulled) {
+    pulled
+  } else {
+    @typed.rows[at].shape
+  }
 })
 
-pub live placings = @typed.rows.map(row => row.cut_off)
+live saved_placings = @typed.rows.map(row => row.cut_off)
+
+pub live placings = if @drag?.grip is some(:cut_off(after, to)) {
+  placings_with(after, to)
+} else {
+  @saved_placings
+}
 
 // It's none while the table is rejected.
 pub live shown: Curve? = match @verdict {
@@ -90,6 +104,20 @@ fn forget_history() {
 
 pub fn reshape(at: Int, chosen: Shape) { change((edit it) => it.rows[at].shape = chosen) }
 
+pub fn move_cut_off(after: Int, to: Int) {
+  moved = placings_with(after, to)
+  change((edit it) => for at, placing in moved { it.rows[at].cut_off = placing })
+}
+
+// Another tab's change may take a cut-off away while it's held.
+fn placings_with(after: Int, to: Int) -> List<Placing> {
+  if @verdict is :accepted(survey) and survey.is_unknown_after(after) {
+    return after_move(survey, @saved_placings, after, to)
+  }
+
+  @saved_placings
+}
+
 pub fn focus_on(at: Int) { @chosen_band = at }
 
 // Until a band with households is chosen, it's the one that the poverty line runs through.
@@ -108,7 +136,12 @@ pub fn hold(held: Drag) {
 }
 
 pub fn let_go(pointer: Int) {
-  if @drag is some(held) and held.pointer == pointer { reshape(held.at, held.shape) }
+  if @drag is some(held) and held.pointer == pointer {
+    match held.grip {
+      :curve(pulled) => reshape(held.at, pulled)
+      :cut_off(after, to) => move_cut_off(after, to)
+    }
+  }
 }
 
 pub fn cancel_drag() { @drag = none }

@@ -1,13 +1,26 @@
 // What each of a band's households earns, which is the slope of the curve above it.
 import ../rules/curve { Curve }
+import ../rules/cut_offs { allowed }
 import ../rules/groups { Group }
-import ../work
+import ../rules/shape { whole }
+import ../work { Drag }
 import ./plot { Frame, Point, points_text, ratio }
+import ./rope { fine_key_step, key_step }
 
+const width = 596.0
+const height = 156.0
 const frame = Frame { left: 86.0, top: 24.0, width: 490.0, height: 104.0 }
+
+// How near a cut-off a press has to be to take hold of it.
+const reach = 20.0
 
 // An assumed cut-off, which is the one `after` a band.
 data CutOff { key after: Int, value: Int, handle: Point }
+
+// The nearer line is the one that's taken, or the nearer handle where two lines all but meet.
+fn CutOff.distance_to(self, point: Point) -> F64 {
+  (point.y - @handle.y).abs() + (point.x - @handle.x).abs() / 30.0
+}
 
 // The chart spans all that the band's households could earn, so it stays still as a cut-off moves.
 pub view IncomesChart(shown: Curve, at: Int, is_open: Bool) {
@@ -26,7 +39,7 @@ pub view IncomesChart(shown: Curve, at: Int, is_open: Bool) {
   )
 
   // The handles are apart, so that either can be taken when the cut-offs meet.
-  live cut_offs = [(at - 1, 0.6), (at, 0.26)].filter_map(((after, along)) => {
+  live assumed = [(at - 1, 0.6), (at, 0.26)].filter_map(((after, along)) => {
     value = try shown.assumed_after(after)
     CutOff { after, value, handle: Point { x: frame.x(along), y: y_of(value) } }
   })
@@ -48,12 +61,63 @@ pub view IncomesChart(shown: Curve, at: Int, is_open: Bool) {
     points_text(points + [Point { x: frame.x(ratio(rank, @band.households)), y: sill }])
   }
 
+  fn position(event: PointerEvent) -> Point {
+    Point { x: event.x * width / event.width, y: event.y * height / event.height }
+  }
+
+  fn press(event: PointerEvent) {
+    if event.button != 0 or (work.drag is some(held) and held.pointer != event.id) { return }
+
+    point = position(event)
+    taken = @assumed
+        .filter(it => (point.y - it.handle.y).abs() <= reach)
+        .min_by(it => it.distance_to(point))
+      else return
+    offset = point.minus(taken.handle)
+    work.hold(Drag { at, pointer: event.id, offset, grip: :cut_off(taken.after, taken.value) })
+  }
+
+  fn pull(event: PointerEvent) {
+    held = work.drag else return
+    :cut_off(after, was) = held.grip else return
+    y = position(event).y - held.offset.y
+    if held.pointer != event.id or (y - y_of(was)).abs() < 0.01 { return }
+
+    // The top of an open band's chart stands for all that's above it.
+    share = (frame.y(0.0) - y) / frame.height
+    to = if share >= 1.0 { @band.most } else { round_amount(@band.least, @top, share) }
+    work.hold(Drag { ..held, grip: :cut_off(after, to) })
+  }
+
+  fn nudge(cut_off: CutOff, event: KeyEvent) {
+    if event.ctrl or event.alt or event.meta { return }
+
+    (lowest, highest) = allowed(shown.survey, cut_off.after)
+    steps = whole / if event.shift { fine_key_step } else { key_step }
+    step = max((min(highest, @top) - lowest) / steps, 1)
+    to = match event.key {
+      "ArrowUp" | "ArrowRight" => cut_off.value + step
+      "ArrowDown" | "ArrowLeft" => min(cut_off.value - step, @top)
+      "Home" => lowest
+      "End" => highest
+      else => return
+    }
+
+    event.prevent_default()
+    work.move_cut_off(cut_off.after, to)
+  }
+
   <svg
     class="chart"
     id="incomes"
-    viewBox="0 0 596 156"
-    role="img"
+    class.dragging={work.drag is not none}
+    viewBox="0 0 {width} {height}"
+    role={if @assumed.is_empty() { "img" } else { "group" }}
     aria-label="What the band’s households earn"
+    on.pointerdown={press(event)}
+    on.pointermove={pull(event)}
+    on.pointerup={work.let_go(event.id)}
+    on.pointercancel={work.cancel_drag()}
   >
     for side in 0..=1 {
       y = frame.y(F64(side))
@@ -81,14 +145,55 @@ pub view IncomesChart(shown: Curve, at: Int, is_open: Bool) {
     <text x={frame.x(0.5)} y="152" text-anchor="middle">
       "The band’s households, poorest first"
     </text>
-    for cut_off in @cut_offs {
+    for cut_off in @assumed {
       Point { x, y } = cut_off.handle
+      (lowest, highest) = allowed(shown.survey, cut_off.after)
       <g class="cut-off">
         <line class="assumed" x1={frame.x(0.0)} x2={frame.x(1.0)} y1={y} y2={y}/>
         <text x={x + 12.0} y={if cut_off.after == at { y - 8.0 } else { y + 5.0 }}>
           "Assumed {work.typed.money(cut_off.value)}"
         </text>
+
+        // A finger drags the cut-off here, and scrolls the page anywhere else.
+        <line
+          class="grip"
+          x1={frame.x(0.0)}
+          x2={frame.x(1.0)}
+          y1={y}
+          y2={y}
+          stroke-width={2.0 * reach}
+          on.touchstart={event.prevent_default()}
+        />
+        <circle
+          class="handle"
+          cx={x}
+          cy={y}
+          r="7"
+          tabindex="0"
+          role="slider"
+          aria-label="Assumed cut-off between bands {cut_off.after + 1} and {cut_off.after + 2}"
+          aria-orientation="vertical"
+          aria-valuemin={ratio(lowest, 100)}
+          aria-valuemax={ratio(highest, 100)}
+          aria-valuenow={ratio(cut_off.value, 100)}
+          aria-valuetext={work.typed.money(cut_off.value)}
+          on.focus={work.focus_on(at)}
+          on.keydown={nudge(cut_off, event)}
+        />
       </g>
     }
   </svg>
 }
+
+// The amount that's a `share` of the way up a chart, without the digits that are under a pixel.
+fn round_amount(bottom: Int, top: Int, share: F64) -> Int {
+  if share <= 0.0 { return bottom }
+
+  var unit = 1
+  while unit * 2000 <= top - bottom { unit *= 10 }
+
+  exact = bottom + (share * F64(top - bottom)).round().to_int_clamped(0, top - bottom)
+  (exact + unit / 2) / unit * unit
+}
+
+expect round_amount(8000_00, 24_500_00, 0.3333) == 13_500_00 and round_amount(3, 9, 0.5) == 6

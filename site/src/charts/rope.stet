@@ -6,8 +6,8 @@ import ./plot { Piece, Point, points_text }
 
 // How near the curve a press has to be to take hold of it.
 const reach = 30.0
-const key_step = whole / 20
-const fine_key_step = whole / 500  // That's under a pixel of the close-up.
+pub const key_step = whole / 20
+pub const fine_key_step = whole / 500  // That's under a pixel of the close-up.
 
 // `children` are drawn behind the curve.
 pub view RopeChart(
@@ -30,15 +30,15 @@ pub view RopeChart(
     if piece.distance_to(point) > reach { return }
 
     offset = point.minus(piece.nearest(point))
-    work.hold(Drag { at: piece.at, pointer: event.id, offset, shape: work.shapes[piece.at] })
+    work.hold(Drag { at: piece.at, pointer: event.id, offset, grip: :curve(work.shapes[piece.at]) })
   }
 
   fn pull(event: PointerEvent) {
     held = work.drag else return
     piece = pieces.first_where(it => it.at == held.at) else return
-    if held.pointer != event.id { return }
+    if held.pointer != event.id or held.grip is not :curve(_) { return }
 
-    work.hold(Drag { ..held, shape: piece.shape_toward(position(event).minus(held.offset)) })
+    work.hold(Drag { ..held, grip: :curve(piece.shape_toward(position(event).minus(held.offset))) })
   }
 
   <svg
