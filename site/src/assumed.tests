@@ -41,6 +41,7 @@ test "each cut-off starts at the geometric mean, and the ranges cover wherever i
   expect stand_ins(tab, "At least") == ["0"] + marked
     and stand_ins(tab, "Under") == marked + ["no ceiling"]
   expect tab.count(css("#bands .assumed")) == 8 and ranges(tab) == widest
+  expect tab.has_text(css(".summary"), "4 cut-offs were assumed")
 
   richest = tab.texts(css("#results tbody tr:last-child > *"))
   expect (richest[1], richest[3]) == ("23.3%", "36.2%")

@@ -69,6 +69,22 @@ pub view Method() {
       "that a household would leave its band, or a richer one would earn less than a poorer."
     </p>
     <p>
+      <b>"An unknown cut-off "</b>
+      "lies between two bands whose shared limit is blank, as in a table of deciles. It could be "
+      "anywhere between their averages, and the ranges and the shaded room cover all of that. The "
+      "highest index is then a safe bound, which may be a little above the true one."
+    </p>
+    <p>
+      <b>"Your curve assumes a value "</b>
+      "for each such cut-off, and keeps within it. It starts at the geometric mean of the two "
+      "averages. Drag its dashed line in the close-up, or tab to it and use the arrow keys: that "
+      "moves your estimates, and never a range. Typing a limit makes it a published one."
+    </p>
+    <p>
+      <b>"Published figures are taken as exact. "</b>
+      "If they were rounded, the truth may lie a little outside a range."
+    </p>
+    <p>
       <b>"Each range stands alone. "</b>
       "The curve with the most poverty is seldom the one with the highest Gini. The ranges cover "
       "what grouping hides, but not sampling error, and they count households, not people."

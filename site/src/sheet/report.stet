@@ -44,11 +44,18 @@ pub fn summary(typed: Sheet, shown: Curve) -> Text {
     + "The lowest that the bands allow is {gini_text(index.lowest)}, "
     + "and the highest is {gini_text(index.highest)}."
 
-  line = typed.amount(typed.poverty_line) else return inequality
+  unknown = shown.survey.unknown_cut_offs().size
+  caveat = if unknown == 0 {
+    ""
+  } else {
+    " For the estimates, {unknown.with_noun("cut-off was", "cut-offs were")} assumed. The ranges assume none."
+  }
+
+  line = typed.amount(typed.poverty_line) else return inequality + caveat
   poor = poor_households(shown, line)
   "{inequality} The number of households under {typed.money(line)} "
     + "is estimated at {poor.estimate.with_commas()}, "
-    + "and lies between {poor.lowest.with_commas()} and {poor.highest.with_commas()}."
+    + "and lies between {poor.lowest.with_commas()} and {poor.highest.with_commas()}.{caveat}"
 }
 
 // The results, and then the households behind them, so that someone else can check the figures.
@@ -60,6 +67,18 @@ pub fn csv_text(typed: Sheet, shown: Curve) -> Text {
   file.write_row(["Measure", "Lowest", "Estimate", "Highest"])
   for it in measures(typed, shown) {
     file.write_row([it.name, plain(it.lowest), plain(it.estimate), plain(it.highest)])
+  }
+
+  unknown = shown.survey.unknown_cut_offs()
+  if not unknown.is_empty() {
+    file.write_row([""])
+    file.write_row(["Assumed cut-off", "Income"])
+    for at in unknown {
+      file.write_row([
+        "Between bands {at + 1} and {at + 2}",
+        plain(money(shown.assumed[at].most, "")),
+      ])
+    }
   }
 
   file.write_row([""])

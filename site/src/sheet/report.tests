@@ -1,3 +1,4 @@
+import ../rules/cut_offs { Placing }
 import ../rules/shape { Pull, Shape }
 import ./downloads { band_totals, listed_in }
 import ./examples
@@ -51,6 +52,24 @@ test "a few households with no limits are counted whole" {
   expect ranges(without_limits("5", [("2", "200"), ("3", "300")]))[0] == "0.0000 to 0.0000"
 }
 
+test "the summary counts the assumed cut-offs, and the file lists them" {
+  var typed = without_limits("6", [("2", "2,000"), ("2", "8,000"), ("2", "18,000")])
+  typed.poverty_line = each("", "1,500")
+  typed.rows[1].cut_off = :moved(5000_50)
+  expect summary(typed, curve_of(typed))
+    .ends_with(". For the estimates, 2 cut-offs were assumed. The ranges assume none.")
+  expect csv.rows(csv_text(typed, curve_of(typed)), ',').filter(cells => cells.size == 2)[2..] == [
+    ["Assumed cut-off", "Income"],
+    ["Between bands 1 and 2", "2000"],
+    ["Between bands 2 and 3", "5000.50"],
+  ]
+
+  typed.set(0, :under, "2,000")
+  expect summary(typed, curve_of(typed)).contains(" 1 cut-off was assumed.")
+  typed.set(2, :from, "6,000")
+  expect not csv_text(typed, curve_of(typed)).contains("cut-off")
+}
+
 // 100 bands, 10 billion households, and close to 100 trillion in every band.
 fn largest_table() -> Sheet {
   var rows = List.filled_by(100, at => Row {
@@ -70,6 +89,16 @@ test "nothing overflows in the report of a table that's at every limit at once" 
   var typed = Sheet { ..largest_table(), poverty_line: each("500,000", "99,999,999,999,999") }
   shape = each(Shape.smooth, :even, :split, :pulled(Pull { along: 9999, depth: 5000 }))
   for edit row in typed.rows { row.shape = shape }
+  expect band_totals(csv_text(typed, curve_of(typed)), 100)
+    == typed.rows.map(row => (digits_of(row.households), 9_999_999_999_999_999))
+}
+
+test "nothing overflows in that table once its limits are left out" {
+  set_time_limit(120s)
+  var typed = Sheet { ..largest_table(), poverty_line: "500,000" }
+  (shape, cut_off) =
+    each((Shape.smooth, Placing.start), (:split, :most_unequal), (:split, :moved(Int.max_value())))
+  for edit row in typed.rows { row = Row { ..row, from: "", under: "", shape, cut_off } }
   expect band_totals(csv_text(typed, curve_of(typed)), 100)
     == typed.rows.map(row => (digits_of(row.households), 9_999_999_999_999_999))
 }
@@ -144,6 +173,39 @@ test "a town's true figures are in the file's ranges, and its estimates are its 
   listed = listed_in(file).flat_map(it => List.filled(it.households, it.earns))
   expect tally(listed) == published
 
+  (truth, estimates) = (plain_measures(actual, line), plain_measures(listed, line))
+  measured = csv.rows(file, ',').filter(cells => cells.size == 4)[1..]
+  expect measured.map(cells => digits_of(cells[2])) == estimates
+  for at, cells in measured {
+    expect digits_of(cells[1]) <= truth[at] <= digits_of(cells[3])
+  }
+}
+
+type Few = Int where 0 <= it <= 8
+
+test "a town that's grouped by rank is in its ranges, which no assumed cut-off moves" (
+  town: Town,
+  bands: [(Few, Shape, Income?); 5],
+  line: Income,
+) {
+  actual = town.map(it => Int(it)).sorted()
+  if actual.sum() == 0 { return }
+
+  var rows = List<Row>(), published = List<(Int, Int)>(), rank = 0
+  for at, (size, shape, moved) in bands {
+    own = actual[rank..if at == 4 { actual.size } else { min(rank + size, actual.size) }]
+    rank += own.size
+    published.push((own.size, own.sum()))
+    cut_off = moved.map(it => Placing.moved(it)) else :start
+    rows.push(Row { households: "{own.size}", income: decimal(own.sum(), 2), shape, cut_off })
+  }
+
+  typed = Sheet { total: "{actual.size}", poverty_line: decimal(line, 2), rows }
+  file = csv_text(typed, curve_of(typed))
+  expect band_totals(file, 5) == published
+  expect ranges(typed) == ranges(typed.all_shaped(:split, [0, 1, 2, 3]))
+
+  listed = listed_in(file).flat_map(it => List.filled(it.households, it.earns))
   (truth, estimates) = (plain_measures(actual, line), plain_measures(listed, line))
   measured = csv.rows(file, ',').filter(cells => cells.size == 4)[1..]
   expect measured.map(cells => digits_of(cells[2])) == estimates
