@@ -106,9 +106,10 @@ td.estimate { color: var(--lagoon); font-weight: 700 }
 .chart .poverty-label { fill: var(--coral); stroke: var(--sheet); stroke-width: 3; paint-order: stroke }
 .chart .assumed { fill: none; stroke: var(--plum); stroke-dasharray: 3 3 }
 .cut-off .assumed { stroke-width: 2 }
+.cut-off .halo { stroke: var(--sheet); stroke-width: 2 }
 .cut-off .handle { stroke: var(--plum) }
 .cut-off .handle:focus-visible { fill: var(--plum) }
-.chart .cut-off text { fill: var(--plum); stroke: var(--sheet); stroke-width: 4; stroke-linejoin: round; paint-order: stroke }
+.chart .cut-off text { fill: var(--plum); stroke: var(--sheet); stroke-width: 9; stroke-linejoin: round; paint-order: stroke }
 
 figure { position: relative; margin: 0 }
 

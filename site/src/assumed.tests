@@ -100,7 +100,7 @@ test "the example of deciles assumes nine cut-offs" {
 
 test "the close-up marks its cut-offs as assumed" {
   tab = open_quintiles()
-  expect tab.texts(css("#band h2")) == ["Band 2 FJ$12,000 (assumed) to FJ$21,000 (assumed)"]
+  expect tab.texts(css("#band h2")) == ["Band 2 between assumed cut-offs"]
   expect tab.texts(css(".cut-off text")) == ["Assumed FJ$12,000", "Assumed FJ$21,000"]
   expect tab.texts(css("#incomes .edge")) == ["FJ$8,000", "FJ$24,500"]
   expect number(tab, ".cut-off:first-of-type .assumed", "y1")

@@ -149,6 +149,7 @@ pub view IncomesChart(shown: Curve, at: Int, is_open: Bool) {
       Point { x, y } = cut_off.handle
       (lowest, highest) = allowed(shown.survey, cut_off.after)
       <g class="cut-off">
+        <line class="halo" x1={frame.x(0.0)} x2={frame.x(1.0)} y1={y} y2={y}/>
         <line class="assumed" x1={frame.x(0.0)} x2={frame.x(1.0)} y1={y} y2={y}/>
         <text x={x + 12.0} y={if cut_off.after == at { y - 8.0 } else { y + 5.0 }}>
           "Assumed {work.typed.money(cut_off.value)}"

@@ -20,7 +20,7 @@ pub view BandPanel(shown: Curve) {
 
   <section class="panel" id="band">
     <header>
-      <h2>"Band {@at + 1} " <small class="muted">{limits_text(work.typed, shown, @at)}</small></h2>
+      <h2>"Band {@at + 1} " <small class="muted">{limits_text(work.typed, @at)}</small></h2>
       <div class="row">
         <div class="segmented" role="group" aria-label="This band’s shape">
           <Preset at={@at} preset={:even} label="Even"/>

@@ -1,5 +1,4 @@
 // Turns a sheet into a survey, or into sentences that say why it isn't one.
-import ../rules/curve { Curve }
 import ../rules/groups { Cents, Count }
 import ../rules/survey {
   Contradiction, Published, Survey, contradictions, describes, highest_start, is_true_of,
@@ -131,23 +130,20 @@ fn judge(typed: Sheet, table: [Published], total: Count) -> Reading {
 }
 
 // Such as "FJ$10,000 to under FJ$20,000".
-pub fn limits_text(typed: Sheet, shown: Curve, at: Int) -> Text {
+pub fn limits_text(typed: Sheet, at: Int) -> Text {
   table = typed.rows.map(row => read_row(typed, row)) catch _ {
     panic("only a table that was read has limits")
   }
 
-  limits_between(typed, table, at, shown.assumed_after(at - 1), shown.assumed_after(at))
+  limits_between(typed, table, at, "assumed cut-off")
 }
 
-// `start` and `end` are the values that are assumed for its unknown cut-offs, if any are.
-fn limits_between(typed: Sheet, table: [Published], at: Int, start: Cents?, end: Cents?) -> Text {
-  from = lower_limit(table, at).map(it => typed.money(it)) else cut_off_text(typed, start)
+// `cut_off` is what to call a limit that's unknown.
+fn limits_between(typed: Sheet, table: [Published], at: Int, cut_off: Str) -> Text {
+  from = lower_limit(table, at).map(it => typed.money(it)) else "an {cut_off}"
   if upper_limit(table, at) is some(under) { return "{from} to under {typed.money(under)}" }
-  if at + 1 == table.size { "{from} and over" } else { "{from} to {cut_off_text(typed, end)}" }
-}
-
-fn cut_off_text(typed: Sheet, assumed: Cents?) -> Text {
-  assumed.map(it => "{typed.money(it)} (assumed)") else "an unknown cut-off"
+  if at + 1 == table.size { return "{from} and over" }
+  if lower_limit(table, at) is none { "between {cut_off}s" } else { "{from} to an {cut_off}" }
 }
 
 fn read_row(typed: Sheet, row: Row) -> Published {
@@ -225,7 +221,7 @@ fn blame_both(typed: Sheet, table: [Published], earlier: Size, later: Size, faul
 
 fn name(typed: Sheet, table: [Published], at: Int) -> Text {
   if lower_limit(table, at) is none and upper_limit(table, at) is none { return "Band {at + 1}" }
-  "Band {at + 1} ({limits_between(typed, table, at, none, none)})"
+  "Band {at + 1} ({limits_between(typed, table, at, "unknown cut-off")})"
 }
 
 // These two say whether it's a band's limit or its income that leaves no room for a cut-off.
