@@ -104,6 +104,13 @@ pub fn Curve.lowest_at(survey: Survey, rank: Count) -> Curve {
   (bands, at) = (survey.bands, band_after(survey.bands, rank))
   spreads =
     List.filled_by(bands.size, it => if it == at { bands[it].split() } else { bands[it].even() })
+  prove every other: Curve {
+    if other.survey == survey { is_lower_at(joined(spreads), other.everyone, rank) }
+  } by {
+    if at < bands.size { band.extremes_enclose(bands[at], other.spreads[at]) }
+    one_band_decides(spreads, other.spreads, bands, at, rank)
+  }
+
   Curve.of(survey, bands, spreads)
 }
 

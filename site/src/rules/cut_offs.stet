@@ -27,6 +27,16 @@ pub fn assumed_bands(survey: Survey, placings: [Placing]) -> List<Band> {
   require placings.size == survey.bands.size
   claim narrows(result, survey.bands)
 
+  // Two bands meet at an assumed cut-off, and a published limit is never moved.
+  claim every at in 1..result.size {
+    if survey.is_unknown_after(at - 1) {
+      result[at - 1].most == result[at].least
+    } else {
+      result[at - 1].most == survey.bands[at - 1].most
+        and result[at].least == survey.bands[at].least
+    }
+  }
+
   unequal: List<Int> = if placings.has(:most_unequal) { most_unequal_cut_offs(survey) } else { [] }
   var assumed = List<Band>()
   for at, band in survey.bands {

@@ -1,9 +1,9 @@
 // The figures that a curve gives, each beside the lowest and highest that its survey allows.
-import ./band { Band, fits }
+import ./band { Band, fits, precedes }
 import ./curve { Curve, all_fit, joined }
 import ./gini { defined_gini, gini_of }
 import ./gini_bound { gini_bound }
-import ./groups { Cents, Group }
+import ./groups { Cents, Group, all_earn_between, are_in_order, earn_no_more }
 import ./poverty { can_have_poor, fewest_poor, most_poor, poor_among }
 import ./survey { Survey }
 
@@ -33,6 +33,9 @@ pub fn gini_index(shown: Curve) -> Finding {
     }
   }
 
+  // Even then it depends on the table alone, and not on what's assumed.
+  claim if highest_gini(shown.survey) returns highest { result.highest == highest }
+
   equal = Curve.most_equal(shown.survey)
   prove every other: Curve {
     if other.survey == shown.survey { defined_gini(equal.everyone) <= defined_gini(other.everyone) }
@@ -49,6 +52,10 @@ pub fn gini_index(shown: Curve) -> Finding {
 }
 
 fn highest_gini(survey: Survey) -> Int {
+  claim every other: Curve {
+    if other.survey == survey { defined_gini(other.everyone) <= result }
+  }
+
   if not survey.unknown_cut_offs().is_empty() { return gini_bound(survey) }
 
   unequal = Curve.most_unequal(survey)
@@ -64,10 +71,10 @@ fn highest_gini(survey: Survey) -> Int {
   gini_of(unequal.everyone)
 }
 
-// Some population that fits the bands has just this many poor.
+// Some population that fits the bands, in order, has just this many poor.
 pub spec fn is_possible_count(bands: [Band], line: Int, count: Int) -> Bool {
   any spreads: List<List<Group>> {
-    all_fit(spreads, bands) and poor_among(joined(spreads), line) == count
+    all_fit(spreads, bands) and are_in_order(spreads) and poor_among(joined(spreads), line) == count
   }
 }
 
@@ -83,7 +90,8 @@ pub fn poor_households(shown: Curve, line: Cents) -> Finding {
   claim is_possible_count(shown.survey.bands, line, result.lowest)
   claim is_possible_count(shown.survey.bands, line, result.highest)
 
-  proof is_an_example([], [], line)
+  proof is_an_example([], [], line, 0, 0)
+  proof is_possible([], line, 0, 0)
   var lowest = 0, highest = 0
   for at, band in shown.survey.bands {
     invariant every other: Curve {
@@ -95,9 +103,22 @@ pub fn poor_households(shown: Curve, line: Cents) -> Finding {
     invariant is_possible_count(shown.survey.bands[..at], line, lowest)
     invariant is_possible_count(shown.survey.bands[..at], line, highest)
 
+    // Either everyone so far is counted as poor, or nobody later will be.
+    invariant lowest == shown.survey.bands[..at].sum(it => it.households)
+      or every later in shown.survey.bands[at..] { later.income >= later.households * line }
+    invariant highest == shown.survey.bands[..at].sum(it => it.households)
+      or every later in shown.survey.bands[at..] { later.least >= line }
+
     (fewest, most) = (fewest_poor(band, line), most_poor(band, line))
     proof counts_add_up(shown.survey.bands, at, line, lowest, fewest)
     proof counts_add_up(shown.survey.bands, at, line, highest, most)
+    prove every later in shown.survey.bands[at + 1..] {
+      (fewest == band.households or later.income >= later.households * line)
+        and (most == band.households or later.least >= line)
+    } by {
+      prove precedes(band, later)
+    }
+
     lowest += fewest
     highest += most
   }

@@ -13,6 +13,8 @@ import ./groups { Cents, Count, Group, are_in_order, headcount, is_rising, loren
 import ./survey { Survey }
 import ./trade_off { should_rise }
 
+part proofs/gini_bound
+
 // A pivot is counted in millionths of a household.
 const grain = 1_000_000
 
@@ -27,17 +29,39 @@ pub fn gini_bound(survey: Survey) -> Int {
 
   var floor = Floor {}
   for at, band in survey.bands {
+    invariant floor.weight >= 0
+    invariant every other: Curve {
+      if other.survey == survey { is_under(floor, joined(other.spreads[..at])) }
+    }
+
+    spec before = floor
     if band.households > 0 {
       floor = floor.extended(band, best_pivot(floor, band, survey.bands[at + 1..]))
+    }
+
+    prove every other: Curve {
+      if other.survey == survey { is_under(floor, joined(other.spreads[..at + 1])) }
+    } by {
+      floor_keeps_under(other, at, before, floor)
     }
   }
 
   area = (floor.area - floor.weight * floor.most + grain - 1).floor_div(grain)
+  prove every other: Curve {
+    if other.survey == survey {
+      defined_gini(other.everyone) <= index_at(area, survey.households * survey.income)
+    }
+  } by {
+    floor_bounds_the_index(other, floor, area)
+  }
+
   gini_from_area(area, i128(survey.households) * survey.income)
 }
 
 fn Floor.extended(self, band: Band, pivot: Count) -> Floor {
   require pivot <= (band.households - 1) * grain
+  claim extends_at(self, band, pivot, result) and result.weight >= 0
+  claim extends(self, band, result)
 
   (lower, upper) = weights(band, pivot)
   cut_off = @worst_cut_off(band, lower)
@@ -60,8 +84,8 @@ fn weights(band: Band, pivot: Count) -> (i128, i128) {
 }
 
 // Where the next band would have to start for the floor to be least.
-fn Floor.worst_cut_off(self, band: Band, lower_weight: i128) -> Cents {
-  if lower_weight < @weight { max(band.least, @most) } else { band.least }
+fn Floor.worst_cut_off(self, band: Band, lower: i128) -> Cents {
+  if lower < @weight { max(band.least, @most) } else { band.least }
 }
 
 // A pivot is too low if the band's upper cut-off should be above the one that would put the corner

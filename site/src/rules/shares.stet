@@ -101,6 +101,15 @@ pub fn share_of_richest(shown: Curve, tenths: Tenths) -> Finding {
 
 // The population whose poorest tenths hold the least.
 fn poorest_at(survey: Survey, tenths: Tenths) -> Curve {
+  claim result.survey == survey
+  claim every other: Curve {
+    if other.survey == survey {
+      is_lower_at(result.everyone, other.everyone, headcount(result.everyone) * tenths / 10)
+    }
+  } by {
+    curve.keeps_the_rules(result)
+  }
+
   Curve.lowest_at(survey, survey.households * tenths / 10)
 }
 

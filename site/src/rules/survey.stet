@@ -3,6 +3,8 @@ import ./band { Band, fits, precedes }
 import ./curve { all_fit }
 import ./groups { Cents, Count, Group, are_in_order, headcount, is_rising, total_income }
 
+part proofs/survey
+
 // Households that earn at least `from` and less than `under`. Either limit may be left blank.
 pub data Published { from: Cents?, under: Cents?, households: Count, income: Cents }
 
@@ -105,7 +107,10 @@ pub spec fn is_true_of(found: Contradiction, table: [Published], total: Int) -> 
 pub proof fn honest_band_passes(table: [Published], total: Count, at: Size, actual: [Group]) {
   require at < table.size
   require table[at].households == headcount(actual), table[at].income == total_income(actual)
-  require every group in actual { is_within_limits(table, at, group.earns) }
+  require every group in actual {
+    (if lower_limit(table, at) is some(from) { group.earns >= from })
+      and (if upper_limit(table, at) is some(under) { group.earns < under })
+  }
 
   claim not is_true_of(:too_little(at), table, total)
     and not is_true_of(:too_much(at), table, total)
@@ -114,10 +119,54 @@ pub proof fn honest_band_passes(table: [Published], total: Count, at: Size, actu
   groups.limits_bound_the_curve(actual, lower_limit(table, at) else 0, most, 0)
 }
 
-pub spec fn is_within_limits(table: [Published], at: Size, earns: Int) -> Bool {
-  at < table.size
-    and (if lower_limit(table, at) is some(from) { earns >= from })
-    and (if upper_limit(table, at) is some(under) { earns < under })
+// Nor are two such bands ever said to leave no room for a cut-off, unless their limits are
+// backwards.
+pub proof fn honest_pair_passes(
+  table: [Published],
+  spreads: [List<Group>],
+  earlier: Size,
+  later: Size,
+) {
+  require gives(spreads, table), are_inhabited(spreads)
+  require is_true_of(:no_cut_off(earlier, later), table, 0)
+  claim upper_limit(table, later) is some(under) and under <= (lower_limit(table, earlier) else 0)
+
+  earns = spreads[earlier].last()?.earns else (lower_limit(table, earlier) else 0)
+  ends_by(table, spreads[earlier], earlier, earns)
+  if not (upper_limit(table, later) is some(under) and under <= earns) {
+    starts_from(table, spreads[later], later, earns)
+  }
+}
+
+// Whether these households, band by band and poorest first, would be published as the table.
+pub spec fn gives(spreads: [List<Group>], table: [Published]) -> Bool {
+  spreads.size == table.size and are_in_order(spreads) and every at, actual in spreads {
+    headcount(actual) == table[at].households
+      and total_income(actual) == table[at].income
+      and is_rising(actual)
+      and every group in actual {
+        is_over_limits(table, at, group.earns) and is_under_limits(table, at, group.earns)
+      }
+  }
+}
+
+// A limit binds every band on its side, even if the band that it's given for is empty.
+spec fn is_over_limits(table: [Published], at: Int, earns: Int) -> Bool {
+  every other in 0..table.size {
+    if other <= at and lower_limit(table, other) is some(from) { earns >= from }
+  }
+}
+
+spec fn is_under_limits(table: [Published], at: Int, earns: Int) -> Bool {
+  every other in 0..table.size {
+    if other >= at and upper_limit(table, other) is some(under) { earns < under }
+  }
+}
+
+spec fn are_inhabited(spreads: [List<Group>]) -> Bool {
+  every actual in spreads {
+    every group in actual { group.households > 0 }
+  }
 }
 
 pub fn contradictions(table: [Published], total: Count) -> List<Contradiction> {
@@ -195,12 +244,14 @@ fn first_since_limit(table: [Published], at: Size) -> Size {
 // Past an unknown cut-off, a band reaches down as far as the bands before it can end.
 fn least_of(table: [Published], at: Size) -> Cents {
   require at < table.size
+  claim result == defined_least(table, at)
 
   lower_limit(table, at) else max(least_of(table, at - 1), lowest_end(table, at - 1))
 }
 
 fn most_of(table: [Published], at: Size) -> Int {
   require at < table.size
+  claim result == defined_most(table, at)
 
   if upper_limit(table, at) is some(under) { return under - 1 }
   if at + 1 < table.size {
@@ -208,25 +259,39 @@ fn most_of(table: [Published], at: Size) -> Int {
   }
 
   // Even with no ceiling, nobody earns more than the whole of the richest band does.
-  max(table.last_where(row => row.households > 0)?.income else 0, least_of(table, at))
+  max(richest_income(table), least_of(table, at))
 }
 
-// The bands have the table's figures, and each limit that it gives.
+fn richest_income(table: [Published]) -> Cents {
+  at = table.find_last_where(row => row.households > 0) else return 0
+  table[at].income
+}
+
 pub spec fn describes(table: [Published], bands: [Band]) -> Bool {
+  has_figures_of(table, bands) and allows_the_same(table, bands)
+}
+
+// The bands have the table's figures and each limit that it gives, and overlap where it gives none.
+spec fn has_figures_of(table: [Published], bands: [Band]) -> Bool {
   bands.size == table.size and every at, band in bands {
     (band.households, band.income) == (table[at].households, table[at].income)
-      and (if lower_limit(table, at) is some(from) { band.least == from })
       and (if upper_limit(table, at) is some(under) { band.most == under - 1 })
+      and if lower_limit(table, at) is some(from) {
+        band.least == from
+      } else {
+        band.least <= bands[at - 1].most
+      }
   }
 }
 
-// Whether these households, band by band and poorest first, would be published as the table.
-pub spec fn gives(spreads: [List<Group>], table: [Published]) -> Bool {
-  spreads.size == table.size and are_in_order(spreads) and every at, actual in spreads {
-    headcount(actual) == table[at].households
-      and total_income(actual) == table[at].income
-      and is_rising(actual)
-      and every group in actual { is_within_limits(table, at, group.earns) }
+// The ranges are claimed of households that fit a survey's bands in order. Those are just the ones
+// that give its table, so none are lost when a band is given a limit that was left blank.
+spec fn allows_the_same(table: [Published], bands: [Band]) -> Bool {
+  opaque
+  every spreads: List<List<Group>> {
+    if are_inhabited(spreads) {
+      gives(spreads, table) == (all_fit(spreads, bands) and are_in_order(spreads))
+    }
   }
 }
 
@@ -234,18 +299,6 @@ pub fn Survey.of(table: [Published], total: Count) -> Survey? {
   claim (result is none) == any it: Contradiction { is_true_of(it, table, total) }
   claim if result is some(survey) {
     survey.households == total and describes(table, survey.bands)
-  }
-
-  // The ranges are claimed of households that fit a survey's bands in order. Those are just the
-  // ones that give its table, so none are lost when a band is given a limit that was left blank.
-  claim if result is some(survey) {
-    every spreads: List<List<Group>> {
-      if every actual in spreads {
-        every group in actual { group.households > 0 }
-      } {
-        gives(spreads, table) == (all_fit(spreads, survey.bands) and are_in_order(spreads))
-      }
-    }
   }
 
   found = contradictions(table, total)
@@ -256,6 +309,8 @@ pub fn Survey.of(table: [Published], total: Count) -> Survey? {
 
   var bands = List<Band>()
   for at, row in table {
+    invariant bands.size == at and every done in 0..at { is_widest(table, done, bands[done]) }
+
     bands.push(Band {
       households: row.households,
       income: row.income,
@@ -269,5 +324,6 @@ pub fn Survey.of(table: [Published], total: Count) -> Survey? {
   }
 
   prove not is_true_of(:wrong_total, table, total) and not is_true_of(:no_income, table, total)
+  proof widest_bands_describe(table, bands, total)
   Survey { bands, households: total, income: table.sum(row => row.income) }
 }

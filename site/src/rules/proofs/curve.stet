@@ -1,7 +1,7 @@
-// Each of these goes by induction, taking off the last band.
+// Most of these go by induction, taking off the last band.
 part of curve
 
-proof fn totals_add_up(spreads: [List<Group>], bands: [Band]) {
+pub proof fn totals_add_up(spreads: [List<Group>], bands: [Band]) {
   require all_fit(spreads, bands)
   claim headcount(joined(spreads)) == bands.sum(it => it.households)
   claim total_income(joined(spreads)) == bands.sum(it => it.income)
@@ -58,5 +58,53 @@ proof fn joins_under(lower: [List<Group>], upper: [List<Group>]) {
   } by {
     groups.curves_join(joined(lower[..last]), lower[last], rank)
     groups.curves_join(joined(upper[..last]), upper[last], rank)
+  }
+}
+
+// Between two pins, the curve depends on that band's households alone.
+proof fn between_pins(spreads: [List<Group>], bands: [Band], at: Int, rank: Int) {
+  require all_fit(spreads, bands), 0 <= at < bands.size
+
+  spec poorer = bands[..at].sum(it => it.households)
+
+  require poorer <= rank <= poorer + bands[at].households
+
+  claim lorenz(joined(spreads), rank)
+    == bands[..at].sum(it => it.income) + lorenz(spreads[at], rank - poorer)
+
+  last = bands.size - 1
+  totals_add_up(spreads[..last], bands[..last])
+  groups.curves_join(joined(spreads[..last]), spreads[last], rank)
+  if at < last {
+    between_pins(spreads[..last], bands[..last], at, rank)
+    prove bands[..at + 1].sum(it => it.households) <= bands[..last].sum(it => it.households)
+    prove rank <= headcount(joined(spreads[..last]))
+  }
+}
+
+proof fn one_band_decides(
+  lower: [List<Group>],
+  upper: [List<Group>],
+  bands: [Band],
+  at: Int,
+  rank: Int,
+) {
+  require all_fit(lower, bands), all_fit(upper, bands)
+  require 0 <= at <= bands.size, bands[..at].sum(it => it.households) <= rank
+  require if at < bands.size {
+    rank < bands[..at + 1].sum(it => it.households) and lies_under(lower[at], upper[at])
+  }
+
+  claim is_lower_at(joined(lower), joined(upper), rank)
+
+  totals_add_up(lower, bands)
+  totals_add_up(upper, bands)
+  if at == bands.size { return }
+
+  prove every near in rank..=rank + 1 {
+    lorenz(joined(lower), near) <= lorenz(joined(upper), near)
+  } by {
+    between_pins(lower, bands, at, near)
+    between_pins(upper, bands, at, near)
   }
 }

@@ -1,6 +1,6 @@
 part of poverty
 
-proof fn line_limits_income(groups: [Group], least: Int, most: Int, line: Int) {
+pub proof fn line_limits_income(groups: [Group], least: Int, most: Int, line: Int) {
   require all_earn_between(groups, least, most)
 
   spec poor = poor_among(groups, line)
@@ -27,6 +27,24 @@ spec fn shared_evenly(households: Count, income: Cents) -> [Group] {
     Group { households: households - odd_cents, earns: average },
     Group { households: odd_cents, earns: average + 1 },
   ]
+}
+
+// Some households that fit the band all earn from `least` to `most`.
+pub spec fn can_keep_between(band: Band, least: Int, most: Int) -> Bool {
+  any actual: List<Group> { fits(actual, band) and all_earn_between(actual, least, most) }
+}
+
+pub proof fn even_shares_keep_between(band: Band, least: Int, most: Int) {
+  require band.households * least <= band.income <= band.households * most
+  claim can_keep_between(band, least, most)
+
+  even_shares_fit(band)
+  keeps_between(shared_evenly(band.households, band.income), band, least, most)
+}
+
+proof fn keeps_between(actual: List<Group>, band: Band, least: Int, most: Int) {
+  require fits(actual, band), all_earn_between(actual, least, most), actual.size <= 2
+  claim can_keep_between(band, least, most)
 }
 
 proof fn even_shares_fit(band: Band) {
