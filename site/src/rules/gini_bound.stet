@@ -29,7 +29,6 @@ pub fn gini_bound(survey: Survey) -> Int {
 
   var floor = Floor {}
   for at, band in survey.bands {
-    invariant floor.weight >= 0
     invariant every other: Curve {
       if other.survey == survey { is_under(floor, joined(other.spreads[..at])) }
     }

@@ -302,10 +302,7 @@ pub fn Survey.of(table: [Published], total: Count) -> Survey? {
   }
 
   found = contradictions(table, total)
-  if found.size > 0 {
-    prove is_true_of(found[0], table, total)
-    return none
-  }
+  if found.size > 0 { return none }
 
   var bands = List<Band>()
   for at, row in table {
@@ -317,10 +314,6 @@ pub fn Survey.of(table: [Published], total: Count) -> Survey? {
       least: least_of(table, at),
       most: most_of(table, at),
     })
-  }
-
-  prove every later in 0..table.size {
-    every earlier in 0..later { not is_true_of(:clash(earlier, later), table, total) }
   }
 
   prove not is_true_of(:wrong_total, table, total) and not is_true_of(:no_income, table, total)

@@ -75,11 +75,7 @@ proof fn between_pins(spreads: [List<Group>], bands: [Band], at: Int, rank: Int)
   last = bands.size - 1
   totals_add_up(spreads[..last], bands[..last])
   groups.curves_join(joined(spreads[..last]), spreads[last], rank)
-  if at < last {
-    between_pins(spreads[..last], bands[..last], at, rank)
-    prove bands[..at + 1].sum(it => it.households) <= bands[..last].sum(it => it.households)
-    prove rank <= headcount(joined(spreads[..last]))
-  }
+  if at < last { between_pins(spreads[..last], bands[..last], at, rank) }
 }
 
 proof fn one_band_decides(

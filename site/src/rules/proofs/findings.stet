@@ -12,9 +12,7 @@ proof fn counts_add_up(bands: List<Band>, at: Size, line: Int, before: Int, coun
   band = bands[at]
   if count == 0 and band.income >= band.households * line {
     level = if at == 0 { line } else { max(line, bands[at - 1].most) }
-    all_end_by(bands[..at], line, before, level)
     even_band_adds(bands, at, line, before, 0, level, max(level, band.most))
-    is_possible(bands[..at + 1], line, before, max(level, band.most))
   } else {
     all_can_be_poor(bands, at, line, band.least)
     prove every actual: List<Group> {
@@ -24,8 +22,6 @@ proof fn counts_add_up(bands: List<Band>, at: Size, line: Int, before: Int, coun
     } by {
       band_adds(bands, at, line, before, actual, band.least, band.most)
     }
-
-    is_possible(bands[..at + 1], line, before + count, band.most)
   }
 }
 
@@ -64,21 +60,6 @@ proof fn is_possible(bands: [Band], line: Int, count: Int, level: Int) {
   claim is_possible_count(bands, line, count)
 }
 
-proof fn all_end_by(bands: [Band], line: Int, count: Int, level: Int) {
-  require is_possible_count(bands, line, count), every band in bands { band.most <= level }
-  claim is_possible_under(bands, line, count, level)
-
-  prove every spreads: List<List<Group>> {
-    if all_fit(spreads, bands)
-        and are_in_order(spreads)
-        and poor_among(joined(spreads), line) == count {
-      is_possible_under(bands, line, count, level)
-    }
-  } by {
-    is_an_example(spreads, bands, line, count, level)
-  }
-}
-
 proof fn all_can_be_poor(bands: List<Band>, at: Size, line: Cents, level: Cents) {
   require at <= bands.size, survey.all_precede(bands), level < line
   require bands.size <= Size.max_items(), bands[..at].sum(it => it.households) <= Int.max_value()
@@ -94,7 +75,6 @@ proof fn all_can_be_poor(bands: List<Band>, at: Size, line: Cents, level: Cents)
   }
 
   band = bands[at - 1]
-  if at > 1 { prove precedes(bands[at - 2], band) }
   all_can_be_poor(bands, at - 1, line, band.least)
   even_band_adds(
     bands,
@@ -127,7 +107,6 @@ proof fn even_band_adds(
       is_possible_under(bands[..at + 1], line, before + count, most)
     }
   } by {
-    poverty.line_limits_income(actual, least, most, line)
     band_adds(bands, at, line, before, actual, least, most)
   }
 }
@@ -151,13 +130,6 @@ proof fn band_adds(
     }
   } by {
     example_grows(spreads, bands[..at + 1], line, before, actual, least, most)
-    is_an_example(
-      spreads + [actual],
-      bands[..at + 1],
-      line,
-      before + poor_among(actual, line),
-      most,
-    )
   }
 }
 
@@ -175,8 +147,4 @@ proof fn example_grows(
     least <= most
   require fits(actual, bands[bands.size - 1]), all_earn_between(actual, least, most)
   claim is_example(spreads + [actual], bands, line, before + poor_among(actual, line), most)
-
-  prove every spread in spreads { earn_no_more(spread, actual) }
-  prove are_in_order(spreads + [actual])
-  prove joined(spreads + [actual]) == joined(spreads) + actual
 }

@@ -56,7 +56,6 @@ proof fn floor_bounds_the_index(actual: Curve, floor: Floor, area: Int) {
 
   curve.totals_add_up(actual.spreads, actual.survey.bands)
   own = double_area(actual.everyone, headcount(actual.everyone))
-  prove area <= own
   less_area_is_more_unequal(area, own, actual.survey.households * actual.survey.income)
 }
 
@@ -78,7 +77,6 @@ proof fn floor_keeps_under(actual: Curve, at: Int, before: Floor, after: Floor) 
 
   own = actual.spreads[at]
   prove joined(actual.spreads[..at + 1]) == poorer + own
-  curve.all_earn_no_more(actual.spreads[..at], own)
   if band.households == 0 {
     empty_band_adds_nothing(poorer, own, band, before)
     return
@@ -97,7 +95,6 @@ proof fn empty_band_adds_nothing(poorer: [Group], own: [Group], band: Band, floo
   claim is_under(floor, poorer + own)
 
   areas_join(poorer, own, 0)
-  prove top_income(poorer) <= top_income(poorer + own)
 }
 
 proof fn band_adds_enough(
@@ -112,10 +109,7 @@ proof fn band_adds_enough(
   require fits(own, band), groups.earn_no_more(poorer, own)
   claim is_under(after, poorer + own)
 
-  prove own.size > 0
-
   (poorest, richest) = (own[0].earns, top_income(own))
-  prove min(top_income(poorer + own), after.most) == richest
   areas_join(poorer, own, band.households)
   pivot_gives_a_floor(own, poorest, richest, pivot)
   cut_off_adds_enough(
@@ -138,8 +132,6 @@ proof fn cut_off_adds_enough(
 ) {
   require lower >= 0, upper >= 0, below <= above, least <= above
   claim least_at_cut_off(lower, upper, least, most) <= lower * above - upper * min(below, most)
-
-  prove upper * min(below, most) <= upper * min(above, most)
 }
 
 // A pivot between two households gives a weighted mean of their two floors.
@@ -161,10 +153,6 @@ proof fn pivot_gives_a_floor(own: [Group], least: Int, most: Int, pivot: Int) {
   late = under_lines(households, income, least, most, turn + 1, households) - income
   prove (grain - part) * area >= (grain - part) * early
   prove part * area >= part * late
-  prove (grain - part) * early + part * late
-    == lower_weight(pivot) * least
-      - upper_weight(households, pivot) * most
-      + ((2 * households - 1) * grain - 2 * (turn * grain + part)) * income
 }
 
 // Twice the sum of the heights as far as `rank`, on the first line up to `turn` and then the
@@ -202,22 +190,8 @@ proof fn areas_join(poorer: [Group], richer: [Group], taken: Int) {
       + 2 * taken * total_income(poorer)
       + double_area(richer, taken)
 
-  if taken == 0 {
-    later_groups_add_no_area(poorer, richer, headcount(poorer))
-    return
-  }
+  if taken == 0 { return }
 
   areas_join(poorer, richer, taken - 1)
   groups.curves_join(poorer, richer, headcount(poorer) + taken - 1)
-  groups.curves_join(poorer, richer, headcount(poorer) + taken)
-}
-
-proof fn later_groups_add_no_area(poorer: [Group], richer: [Group], rank: Int) {
-  require rank <= headcount(poorer)
-  claim double_area(poorer + richer, rank) == double_area(poorer, rank)
-
-  if rank <= 0 { return }
-  later_groups_add_no_area(poorer, richer, rank - 1)
-  groups.curves_join(poorer, richer, rank - 1)
-  groups.curves_join(poorer, richer, rank)
 }

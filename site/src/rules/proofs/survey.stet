@@ -50,7 +50,6 @@ proof fn widest_bands_describe(table: [Published], bands: [Band], total: Int) {
     precedes_chains(bands, earlier, later)
   }
 
-  prove has_figures_of(table, bands)
   prove every spreads: List<List<Group>> {
     if are_inhabited(spreads) and gives(spreads, table) { all_fit(spreads, bands) }
   } by {
@@ -78,8 +77,6 @@ proof fn precedes_chains(bands: [Band], earlier: Int, later: Int) {
   require every at in 1..bands.size { precedes(bands[at - 1], bands[at]) }
   claim precedes(bands[earlier], bands[later])
 
-  prove precedes(bands[later - 1], bands[later])
-
   if earlier < later - 1 { precedes_chains(bands, earlier, later - 1) }
 }
 
@@ -87,10 +84,6 @@ proof fn fitting_is_being_tallied(table: [Published], bands: [Band], spreads: [L
   require has_figures_of(table, bands), all_precede(bands)
   require all_fit(spreads, bands), are_in_order(spreads)
   claim gives(spreads, table)
-
-  prove every at, band in bands {
-    is_over_limits(table, at, band.least) and is_under_limits(table, at, band.most)
-  }
 }
 
 proof fn tallied_band_fits(table: [Published], spreads: [List<Group>], at: Size, band: Band) {
@@ -143,9 +136,7 @@ proof fn none_earns_over_richest_band(
   claim group.earns <= richest_income(table)
 
   counts_in_totals(spreads[at], group)
-  prove table[at].households > 0
   top = table.find_last_where(row => row.households > 0) else return
-  prove at <= top and spreads[top].size > 0
   counts_in_totals(spreads[top], spreads[top][0])
 }
 
