@@ -1,5 +1,5 @@
-// A table of quintiles with no cut-offs, on the page.
-import test_tabs { BrowserTab, css, open_tab }
+// Tables with no cut-offs, on the page.
+import test_tabs { BrowserTab, css, open_blank_tab, open_tab }
 import ./pages { enter, gini, number, points, poor, problems }
 import ./sheet/downloads { listed_in }
 
@@ -10,24 +10,27 @@ const widest: List<Text> = ["0.3676", "0.4297", "17,143", "64,761"]
 const first = "Assumed cut-off between bands 1 and 2"
 const chart = css("#incomes")
 
-fn open_quintiles() -> BrowserTab {
+fn open_averages(cells: Str, total: Str) -> BrowserTab {
   tab = open_tab("/")
   tab.click("Use your bands")
-  tab.paste(
-    "Cells from a spreadsheet",
-    [8000, 18000, 24500, 32000, 72000].map(it => "40000\t{it}").join("\n"),
-  )
+  tab.paste("Cells from a spreadsheet", cells)
   tab.click("The incomes are averages, and not totals")
-  tab.type("Households in the whole survey", "200,000")
+  tab.type("Households in the whole survey", total)
   tab.type("Poverty line, if there is one", "14,000")
   tab.click("Draw the curve")
   tab
 }
 
+fn open_quintiles() -> BrowserTab {
+  lines = [8000, 18000, 24500, 32000, 72000].map(it => "40000\t{it}")
+  open_averages(lines.join("\n"), "200,000")
+}
+
 fn ranges(tab: BrowserTab) -> List<Text> { gini(tab)[1..] + poor(tab)[1..] }
 
 fn stand_ins(tab: BrowserTab, column: Str) -> List<Text> {
-  List.filled_by(5, at => tab.attribute("{column}, band {at + 1}", "placeholder") else "")
+  drawn = tab.count(css("[aria-label^='{column}, band']"))
+  List.filled_by(drawn, at => tab.attribute("{column}, band {at + 1}", "placeholder") else "")
 }
 
 // The cut-offs that the table marks as assumed.
@@ -197,4 +200,44 @@ test "a limit that's typed in another tab ends a drag of that cut-off" {
   enter(other, "Under, band 1", "12,000")
   tab.pointer_up()
   expect assumed(tab) == starts[1..] and tab.value("Under, band 1") == "12,000"
+}
+
+test "under an empty top band, the cut-off starts off the chart, and can be brought onto it" {
+  tab = open_averages("1000,10\n0,0", "1,000")
+  expect assumed(tab) == ["10,000"] and tab.texts(css("#incomes .edge")) == ["FJ$0", "FJ$40+"]
+  tab.press_in(first, "down")
+  expect assumed(tab) == ["40"]
+  pull_first(tab, 76.0)
+  expect assumed(tab) == ["20"]
+  tab.point_at(chart, 160.0, 2.0)
+  expect assumed(tab) == ["10,000"]
+}
+
+test "a finger drags a cut-off, and doesn't scroll the page" {
+  tab = open_blank_tab()
+  tab.add_touch_screen()
+  tab.resize(390, 800)
+  tab.visit("/")
+  tab.click("Examples")
+  tab.click("Deciles with no cut-offs")
+  tab.finger_down(chart, 150.0, number(tab, ".cut-off:first-of-type .handle", "cy"))
+  for y in [70.0, 40.0, 5.0] { tab.finger_move(chart, 150.0, y) }
+  tab.finger_up()
+  expect assumed(tab)[1] == "12,700"
+}
+
+test "a hundred bands with no limits can be dragged, and reach their highest Gini" {
+  set_time_limit(120s)
+  lines = List.filled_by(100, at => "100000000,{(2 * at + 1) * 5000}")
+  tab = open_averages(lines.join("\n"), "10,000,000,000")
+  pull_first(tab, 2.0)
+  tab.pointer_up()
+  expect assumed(tab)[0] == "15,000" and tab.has_text(css(".summary"), "99 cut-offs were assumed")
+  tab.click("Highest Gini")
+  expect gini(tab)[0] == gini(tab)[2]
+}
+
+test "random use never breaks a table with no cut-offs" {
+  set_time_limit(120s)
+  open_quintiles().run_random_steps(60)
 }
