@@ -11,8 +11,8 @@ It's written in Stet, whose pages are experimental, and has been tried only in C
 
 ## Using it
 
-1. Press **Use your bands** to paste cells or open a CSV file, or type in the table. Each band has two income limits, a count of households, and its total or average income. The top band may have no ceiling. The examples' figures are made up.
-2. Drag the curve, on the main chart or in the close-up. Escape gives up a drag. With the keyboard, tab to a handle and use the arrows (with Shift for small steps), Home and End. Ctrl+Z undoes.
+1. Press **Use your bands** to paste cells or open a CSV file, or type in the table. Each band has two income limits, a count of households, and its total or average income. Any limit may be blank, and an import may have just two columns: households and income. The examples' figures are made up.
+2. Drag the curve, on the main chart or in the close-up, where an assumed cut-off's dashed line can be dragged too. Escape gives up a drag. With the keyboard, tab to a handle and use the arrows (with Shift for small steps), Home and End. Ctrl+Z undoes.
 3. Copy the summary, or download the results with the households behind them.
 
 A field is saved by Enter or by leaving it, and the browser asks before a reload would lose what's being typed. Escape closes the import and keeps what's in it, and Cancel clears it.
@@ -20,24 +20,27 @@ A field is saved by Enter or by leaving it, and the browser asks before a reload
 ## Blank limits
 
 - A blank first "At least" means 0, and a blank last "Under" means no ceiling. Between two bands, a limit on one side serves for both. If both are blank, the cut-off is unknown: nobody in the earlier band earns more than anybody in the later one, though they may earn the same.
-- The ranges and the shaded room cover every population that gives the table, wherever its unknown cut-offs lie.
+- A limit binds every band on its side, even if it's given for an empty band.
+- The ranges and the shaded room cover every population that gives the table, wherever its unknown cut-offs lie. A dashed line in the room shows how low the curve goes with the cut-offs that are now assumed.
 - **Where a cut-off is unknown, the highest Gini is a safe bound,** which may be a little above the true one. **Highest Gini** comes within 0.0001 of it if the survey's average income is 100 or more. Every other end of a range is reached by some population.
 - Your estimate assumes a value for each unknown cut-off, on which households of either band may sit. It starts at the geometric mean of the two bands' averages, to the nearest cent that the table allows. It never changes a range, or gets a table rejected.
+- An empty band has no average, so a cut-off beside it goes by the nearest band that has one. If there's none before a published limit or the table's end, it starts where the other side has the most room. A move pushes along any cut-off that it meets across an empty band, which is the only way to drag one between two empty bands.
+- After an edit, a cut-off that you moved stays as near as the table allows. It starts afresh if its limit is typed and cleared, a band beside it is removed, or sorting reorders the bands.
 - **Highest Gini** moves the assumed cut-offs, **Lowest Gini** has no need to, and **All smooth** puts them back.
-- When any "At least" is blank, **Sort by income** goes by the averages.
+- When any "At least" is blank, **Sort by income** goes by the averages. An empty band goes by its limit, or keeps its place if it has none.
 
 ## The rules that it keeps
 
 These are proved for every input, of the code in site/src/rules and site/src/sheet/reading.stet:
 
 - The curve passes through the published totals at the end of every band.
-- No household earns less than one before it on the curve, and each earns within its band's limits.
+- No household earns less than one before it on the curve, and each earns within its band's limits, published or assumed. Two bands meet at an assumed cut-off, and no published limit is moved.
 - Household counts are whole, and add up to the survey total.
-- A table whose numbers can all be read is rejected exactly when it has a contradiction, and is otherwise accepted with those numbers. The contradictions are: two bands that overlap or are out of order, limits that are backwards, an income that a band's limits rule out, counts that miss the survey total, and no income at all. A band that was tallied to the cent from real households is never said to earn too much or too little.
+- A table whose numbers can all be read is rejected exactly when it has a contradiction, and is otherwise accepted with those numbers. The contradictions are: two bands that overlap or are out of order, limits that are backwards, an income that a band's limits rule out, two bands that leave no room for an unknown cut-off between them, counts that miss the survey total, and no income at all. A band that was tallied to the cent from real households is never said to earn too much or too little, and two such bands are only said to leave no room if their limits are backwards.
 - A rejection always gives a reason. It names by number and marks every band that's in a contradiction, and marks no other. While a number can't be read, it does that for the unreadable bands instead.
 - No table is accepted with more than 100 bands, 10 billion households, or 100 trillion of income in a band.
 - The Gini index is the one that the area under the curve defines, rounded to four places. The poverty count is the curve's own. So are the income shares of the poorest and the richest, rounded to a tenth of a percent.
-- For each of those figures, no population that gives the same table is outside the range, once it's rounded in the same way, and some population reaches each end of it.
+- For each of those figures, no population that gives the same table is outside the range, once it's rounded in the same way, wherever its unknown cut-offs lie. Some population reaches each end, apart from the highest Gini where a cut-off is unknown. No range depends on an assumed cut-off.
 - The households that are listed for the download are the curve's own. They add up to each band's published count and income, and their running totals are right.
 
 It's also proved, in site/src/app.stet, that an example or an import is only opened after a yes, or after a check has found no typed figures. That the check finds them is only tested.
@@ -45,9 +48,12 @@ It's also proved, in site/src/app.stet, that an example or an import is only ope
 The other proofs start at the numbers that were read from the cells, and stop at the values that go to the views and the file. These are only tested:
 
 - Turning what's typed or pasted into numbers, including that a table right at the limits is read, and that pasted bands keep the currency.
+- What a blank limit stands for, which the claims share with the code. A separate model lists every population of small generated tables, and checks which tables are accepted, and their ranges.
+- That the highest Gini's bound is close, and that **Highest Gini** comes within 0.0001 of it, which is tried on generated tables up to the limits. Floats propose both, and proved integer code makes the bound safe.
+- Where an assumed cut-off starts, and that it goes where it's moved.
 - The wording of a rejection after its bands' numbers.
 - That the right figure is written beside each name, in the table, the summary and the file, and the poverty rate. The file is read back for generated towns and shapes, and compared with a plain model.
-- That the drawn curve is the proved one, which is tried on generated bands and shapes, and all else that's shown, saved or undone.
+- That the drawn curve is the proved one, which is tried on generated bands and shapes, the shaded room, and all else that's shown, saved or undone.
 - That the curve follows the pointer, the keys and the buttons such as **Highest Gini**, and that a smooth curve has the shape described below. Floats propose that shape, and proved integer code then fits it to the band, so a slip there can't break a rule above.
 - That nothing overflows, which is tried on a table that's at every limit at once.
 
