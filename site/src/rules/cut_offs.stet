@@ -28,6 +28,8 @@ pub fn assumed_bands(survey: Survey, placings: [Placing]) -> List<Band> {
   claim narrows(result, survey.bands)
 
   // Two bands meet at an assumed cut-off, and a published limit is never moved.
+  claim result.first()?.least == survey.bands.first()?.least
+  claim result.last()?.most == survey.bands.last()?.most
   claim every at in 1..result.size {
     if survey.is_unknown_after(at - 1) {
       result[at - 1].most == result[at].least
