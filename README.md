@@ -11,11 +11,19 @@ It's written in Stet, whose pages are experimental, and has been tried only in C
 
 ## Using it
 
-1. Press **Use your bands** to paste cells or open a CSV file, or type in the table. Each band has two income limits, a count of households, and its total or average income. Any limit may be blank, and an import may have just two columns: households and income. The examples' figures are made up.
+1. Press **Use your bands** to paste cells or open a CSV file, or type in the table. Each band has two income limits, a count or a percentage of households, and its total or average income. Any limit may be blank, and an import may have just two columns: households and income. The examples' figures are made up.
 2. Drag the curve, on the main chart or in the close-up, where an assumed cut-off's dashed line can be dragged too. Escape gives up a drag. With the keyboard, tab to a handle and use the arrows (with Shift for small steps), Home and End. Ctrl+Z undoes.
 3. Copy the summary, or download the results with the households behind them.
 
 A field is saved by Enter or by leaving it, and the browser asks before a reload would lose what's being typed. Escape closes the import and keeps what's in it, and Cancel clears it.
+
+## Percentages
+
+- A "Households" cell may hold a percentage from 0 to 100, with up to two decimal places, such as "15.2%" or "20 %". The cell keeps what you typed, and shows its count beside it. The survey total is always a count, and the counts follow it. Everything else goes by the counts.
+- The percentages have to add up to between 99 and 101, both included. A band's share is its percentage over their sum, so three bands of 33% each have a third.
+- Each share is rounded down to whole households, and those left over go one each to the bands with the largest fractions. In a tie, the earlier band gets it. So sorting can move a household between tied bands, and it leaves them in order by their new counts.
+- Either every band has a percentage or none has. In a mix, each band that isn't written as Band 1 is counts as unreadable. A cell that's neither a count nor a percentage doesn't make a mix, and if it's Band 1's, a mix is only named once that's mended.
+- Percentages give no counts while one of them or the survey total can't be read, in a mix, or while their sum is wrong. Until they do, no income is worked out from them or sorted by. A wrong sum marks no band, though bands whose limits contradict each other are still named.
 
 ## Blank limits
 
