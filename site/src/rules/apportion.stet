@@ -1,0 +1,51 @@
+// Shares out whole households in proportion to some weights, by the largest remainders.
+import ./groups { Count }
+
+// How far a count falls short of its exact share, times the sum of the weights.
+spec fn shortfall(counts: [Count], total: Int, weights: [Count], at: Int) -> Int {
+  weights[at] * total - counts[at] * weights.sum()
+}
+
+// Every household is counted, and each count is less than one from its exact share. Moving a
+// household to another band would bring the two no nearer, and the earlier band has it in a tie.
+pub spec fn is_apportioned(counts: [Count], total: Int, weights: [Count]) -> Bool {
+  whole = weights.sum()
+  counts.size == weights.size and counts.sum() == total and every to in 0..weights.size {
+    -whole < shortfall(counts, total, weights, to) < whole and every from in 0..weights.size {
+      gap = shortfall(counts, total, weights, to) - shortfall(counts, total, weights, from)
+      gap < whole or (gap == whole and from < to)
+    }
+  }
+}
+
+pub fn apportion(total: Count, weights: [Count]) -> List<Count> {
+  require weights.sum() > 0
+  claim is_apportioned(result, total, weights)
+
+  // No household is made up for a band that has none, or taken from one whose share is whole.
+  claim every at, weight in weights {
+    if weight * total % weights.sum() == 0 { result[at] * weights.sum() == weight * total }
+  }
+
+  whole = weights.sum()
+  var counts: List<Count> = weights.map(weight => weight * total / whole)
+  var shortfalls = weights.map(weight => weight * total % whole)
+  for _ in counts.sum()..total {
+    neediest = first_largest(shortfalls)
+    counts[neediest] += 1
+    shortfalls[neediest] -= whole
+  }
+
+  counts
+}
+
+fn first_largest(numbers: [Int]) -> Size {
+  require not numbers.is_empty()
+
+  var best: Size = 0
+  for at, number in numbers {
+    if number > numbers[best] { best = at }
+  }
+
+  best
+}
