@@ -1,4 +1,5 @@
 // Reading the numbers that people type, and writing the ones that the page shows.
+import unicode
 import ../rules/gini { gini_scale }
 import ../rules/groups { Cents, Count }
 import ../rules/shares { thousandths }
@@ -8,6 +9,14 @@ pub const max_households = 10_000_000_000
 pub const max_cents = 100_000_000_000_000 * 100
 
 pub fn read_count(typed: Str) -> Count? { read_whole(typed.trim(), max_households) }
+
+// A percentage is held in hundredths, so this is 100%.
+const all_households = 100_00
+
+// Reads a percentage such as "15.2%" or "20 %". A spreadsheet may write a no-break space there.
+pub fn read_percentage(typed: Str) -> Count? {
+  read_hundredths(unicode.trim(try typed.trim().strip_suffix("%")), all_households)
+}
 
 // Text that could be taken for a part of the number after it is neither read nor written there.
 pub fn is_currency(text: Str) -> Bool {
@@ -20,12 +29,17 @@ pub fn is_currency(text: Str) -> Bool {
 pub fn read_amount(typed: Str, currency: Str) -> Cents? {
   text = typed.trim()
   bare = if is_currency(currency) { text.strip_prefix(currency.trim()) else text } else { text }
-  (digits, decimals) = (bare.strip_prefix("$") else bare).trim().cut('.')
-  units = try read_whole(digits, max_cents / 100)
-  cents = decimals else return units * 100
-  if cents.size > 2 { return none }
-  amount = units * 100 + try read_whole(cents.pad_end(2, fill: '0'), 99)
-  if amount <= max_cents { amount } else { none }
+  read_hundredths((bare.strip_prefix("$") else bare).trim(), max_cents)
+}
+
+// Reads a number with up to two decimal places. The result and the limit are in hundredths.
+fn read_hundredths(text: Str, limit: Int) -> Count? {
+  (digits, decimals) = text.cut('.')
+  units = try read_whole(digits, limit / 100)
+  places = decimals else return units * 100
+  if places.size > 2 { return none }
+  number = units * 100 + try read_whole(places.pad_end(2, fill: '0'), 99)
+  if number <= limit { number } else { none }
 }
 
 // A comma has to mark thousands, so that "1,5" and "0,500" aren't taken for 15 and 500.
@@ -40,6 +54,13 @@ pub fn money(cents: Int, currency: Str) -> Text {
   symbol = if is_currency(currency) { currency } else { "" }
   units = "{symbol}{(cents / 100).with_commas()}"
   if cents % 100 == 0 { units } else { "{units}.{(cents % 100).zero_pad(2)}" }
+}
+
+// Writes what `read_percentage` reads, with no more decimal places than it needs.
+pub fn percentage_text(hundredths: Int) -> Text {
+  if hundredths % 100 == 0 { return "{hundredths / 100}%" }
+  if hundredths % 10 == 0 { return share_text(hundredths / 10) }
+  "{hundredths / 100}.{(hundredths % 100).zero_pad(2)}%"
 }
 
 pub fn gini_text(index: Int) -> Text { "{index / gini_scale}.{(index % gini_scale).zero_pad(4)}" }

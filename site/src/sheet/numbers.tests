@@ -51,3 +51,25 @@ test "a real currency is shown as it was typed" {
   currency = each("FJ$", "FJD ", "Rs.", "€", "Vatu ")
   expect money(50_00, currency) == "{currency}50" and read_amount("{currency}50", currency) == 50_00
 }
+
+test "a percentage is read with or without a space, from 0 to 100" {
+  space = each("", " ", "\u{a0}", "\u{202f}")
+  numbers = ["0", "0.07", " 15.2", "29.05", "100", "100.00"]
+  expect numbers.filter_map(number => read_percentage("{number}{space}% "))
+    == [0, 7, 15_20, 29_05, 100_00, 100_00]
+}
+
+test "text that isn't plainly a percentage is refused" {
+  typed = each("33.125%", "133%", "100.01%", "-5%", "33,1%", "%", "", "15", "%5", "5%%", "$5%")
+  expect read_percentage(typed) is none
+}
+
+test "every percentage that's shown can be read back, and never as a count or an amount" {
+  for hundredths in 0..=100_00 {
+    text = percentage_text(hundredths)
+    expect read_percentage(text) == hundredths
+    expect read_count(text) is none and read_amount(text, "%") is none
+  }
+}
+
+expect [98_00, 98_90, 101_01].map(percentage_text) == ["98%", "98.9%", "101.01%"]
