@@ -4,7 +4,7 @@ import ../rules/survey {
   Contradiction, Published, Survey, contradictions, describes, highest_start, is_true_of,
   lower_limit, lowest_end, upper_limit,
 }
-import ./numbers { max_cents, read_count }
+import ./numbers { max_cents, percentage_text, read_count, read_percentage }
 import ./sheet { Row, Sheet }
 
 // `bands` has the positions of the bands that are at fault.
@@ -14,12 +14,21 @@ pub type Reading = accepted(Survey) | rejected(List<Problem>)
 
 type Unreadable { reason: Text }
 
-// The band that a row's cells give, or none if one of them can't be read.
-spec fn stated_band(typed: Sheet, row: Row) -> Published? {
+// The row has a count or a percentage, and Band 1 doesn't have the other kind.
+spec fn has_households(typed: Sheet, row: Row) -> Bool {
+  first = typed.rows[0].households
+  if read_count(row.households) is not none { return read_percentage(first) is none }
+  read_percentage(row.households) is not none and read_count(first) is none
+}
+
+// The band that a row's cells give, or none if one of them can't be read. While its percentage
+// gives no count, it only has its limits.
+spec fn stated_band(typed: Sheet, row: Row, count: Count?) -> Published? {
   from = if row.from.is_blank() { none } else { some(try typed.amount(row.from)) }
   under = if row.under.is_blank() { none } else { some(try typed.amount(row.under)) }
-  households = try read_count(row.households)
+  if not has_households(typed, row) { return none }
   amount = try typed.amount(row.income)
+  households = count else return Published { from, under, households: 0, income: 0 }
   income = if row.is_average { amount * households } else { amount }
   if income > max_cents { return none }
   Published { from, under, households, income }
@@ -78,10 +87,16 @@ spec fn is_verdict_on(verdict: Reading, table: [Published], total: Int) -> Bool 
 }
 
 pub fn read(typed: Sheet) -> Reading {
-  spec stated = typed.rows.map(row => stated_band(typed, row))
+  spec stated =
+    range_list(0, typed.rows.size).map(at => stated_band(typed, typed.rows[at], typed.counts()[at]))
 
   claim if read_count(typed.total) is some(total) and not stated.has(none) {
-    is_verdict_on(result, stated.filter_map(it => it), total)
+    if typed.wrong_sum() is none {
+      is_verdict_on(result, stated.filter_map(it => it), total)
+    } else {
+      result is :rejected(problems)
+        and names_the_contradictions(problems, stated.filter_map(it => it), 0)
+    }
   } else {
     result is :rejected(problems) and names_the_unreadable(problems, stated)
   }
@@ -101,24 +116,44 @@ pub fn read(typed: Sheet) -> Reading {
     return :rejected([problem([], "There are no bands yet.")])
   }
 
+  counts = typed.counts()
   var table = List<Published>(), problems = List<Problem>()
   for at, row in typed.rows {
     invariant table == stated[..at].filter_map(it => it)
     invariant problems.is_empty() == not stated[..at].has(none)
     invariant names_the_unreadable(problems, stated[..at])
 
-    table.push(read_row(typed, row)) catch e {
+    table.push(read_row(typed, row, counts[at])) catch e {
       problems.push(problem([at], "Band {at + 1} {e.reason}."))
     }
   }
 
-  total = read_count(typed.total) else return :rejected(
-    problems
-      + [problem([], "The survey total needs a whole number of households, from 0 to 10 billion.")]
-  )
+  total = read_count(typed.total)
+  if total is none {
+    problems.push(
+      problem([], "The survey total needs a whole number of households, from 0 to 10 billion.")
+    )
+  }
 
-  if not problems.is_empty() { return :rejected(problems) }
-  judge(typed, table, total)
+  if typed.wrong_sum() is some(sum) {
+    if problems.is_empty() { problems = problems_of_limits(typed, table) }
+    problems.push(
+      problem(
+        [],
+        "The bands’ percentages add up to {percentage_text(sum)}, but have to add up to between 99% and 101%.",
+      )
+    )
+  }
+
+  if total is some(households) and problems.is_empty() { return judge(typed, table, households) }
+  :rejected(problems)
+}
+
+// With no counts, no income can be judged, but limits can still contradict each other.
+fn problems_of_limits(typed: Sheet, table: [Published]) -> List<Problem> {
+  contradictions(table, 0)
+    .filter(found => found != :no_income)
+    .map(found => explain(found, typed, table, 0))
 }
 
 fn judge(typed: Sheet, table: [Published], total: Count) -> Reading {
@@ -131,7 +166,11 @@ fn judge(typed: Sheet, table: [Published], total: Count) -> Reading {
 
 // Such as "FJ$10,000 to under FJ$20,000".
 pub fn limits_text(typed: Sheet, at: Int) -> Text {
-  table = typed.rows.map(row => read_row(typed, row)) catch _ {
+  counts = typed.counts()
+  table = List.filled_by(
+    counts.size,
+    band => read_row(typed, typed.rows[band], counts[band]),
+  ) catch _ {
     panic("only a table that was read has limits")
   }
 
@@ -146,20 +185,50 @@ fn limits_between(typed: Sheet, table: [Published], at: Int, cut_off: Str) -> Te
   if lower_limit(table, at) is none { "between {cut_off}s" } else { "{from} to an {cut_off}" }
 }
 
-fn read_row(typed: Sheet, row: Row) -> Published {
-  claim if succeeds { stated_band(typed, row) == result } else { stated_band(typed, row) is none }
+fn read_row(typed: Sheet, row: Row, count: Count?) -> Published {
+  claim if succeeds {
+    stated_band(typed, row, count) == result
+  } else {
+    stated_band(typed, row, count) is none
+  }
 
   from = if row.from.is_blank() { none } else { some(read_cell(typed, row.from, "lower limit")) }
   under = if row.under.is_blank() { none } else { some(read_cell(typed, row.under, "upper limit")) }
-  households = read_count(row.households)
-    else fail Unreadable { reason: "needs a whole number of households, from 0 to 10 billion" }
+  check_households(typed, row.households)
   amount = read_cell(typed, row.income, "income")
+  households = count else return Published { from, under, households: 0, income: 0 }
   income = i128(amount) * if row.is_average { households } else { 1 }
   if income > max_cents {
     fail Unreadable { reason: "has an income of over 100 trillion" }
   }
 
   Published { from, under, households, income: Int(income) }
+}
+
+table Notation | noun: Str      | advice: Str {
+  count        | "a count"      | "a whole number of households, from 0 to 10 billion"
+  percentage   | "a percentage" | "a percentage of households like 15.2%, from 0 to 100, with up to two decimal places"
+}
+
+fn notation_of(text: Str) -> Notation? {
+  if read_count(text) is not none { return :count }
+  if read_percentage(text) is not none { :percentage } else { none }
+}
+
+fn check_households(typed: Sheet, text: Str) {
+  notation = notation_of(text)
+    else fail Unreadable { reason: "needs {meant_notation(typed, text).advice}" }
+  if notation_of(typed.rows[0].households) is some(first) and first != notation {
+    fail Unreadable {
+      reason: "has {notation.noun} of households, but Band 1 has {first.noun}, and a table can’t mix the two",
+    }
+  }
+}
+
+// A cell that can't be read, and has no percent sign, was likely meant to be like the others.
+fn meant_notation(typed: Sheet, text: Str) -> Notation {
+  if text.has('%') { return :percentage }
+  typed.rows.filter_map(row => notation_of(row.households)).first() else :count
 }
 
 fn read_cell(typed: Sheet, text: Str, name: Str) -> Cents {
