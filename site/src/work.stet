@@ -29,6 +29,7 @@ var chosen_band: Int? = none
 
 pub live typed = @saved.found else @earlier.value
 live verdict = read(@typed)
+pub live counts = @typed.counts()
 pub live poverty_line = @typed.amount(@typed.poverty_line)
 
 pub live shapes = List.filled_by(@typed.rows.size, at => {

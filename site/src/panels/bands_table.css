@@ -3,6 +3,8 @@
 .survey-fields label:first-child { flex: 2 1 16rem }
 
 .cell { width: 100%; min-width: 6rem; text-align: end; font-variant-numeric: tabular-nums }
+.households { display: flex; align-items: center; gap: 0.5rem }
+.count { flex: none; min-width: 9ch; white-space: nowrap; font-variant-numeric: tabular-nums }
 .derived { color: var(--muted-foreground); font-style: italic }
 .assumed { min-width: 11rem; border-style: dashed; border-color: var(--plum); text-overflow: ellipsis }
 .assumed::placeholder { color: var(--plum); font-style: italic; opacity: 1 }

@@ -3,7 +3,7 @@ import fields
 import icons { Icon }
 import router
 import extra/data_table
-import ../sheet/numbers { is_currency, money }
+import ../sheet/numbers { is_currency, money, read_percentage }
 import ../sheet/sheet { Cell, max_bands }
 import ../work
 import ./rejection { ProblemList }
@@ -42,7 +42,9 @@ pub view BandsTable() {
     <SurveyFields/>
     <data_table.Table table={@table} label="Bands" empty="Add a band to begin.">
       view cell(line, field) {
-        if Cell.from_name(field) is some(column) {
+        if field == Cell.households.name {
+          <HouseholdsField at={line.at}/>
+        } else if Cell.from_name(field) is some(column) {
           <CellField at={line.at} column={column}/>
         } else if field == "at" {
           <span class="badge" class.danger={work.is_at_fault(line.at)}>"{line.at + 1}"</span>
@@ -65,7 +67,8 @@ pub view BandsTable() {
         "Sort by income"
       </button>
       <p class="hint end">
-        "Give a band’s total or its average. Leave blank any limit that isn’t published."
+        "Give households as counts or as percentages, and income as a total or an average. "
+        "Leave blank any limit that isn’t published."
       </p>
     </div>
     <div role="alert"><ProblemList/></div>
@@ -114,7 +117,22 @@ fn assumed_text(at: Int, column: Cell) -> Text? {
   "{money(cents, "")} (assumed)"
 }
 
-view CellField(at: Int, column: Cell) {
+fn count_id(at: Int) -> HtmlName { "count-{at + 1}" }
+
+// A percentage has its count beside it, once there is one.
+view HouseholdsField(at: Int) {
+  row = work.typed.rows.get(at) else return
+  count = if read_percentage(row.households) is none { none } else { work.counts[at] }
+
+  <div class="households">
+    <CellField at={at} column={:households} aria-describedby={count.map(_ => count_id(at))}/>
+    if count is some(households) {
+      <span class="count derived" id={count_id(at)}>"= {households.with_commas()}"</span>
+    }
+  </div>
+}
+
+view CellField(at: Int, column: Cell, ...input) {
   live assumed = assumed_text(at, column)
 
   row = work.typed.rows.get(at) else return
@@ -124,10 +142,12 @@ view CellField(at: Int, column: Cell) {
     class.derived={row.derives(column)}
     class.assumed={@assumed is not none}
     class.at-fault={work.is_at_fault(at)}
-    inputmode="decimal"
+    // A phone's keypad for numbers has no percent sign.
+    inputmode={if column == :households { "text" } else { "decimal" }}
     aria-label="{column.title}, band {at + 1}"
     placeholder={@assumed else work.typed.blank_text(at, column)}
-    value={work.typed.cell_text(row, column)}
+    value={work.typed.cell_text(row, work.counts[at], column)}
     on.change={work.change((edit it) => it.set(at, column, value))}
+    ...
   />
 }

@@ -52,7 +52,9 @@ pub fn Sheet.wrong_sum(self) -> Int? {
 
 // Each band's households: the count that was typed, or its percentage's share of the survey total.
 pub fn Sheet.counts(self) -> List<Count?> {
-  if @percentages() is some(weights) and @wrong_sum() is none and read_count(@total) is some(total) {
+  if @percentages() is some(weights)
+      and @wrong_sum() is none
+      and read_count(@total) is some(total) {
     return apportion(total, weights).map(count => some(count))
   }
 
@@ -175,18 +177,22 @@ pub fn Sheet.blank_text(self, at: Int, cell: Cell) -> Text {
   if other_side.is_blank() { "unknown" } else { other_side }
 }
 
-pub fn Sheet.cell_text(self, row: Row, cell: Cell) -> Text {
+pub fn Sheet.cell_text(self, row: Row, count: Count?, cell: Cell) -> Text {
   match cell {
     :from => row.from
     :under => row.under
     :households => row.households
-    :total | :average => if row.derives(cell) { @other_income(row) else "" } else { row.income }
+    :total | :average => if row.derives(cell) {
+      @other_income(row, count) else ""
+    } else {
+      row.income
+    }
   }
 }
 
 // The band's average if its total was typed, and its total if its average was.
-fn Sheet.other_income(self, row: Row) -> Text? {
-  (amount, households) = (try @amount(row.income), try read_count(row.households))
+fn Sheet.other_income(self, row: Row, count: Count?) -> Text? {
+  (amount, households) = (try @amount(row.income), try count)
   if row.is_average { return money(try amount.checked_mul(households), "") }
   if households == 0 { return none }
   money((amount + households / 2) / households, "")

@@ -50,7 +50,8 @@ test "a moved cut-off starts afresh once the bands are reordered, or one beside 
 test "a total or an average that can't be worked out is left blank" {
   nobody = Row { households: "0", income: "50" }
   huge = Row { households: "10,000,000,000", income: "100,000,000,000,000", is_average: true }
-  expect Sheet {}.cell_text(nobody, :average) == "" and Sheet {}.cell_text(huge, :total) == ""
+  expect Sheet {}.cell_text(nobody, 0, :average) == ""
+  expect Sheet {}.cell_text(huge, 10_000_000_000, :total) == ""
 }
 
 test "reshaping an example doesn't make its figures her own, and typing one does" {

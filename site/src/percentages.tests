@@ -1,0 +1,103 @@
+// Households that are given as percentages, on the page.
+import test_tabs { BrowserTab, css, open_tab }
+import ./pages { enter, gini, poor, problems }
+
+with test_tabs
+
+const printed: List<Text> = ["15.2%", "33.1%", "29.05%", "16.25%", "6.4%"]
+const survey_total = "Survey total (households)"
+
+fn type_households(tab: BrowserTab, cells: [Text]) {
+  for at, text in cells { enter(tab, "Households, band {at + 1}", text) }
+}
+
+fn open_printed() -> BrowserTab {
+  tab = open_tab("/")
+  type_households(tab, printed)
+  tab
+}
+
+fn households(tab: BrowserTab) -> List<Text> {
+  drawn = tab.count(css("[aria-label^='Households, band']"))
+  List.filled_by(drawn, at => tab.value("Households, band {at + 1}"))
+}
+
+fn counts(tab: BrowserTab) -> List<Text> {
+  tab.texts(css("#bands .count")).map(it => it.replace("= ", ""))
+}
+
+fn marked(tab: BrowserTab) -> List<Text> { tab.texts(css(".badge.danger")) }
+
+fn download(tab: BrowserTab) -> Text {
+  tab.click("Download CSV")
+  (tab.downloads().last() else panic("nothing was downloaded")).text()
+}
+
+fn expect_five_bands(tab: BrowserTab) {
+  expect households(tab) == printed
+  expect counts(tab) == ["30,400", "66,200", "58,100", "32,500", "12,800"]
+  expect gini(tab) == ["0.4043", "0.3821", "0.4170"] and poor(tab) == ["58,866", "30,400", "87,773"]
+}
+
+test "percentages give the example's own figures and file, and outlast a reload" {
+  set_time_limit(120s)
+  tab = open_tab("/")
+  own = download(tab)
+  expect counts(tab) == []
+  type_households(tab, printed)
+  expect_five_bands(tab)
+  expect download(tab) == own
+  expect tab.attribute("Households, band 2", "aria-describedby") == "count-2"
+  tab.reload()
+  expect_five_bands(tab)
+}
+
+test "the counts follow the survey total, a typed income stays, and one Undo brings them back" {
+  set_time_limit(120s)
+  tab = open_printed()
+  enter(tab, survey_total, "220,000")
+  expect counts(tab) == ["33,440", "72,820", "63,910", "35,750", "14,080"]
+  expect households(tab) == printed
+  expect tab.value("Total income, band 1") == "200,640,000"
+  expect tab.value("Average income, band 1") == "6,000"
+  expect gini(tab)[1..] == ["0.3821", "0.4138"] and poor(tab)[1..] == ["43,370", "106,260"]
+  tab.click("Undo")
+  expect_five_bands(tab)
+}
+
+test "a count among percentages is named and marked" {
+  tab = open_printed()
+  enter(tab, "Households, band 3", "58,100")
+  expect problems(tab) == [
+    "Band 3 has a count of households, but Band 1 has a percentage, and a table can’t mix the two.",
+  ]
+  expect marked(tab) == ["3"] and gini(tab) == [] and counts(tab) == []
+  expect tab.value("Average income, band 1") == ""
+    and tab.value("Average income, band 3") == "26,300"
+}
+
+test "a percentage that can't be read is named and marked, and the survey total can't be one" {
+  set_time_limit(120s)
+  tab = open_printed()
+  for text in ["33.125%", "133%", "-5%", "33,1%", "%"] {
+    enter(tab, "Households, band 2", text)
+    expect problems(tab) == [
+      "Band 2 needs a percentage of households like 15.2%, from 0 to 100, with up to two decimal places.",
+    ]
+    expect marked(tab) == ["2"] and tab.value("Households, band 2") == text
+  }
+
+  enter(tab, "Households, band 2", "33.1%")
+  enter(tab, survey_total, "100%")
+  expect problems(tab)
+    == ["The survey total needs a whole number of households, from 0 to 10 billion."]
+  expect marked(tab) == [] and counts(tab) == []
+}
+
+test "a field keeps the focus as its count comes and goes, and a phone offers it a percent sign" {
+  tab = open_printed()
+  expect tab.is_focused("Households, band 5")
+  enter(tab, "Households, band 5", "16.4%")
+  expect tab.is_focused("Households, band 5") and counts(tab) == []
+  expect tab.attribute("Households, band 5", "inputmode") == "text"
+}
