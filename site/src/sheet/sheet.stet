@@ -88,37 +88,45 @@ pub fn Sheet.all_shaped(self, chosen: Shape, unknown: [Int]) -> Sheet {
 }
 
 // Bands go by their lower limits, or by their averages if any of those is blank. Those that can't
-// be read go last.
+// be read go last. A move can pass a household between tied percentages, and so change their
+// averages, which is why one round may not be enough.
 pub fn Sheet.sort_rows(edit self) {
-  sorted = if @rows.any(row => row.from.is_blank()) {
-    @rows_by_average()
-  } else {
-    @rows.sorted_by(row => @amount(row.from) else Int.max_value())
-  }
+  for _ in 0..@rows.size {
+    sorted = if @rows.any(row => row.from.is_blank()) {
+      @rows_by_average()
+    } else {
+      @rows.sorted_by(row => @amount(row.from) else Int.max_value())
+    }
 
-  if sorted != @rows { @rows = sorted.map(row => Row { ..row, cut_off: :start }) }
+    if sorted == @rows { return }
+    @rows = sorted.map(row => Row { ..row, cut_off: :start })
+  }
 }
 
 // An empty band with no limits could go anywhere, so it keeps its place.
 fn Sheet.rows_by_average(self) -> List<Row> {
-  var sorted =
-    @rows.filter(row => not row.fits_anywhere()).sorted_by(row => @level(row) else i128.max_value())
+  counts = @counts()
+  var sorted = List
+    .filled_by(@rows.size, at => at)
+    .filter(at => not @rows[at].fits_anywhere(counts[at]))
+    .sorted_by(at => @level(@rows[at], counts[at]) else i128.max_value())
+    .map(at => @rows[at])
   for at, row in @rows {
-    if row.fits_anywhere() { sorted.insert(at, row) }
+    if row.fits_anywhere(counts[at]) { sorted.insert(at, row) }
   }
 
   sorted
 }
 
-fn Row.fits_anywhere(self) -> Bool {
-  read_count(@households) == 0 and @from.is_blank() and @under.is_blank()
+fn Row.fits_anywhere(self, count: Count?) -> Bool {
+  count == 0 and @from.is_blank() and @under.is_blank()
 }
 
 // The band's average, in parts of a cent that are small enough to tell any two apart. An empty band
 // has none, and goes by an income within its limits.
-fn Sheet.level(self, row: Row) -> i128? {
+fn Sheet.level(self, row: Row, count: Count?) -> i128? {
   parts = i128(max_households) * max_households
-  households = try read_count(row.households)
+  households = try count
   if households == 0 {
     return parts * (@amount(row.from) else ((try @amount(row.under)) - 1))
   }

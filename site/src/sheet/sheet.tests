@@ -67,3 +67,46 @@ test "nor does moving an example's cut-off make its figures her own" {
   typed.rows[1].cut_off = :moved(11_000_00)
   expect not examples.has_own_figures(typed)
 }
+
+test "percentages are sorted by the averages that their counts give" {
+  // The counts are 2, 0 and 1, so the averages are 50 and 60. The exact shares would give 62
+  // and 43.
+  poorer = Row { households: "54%", income: "100" }
+  empty = Row { households: "0.1%", income: "0" }
+  richer = Row { households: "45.9%", income: "60" }
+  var typed = Sheet { total: "3", rows: [richer, empty, poorer] }
+  typed.sort_rows()
+  expect typed.rows == [poorer, empty, richer]
+}
+
+test "if a sort passes a tied household on, the bands end in order by their new counts" {
+  rich = Row { households: "25%", income: "900" }
+  tied = Row { households: "25%", income: "120" }
+  whole = Row { households: "50%", income: "300" }
+
+  // The counts start as 2, 1 and 3. Once `tied` has the household, its average falls under 100.
+  var typed = Sheet { total: "6", rows: [rich, tied, whole] }
+  typed.sort_rows()
+  expect typed.rows == [tied, whole, rich] and typed.counts().filter_map(it => it) == [2, 3, 1]
+}
+
+test "one sort is enough, however ties and empty bands fall in a small table" {
+  set_time_limit(120s)
+  is_average = each(false, true)
+  for total in 1..=8 {
+    for order in 0..720 {
+      var rows = List<Row>(), rest = order
+      for (households, income) in [
+        ("10%", "50"), ("10%", "70"), ("10%", "90"), ("10%", "110"), ("30%", "20"), ("30%", "80"),
+      ] {
+        places = rows.size + 1
+        rows.insert(rest % places, Row { households, income, is_average })
+        rest /= places
+      }
+
+      var typed = Sheet { total: "{total}", rows }
+      typed.sort_rows()
+      expect typed.rows_by_average() == typed.rows
+    }
+  }
+}
