@@ -1,6 +1,6 @@
 // Tables with no cut-offs, on the page.
 import test_tabs { BrowserTab, css, open_blank_tab, open_tab }
-import ./pages { enter, gini, number, points, poor, problems }
+import ./pages { enter, gini, number, open_averages, points, poor, problems }
 import ./sheet/downloads { listed_in }
 
 with test_tabs
@@ -9,17 +9,6 @@ const starts: List<Text> = ["12,000", "21,000", "28,000", "48,000"]
 const widest: List<Text> = ["0.3676", "0.4297", "17,143", "64,761"]
 const first = "Assumed cut-off between bands 1 and 2"
 const chart = css("#incomes")
-
-fn open_averages(cells: Str, total: Str) -> BrowserTab {
-  tab = open_tab("/")
-  tab.click("Use your bands")
-  tab.paste("Cells from a spreadsheet", cells)
-  tab.click("The incomes are averages, and not totals")
-  tab.type("Households in the whole survey", total)
-  tab.type("Poverty line, if there is one", "14,000")
-  tab.click("Draw the curve")
-  tab
-}
 
 fn open_quintiles() -> BrowserTab {
   lines = [8000, 18000, 24500, 32000, 72000].map(it => "40000\t{it}")

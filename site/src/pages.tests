@@ -1,5 +1,5 @@
 // Helpers for the page tests.
-import test_tabs { BrowserTab, css }
+import test_tabs { BrowserTab, css, open_tab }
 
 // Each of these gives the estimate, the lowest and the highest.
 pub fn gini(tab: BrowserTab) -> List<Text> { tab.texts(css("#gini strong, #gini dd")) }
@@ -10,6 +10,17 @@ pub fn problems(tab: BrowserTab) -> List<Text> { tab.texts(css("#bands .problems
 pub fn enter(tab: BrowserTab, field: Str, text: Str) {
   tab.type(field, text)
   tab.press("enter")
+}
+
+pub fn open_averages(cells: Str, total: Str, poverty_line: Str = "14,000") -> BrowserTab {
+  tab = open_tab("/")
+  tab.click("Use your bands")
+  tab.paste("Cells from a spreadsheet", cells)
+  tab.click("The incomes are averages, and not totals")
+  tab.type("Households in the whole survey", total)
+  tab.type("Poverty line, if there is one", poverty_line)
+  tab.click("Draw the curve")
+  tab
 }
 
 // The corners of a polyline or a polygon.

@@ -1,6 +1,6 @@
 // Households that are given as percentages, on the page.
 import test_tabs { BrowserTab, css, open_tab }
-import ./pages { enter, gini, poor, problems }
+import ./pages { enter, gini, open_averages, poor, problems }
 
 with test_tabs
 
@@ -100,4 +100,39 @@ test "a field keeps the focus as its count comes and goes, and a phone offers it
   enter(tab, "Households, band 5", "16.4%")
   expect tab.is_focused("Households, band 5") and counts(tab) == []
   expect tab.attribute("Households, band 5", "inputmode") == "text"
+}
+
+fn open_quintiles() -> BrowserTab {
+  lines = [8000, 18000, 24500, 32000, 72000].map(it => "20 %\t{it}")
+  open_averages("% of households\tAverage income\n{lines.join("\n")}", "200,000")
+}
+
+test "two columns of percentages are imported, and a typed average stays as the total changes" {
+  tab = open_quintiles()
+  expect households(tab) == List<Text>.filled(5, "20 %")
+  expect counts(tab) == List<Text>.filled(5, "40,000")
+  expect gini(tab)[1..] == ["0.3676", "0.4297"] and poor(tab)[1..] == ["17,143", "64,761"]
+
+  enter(tab, survey_total, "100,000")
+  expect counts(tab) == List<Text>.filled(5, "20,000") and poor(tab)[1..] == ["8,572", "32,380"]
+  expect tab.value("Total income, band 1") == "160,000,000"
+  expect tab.value("Average income, band 1") == "8000"
+}
+
+test "four columns of percentages are imported, as the hint says, and the counts are whole" {
+  tab = open_averages("0,1000,30%,500\n1000,,70%,3000", "1,001", poverty_line: "800")
+  expect counts(tab) == ["300", "701"]
+  expect gini(tab)[1..] == ["0.2331", "0.6783"] and poor(tab)[1..] == ["113", "300"]
+  tab.click("Use your bands")
+  expect tab.has_text(css("form small"), "or percentages")
+}
+
+test "a sum that's too far from 100 is given, and no band is marked" {
+  tab = open_quintiles()
+  for (last, sum) in [("18.9%", "98.9%"), ("21.01%", "101.01%")] {
+    enter(tab, "Households, band 5", last)
+    expect problems(tab)
+      == ["The bands’ percentages add up to {sum}, but have to add up to between 99% and 101%."]
+    expect marked(tab) == [] and tab.count(css(".at-fault")) == 0 and gini(tab) == []
+  }
 }

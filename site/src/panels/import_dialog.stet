@@ -74,7 +74,8 @@ pub view ImportDialog(on.close) {
           ></textarea>
           <small>
             "A line for each band, with four columns: at least, under, households, income. "
-            "If no limits are published, two will do: households, income."
+            "If no limits are published, two will do: households, income. "
+            "In either form, households may be counts, or percentages such as 15.2%."
           </small>
         </label>
         <uploads.FileButton

@@ -81,6 +81,11 @@ pub view Method() {
       "moves your estimates, and never a range. Typing a limit makes it a published one."
     </p>
     <p>
+      <b>"A percentage of households "</b>
+      "becomes its share of the survey total, as near as whole households allow. Printed ones are "
+      "rounded, so any that add up to between 99% and 101% are scaled to 100%."
+    </p>
+    <p>
       <b>"Published figures are taken as exact. "</b>
       "If they were rounded, the truth may lie a little outside a range."
     </p>

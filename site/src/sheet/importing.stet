@@ -1,5 +1,6 @@
 // Reading bands from a spreadsheet's cells, or from a CSV file.
 import csv
+import unicode
 import ./sheet { Row, max_bands }
 
 pub data Refusal { reason: Text }
@@ -76,7 +77,11 @@ fn starts_with_heading(lines: [List<Text>]) -> Bool {
   not has_count and not has_amount
 }
 
-fn ends_in_digit(cell: Text) -> Bool { cell.trim().bytes.last() is some(byte) and byte.is_digit() }
+// A percent sign may follow it, as in "<1%".
+fn ends_in_digit(cell: Text) -> Bool {
+  figure = cell.trim().strip_suffix("%").map(rest => unicode.trim(rest)) else cell.trim()
+  figure.bytes.last() is some(byte) and byte.is_digit()
+}
 
 const two_bands = [
   Row { from: "0", under: "1,000", households: "3", income: "1,500" },

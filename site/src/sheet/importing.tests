@@ -80,3 +80,19 @@ test "two columns and four aren't mixed, since a short line may have lost its fi
 test "a heading over bands with limits needn't name those" {
   expect rows_from("\t\tHomes\tIncome 2026\n0\t1,000\t3\t1,500", false) == two_bands[..1]
 }
+
+test "percentages come through as they're printed, with or without a heading" {
+  rows = [Row { households: "30.5 %", income: "500" }, Row { households: "69.5%", income: "3000" }]
+  limits = List<Text>.filled(each(0, 2), "")
+  var lines = rows.map(row => limits + [row.households, row.income])
+  heading = each("", "% of households", "Households (%)", "Households, %")
+  if not heading.is_empty() { lines.insert(0, limits + [heading, "Average income"]) }
+  for separator in ["\t", ";", ","] {
+    expect rows_from(file_of(lines, separator, false), false) == rows
+  }
+}
+
+test "a first band isn't taken for a heading, even if it's so small that the sum wouldn't miss it" {
+  limits = each("", ",,")
+  expect rows_from("{limits}{each("<1%", "<1 %")},n/a\n{limits}99.5%,900", false).size == 2
+}
