@@ -1,6 +1,7 @@
 // Households that are given as percentages, on the page.
 import test_tabs { BrowserTab, css, open_tab }
 import ./pages { enter, gini, open_averages, poor, problems }
+import ./sheet/downloads { band_totals }
 
 with test_tabs
 
@@ -23,13 +24,13 @@ fn households(tab: BrowserTab) -> List<Text> {
 }
 
 fn counts(tab: BrowserTab) -> List<Text> {
-  tab.texts(css("#bands .count")).map(it => it.replace("= ", ""))
+  tab.texts(css("#bands .count:not(:empty)")).map(it => it.replace("= ", ""))
 }
 
 fn marked(tab: BrowserTab) -> List<Text> { tab.texts(css(".badge.danger")) }
 
 fn download(tab: BrowserTab) -> Text {
-  tab.click("Download CSV")
+  tab.press_in("Download CSV", "enter")
   (tab.downloads().last() else panic("nothing was downloaded")).text()
 }
 
@@ -135,4 +136,44 @@ test "a sum that's too far from 100 is given, and no band is marked" {
       == ["The bands’ percentages add up to {sum}, but have to add up to between 99% and 101%."]
     expect marked(tab) == [] and tab.count(css(".at-fault")) == 0 and gini(tab) == []
   }
+}
+
+test "a total that's revised in another tab changes the counts here" {
+  tab = open_quintiles()
+  enter(open_tab("/"), survey_total, "100,002")
+  expect counts(tab) == ["20,001", "20,001", "20,000", "20,000", "20,000"]
+}
+
+test "a hundred percentages share the largest total" {
+  set_time_limit(120s)
+  lines = List.filled_by(100, at => "0.99%,{(2 * at + 1) * 5000}")
+  tab = open_averages(lines.join("\n"), "9,999,999,902")
+
+  // The table only draws the rows that are in view, but the file has them all.
+  expect counts(tab)[..3] == ["100,000,000", "100,000,000", "99,999,999"]
+  expect band_totals(download(tab), 100).map(it => it.0)
+    == List.filled(2, 100_000_000) + List.filled(98, 99_999_999)
+  enter(tab, survey_total, "10,000,000,000")
+  expect counts(tab)[2] == "100,000,000" and gini(tab)[1] == "0.3333"
+}
+
+test "the longest count isn't cut off at any width, and its row stays put when it goes" {
+  tab = open_averages("100%,5", "10,000,000,000", poverty_line: "")
+  cell = css(".households")
+  for width in [360, 768, 900, 1280] {
+    tab.resize(width, 800)
+    (room, count) = (tab.bounding_box(css("td:has(.households)")), tab.bounding_box(css(".count")))
+    expect room.x <= count.x and count.x + count.width <= room.x + room.width
+    expect not tab.overflows_horizontally(css("html"))
+
+    height = tab.bounding_box(cell).height
+    enter(tab, "Households, band 1", "50%")
+    expect counts(tab) == [] and tab.bounding_box(cell).height.is_near(height, 0.5)
+    enter(tab, "Households, band 1", "100%")
+  }
+}
+
+test "random use never breaks a table of percentages" {
+  set_time_limit(120s)
+  open_quintiles().run_random_steps(40)
 }

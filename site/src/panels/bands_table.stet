@@ -3,7 +3,7 @@ import fields
 import icons { Icon }
 import router
 import extra/data_table
-import ../sheet/numbers { is_currency, money, read_percentage }
+import ../sheet/numbers { is_currency, money, read_count, read_percentage }
 import ../sheet/sheet { Cell, max_bands }
 import ../work
 import ./rejection { ProblemList }
@@ -119,18 +119,24 @@ fn assumed_text(at: Int, column: Cell) -> Text? {
 
 fn count_id(at: Int) -> HtmlName { "count-{at + 1}" }
 
-// A percentage has its count beside it, once there is one.
+// A percentage has its count beside it. Room is kept for the largest, even while there's none, so
+// that the rows stay put as the counts come and go.
 view HouseholdsField(at: Int) {
   row = work.typed.rows.get(at) else return
-  count = if read_percentage(row.households) is none { none } else { work.counts[at] }
+  is_percentage = read_percentage(row.households) is not none
+  largest = read_count(work.typed.total) else 0
 
   <div class="households">
-    <CellField at={at} column={:households} aria-describedby={count.map(_ => count_id(at))}/>
-    if count is some(households) {
-      <span class="count derived" id={count_id(at)}>"= {households.with_commas()}"</span>
+    <CellField at={at} column={:households} aria-describedby={if is_percentage { count_id(at) } else { none }}/>
+    if is_percentage {
+      <span class="count derived" id={count_id(at)} style.min-width="{count_text(largest).size}ch">
+        if work.counts[at] is some(count) { {count_text(count)} }
+      </span>
     }
   </div>
 }
+
+fn count_text(count: Int) -> Text { "= {count.with_commas()}" }
 
 view CellField(at: Int, column: Cell, ...input) {
   live assumed = assumed_text(at, column)

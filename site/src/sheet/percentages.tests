@@ -1,7 +1,11 @@
 // Reading a sheet whose households are percentages.
+import json
+import ../rules/curve { Curve }
 import ./examples
+import ./numbers { percentage_text }
 import ./reading { Problem, read }
-import ./sheet { Row, Sheet }
+import ./report { csv_text }
+import ./sheet { Cell, Row, Sheet }
 
 // The five bands, with these as their households.
 fn five_with(households: [Str]) -> Sheet {
@@ -92,4 +96,50 @@ test "the limit on a band's income goes by its count" {
   only = Row { households: "100%", income: "50,000,000,000,000", is_average: true }
   expect marked(Sheet { total: "2", rows: [only] }) == []
   expect marked(Sheet { total: "3", rows: [only] }) == [0]
+}
+
+data Figures { weight: u8, is_average: Bool, has_limit: Bool }
+type Bands = List<Figures> where 1 <= it.size <= 5
+type Total = Int where 1 <= it <= 10_000_000_000
+
+// Its percentages are rounded as a publisher would round them. Each band earns 100 more than the
+// last.
+fn published(bands: Bands, total: Total) -> Sheet {
+  weights = bands.map(band => Int(band.weight) + 1)
+  rows = List.filled_by(bands.size, at => {
+    (band, average) = (bands[at], 100 * at + 50)
+    tenths = (2000 * weights[at] / weights.sum() + 1) / 2
+    Row {
+      from: if band.has_limit { "{100 * at}" } else { "" },
+      households: percentage_text(10 * tenths),
+      income: "{if band.is_average { average } else { average * total * tenths / 1000 }}",
+      is_average: band.is_average,
+    }
+  })
+
+  Sheet { total: "{total}", poverty_line: "120", rows }
+}
+
+// The file, which holds the summary and every figure, or else the reasons for the rejection.
+fn outcome(typed: Sheet) -> Text {
+  :accepted(survey) = read(typed) else return problems_of(typed).map(it => it.message).join(" ")
+  csv_text(
+    typed,
+    Curve.shaped(survey, typed.rows.map(it => it.shape), typed.rows.map(it => it.cut_off)),
+  )
+}
+
+test "percentages give what their counts would, and the same counts once they're saved" (
+  bands: Bands,
+  total: Total,
+) {
+  set_time_limit(120s)
+  typed = published(bands, total)
+  counts = typed.counts().filter_map(it => it)
+  expect counts.size == bands.size and counts.sum() == total
+
+  var counted = copy typed
+  for at, count in counts { counted.set(at, Cell.households, count.with_commas()) }
+  expect outcome(typed) == outcome(counted)
+  expect json.decode<Sheet>(json.encode(typed)).counts() == typed.counts()
 }
