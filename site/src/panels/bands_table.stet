@@ -127,7 +127,11 @@ view HouseholdsField(at: Int) {
   largest = read_count(work.typed.total) else 0
 
   <div class="households">
-    <CellField at={at} column={:households} aria-describedby={if is_percentage { count_id(at) } else { none }}/>
+    <CellField
+      at={at}
+      column={:households}
+      aria-describedby={if is_percentage { count_id(at) } else { none }}
+    />
     if is_percentage {
       <span class="count derived" id={count_id(at)} style.min-width="{count_text(largest).size}ch">
         if work.counts[at] is some(count) { {count_text(count)} }

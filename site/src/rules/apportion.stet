@@ -1,6 +1,8 @@
 // Shares out whole households in proportion to some weights, by the largest remainders.
 import ./groups { Count }
 
+part proofs/apportion
+
 // How far a count falls short of its exact share, times the sum of the weights.
 spec fn shortfall(counts: [Count], total: Int, weights: [Count], at: Int) -> Int {
   weights[at] * total - counts[at] * weights.sum()
@@ -30,8 +32,18 @@ pub fn apportion(total: Count, weights: [Count]) -> List<Count> {
   whole = weights.sum()
   var counts: List<Count> = weights.map(weight => weight * total / whole)
   var shortfalls = weights.map(weight => weight * total % whole)
-  for _ in counts.sum()..total {
+  proof shortfalls_add_up(counts, shortfalls, total, weights, weights.size)
+  for counted in counts.sum()..total {
+    invariant counts.size == weights.size and shortfalls.size == weights.size
+    invariant counts.sum() == counted and shortfalls.sum() == (total - counted) * whole
+    invariant every at in 0..weights.size {
+      shortfalls[at] == shortfall(counts, total, weights, at)
+    }
+
+    invariant are_fair(shortfalls, whole)
+
     neediest = first_largest(shortfalls)
+    prove shortfalls[neediest] > 0
     counts[neediest] += 1
     shortfalls[neediest] -= whole
   }
@@ -41,9 +53,18 @@ pub fn apportion(total: Count, weights: [Count]) -> List<Count> {
 
 fn first_largest(numbers: [Int]) -> Size {
   require not numbers.is_empty()
+  claim result < numbers.size
+  claim every at, number in numbers {
+    number < numbers[result] or (number == numbers[result] and result <= at)
+  }
 
   var best: Size = 0
   for at, number in numbers {
+    invariant best < numbers.size
+    invariant every seen in 0..at {
+      numbers[seen] < numbers[best] or (numbers[seen] == numbers[best] and best <= seen)
+    }
+
     if number > numbers[best] { best = at }
   }
 

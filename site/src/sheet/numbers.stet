@@ -15,6 +15,8 @@ const all_households = 100_00
 
 // Reads a percentage such as "15.2%" or "20 %". A spreadsheet may write a no-break space there.
 pub fn read_percentage(typed: Str) -> Count? {
+  claim if result is some(hundredths) { hundredths <= 100_00 and read_count(typed) is none }
+
   read_hundredths(unicode.trim(try typed.trim().strip_suffix("%")), all_households)
 }
 

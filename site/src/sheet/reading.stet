@@ -1,4 +1,5 @@
 // Turns a sheet into a survey, or into sentences that say why it isn't one.
+import ../rules/apportion { is_apportioned }
 import ../rules/groups { Cents, Count }
 import ../rules/survey {
   Contradiction, Published, Survey, contradictions, describes, highest_start, is_true_of,
@@ -16,9 +17,9 @@ type Unreadable { reason: Text }
 
 // The row has a count or a percentage, and Band 1 doesn't have the other kind.
 spec fn has_households(typed: Sheet, row: Row) -> Bool {
-  first = typed.rows[0].households
-  if read_count(row.households) is not none { return read_percentage(first) is none }
-  read_percentage(row.households) is not none and read_count(first) is none
+  first = typed.rows.first() else return false
+  if read_count(row.households) is not none { return read_percentage(first.households) is none }
+  read_percentage(row.households) is not none and read_count(first.households) is none
 }
 
 // The band that a row's cells give, or none if one of them can't be read. While its percentage
@@ -86,6 +87,17 @@ spec fn is_verdict_on(verdict: Reading, table: [Published], total: Int) -> Bool 
   }
 }
 
+// Every band has the count that was typed, or else every band has its percentage's share.
+spec fn has_the_households_of(accepted: Survey, typed: Sheet) -> Bool {
+  counts = accepted.bands.map(band => band.households)
+  match typed.percentages() {
+    some(weights) =>
+      99_00 <= weights.sum() <= 101_00 and is_apportioned(counts, accepted.households, weights)
+    none => counts.size == typed.rows.size
+      and every at, row in typed.rows { read_count(row.households) == counts[at] }
+  }
+}
+
 pub fn read(typed: Sheet) -> Reading {
   spec stated =
     range_list(0, typed.rows.size).map(at => stated_band(typed, typed.rows[at], typed.counts()[at]))
@@ -94,11 +106,21 @@ pub fn read(typed: Sheet) -> Reading {
     if typed.wrong_sum() is none {
       is_verdict_on(result, stated.filter_map(it => it), total)
     } else {
+      // There are no counts, so these bands have only their limits.
       result is :rejected(problems)
         and names_the_contradictions(problems, stated.filter_map(it => it), 0)
     }
   } else {
     result is :rejected(problems) and names_the_unreadable(problems, stated)
+  }
+
+  claim if result is :accepted(accepted) { has_the_households_of(accepted, typed) }
+
+  // A wrong sum is always given, in a sentence that marks no band.
+  claim if typed.percentages() is some(weights) and not (99_00 <= weights.sum() <= 101_00) {
+    result is :rejected(problems) and any it in problems {
+      it.bands.is_empty() and it.message.contains(percentage_text(weights.sum()))
+    }
   }
 
   // The limits are written out here, so that a change to one of their constants is noticed.
@@ -122,38 +144,48 @@ pub fn read(typed: Sheet) -> Reading {
     invariant table == stated[..at].filter_map(it => it)
     invariant problems.is_empty() == not stated[..at].has(none)
     invariant names_the_unreadable(problems, stated[..at])
+    invariant if problems.is_empty() {
+      table.size == at and every done in 0..at {
+        table[done].households == (counts[done] else 0)
+          and table[done].income <= max_cents
+          and has_households(typed, typed.rows[done])
+      }
+    }
 
     table.push(read_row(typed, row, counts[at])) catch e {
       problems.push(problem([at], "Band {at + 1} {e.reason}."))
     }
   }
 
-  total = read_count(typed.total)
-  if total is none {
-    problems.push(
-      problem([], "The survey total needs a whole number of households, from 0 to 10 billion.")
-    )
-  }
+  sum_problems: List<Problem> = if typed.wrong_sum() is some(sum) { [explain_sum(sum)] } else { [] }
+  total = read_count(typed.total) else return :rejected(
+    problems
+      + [problem([], "The survey total needs a whole number of households, from 0 to 10 billion.")]
+      + sum_problems
+  )
 
-  if typed.wrong_sum() is some(sum) {
-    if problems.is_empty() { problems = problems_of_limits(typed, table) }
-    problems.push(
-      problem(
-        [],
-        "The bands’ percentages add up to {percentage_text(sum)}, but have to add up to between 99% and 101%.",
-      )
-    )
-  }
-
-  if total is some(households) and problems.is_empty() { return judge(typed, table, households) }
-  :rejected(problems)
+  if not problems.is_empty() { return :rejected(problems + sum_problems) }
+  if sum_problems is [of_sum] { return :rejected(judge_limits(typed, table, of_sum)) }
+  prove every at, row in table { counts[at] == row.households }
+  prove table.map(row => row.households) == counts.filter_map(it => it)
+  judge(typed, table, total)
 }
 
-// With no counts, no income can be judged, but limits can still contradict each other.
-fn problems_of_limits(typed: Sheet, table: [Published]) -> List<Problem> {
+// With no counts, no income can be judged, but limits can still contradict each other. The wrong
+// sum is why no band has an income, so it's given in place of that.
+fn judge_limits(typed: Sheet, table: [Published], of_sum: Problem) -> List<Problem> {
+  proved require of_sum.bands.is_empty(), is_true_of(:no_income, table, 0)
+  claim names_the_contradictions(result, table, 0) and result.has(of_sum)
+
   contradictions(table, 0)
-    .filter(found => found != :no_income)
-    .map(found => explain(found, typed, table, 0))
+    .map(found => if found == :no_income { of_sum } else { explain(found, typed, table, 0) })
+}
+
+fn explain_sum(sum: Int) -> Problem {
+  claim result.bands.is_empty() and result.message.contains(percentage_text(sum))
+
+  allowed = "but have to add up to between 99% and 101%"
+  problem([], "The bands’ percentages add up to {percentage_text(sum)}, {allowed}.")
 }
 
 fn judge(typed: Sheet, table: [Published], total: Count) -> Reading {
@@ -186,6 +218,7 @@ fn limits_between(typed: Sheet, table: [Published], at: Int, cut_off: Str) -> Te
 }
 
 fn read_row(typed: Sheet, row: Row, count: Count?) -> Published {
+  require not typed.rows.is_empty()
   claim if succeeds {
     stated_band(typed, row, count) == result
   } else {
