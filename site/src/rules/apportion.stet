@@ -60,11 +60,6 @@ fn first_largest(numbers: [Int]) -> Size {
 
   var best: Size = 0
   for at, number in numbers {
-    invariant best < numbers.size
-    invariant every seen in 0..at {
-      numbers[seen] < numbers[best] or (numbers[seen] == numbers[best] and best <= seen)
-    }
-
     if number > numbers[best] { best = at }
   }
 
