@@ -19,7 +19,7 @@ A field is saved by Enter or by leaving it, and the browser asks before a reload
 
 ## Percentages
 
-- A "Households" cell may hold a percentage from 0 to 100, with up to two decimal places, such as "15.2%" or "20 %". The cell keeps what you typed, and shows its count beside it. The survey total is always a count, and the counts follow it. Everything else goes by the counts.
+- A "Households" cell may hold a percentage from 0 to 100, with up to two decimal places, such as "15.2%" or "20 %". The cell keeps what you typed, and shows its count with it. The survey total is always a count, and the counts follow it. Everything else goes by the counts.
 - The percentages have to add up to between 99 and 101, both included. A band's share is its percentage over their sum, so three bands of 33% each have a third.
 - Each share is rounded down to whole households, and those left over go one each to the bands with the largest fractions. In a tie, the earlier band gets it. So sorting can move a household between tied bands, and it leaves them in order by their new counts.
 - Either every band has a percentage or none has. In a mix, each band that isn't written as Band 1 is counts as unreadable. A cell that's neither a count nor a percentage doesn't make a mix, and if it's Band 1's, a mix is only named once that's mended.
@@ -39,13 +39,15 @@ A field is saved by Enter or by leaving it, and the browser asks before a reload
 
 ## The rules that it keeps
 
-These are proved for every input, of the code in site/src/rules and site/src/sheet/reading.stet:
+These are proved for every input, of the code in site/src/rules, site/src/sheet/reading.stet and `Sheet.counts`:
 
 - The curve passes through the published totals at the end of every band.
 - No household earns less than one before it on the curve, and each earns within its band's limits, published or assumed. Two bands meet at an assumed cut-off, and no published limit is moved.
 - Household counts are whole, and add up to the survey total.
-- A table whose numbers can all be read is rejected exactly when it has a contradiction, and is otherwise accepted with those numbers. The contradictions are: two bands that overlap or are out of order, limits that are backwards, an income that a band's limits rule out, two bands that leave no room for an unknown cut-off between them, counts that miss the survey total, and no income at all. A band that was tallied to the cent from real households is never said to earn too much or too little, and two such bands are only said to leave no room if their limits are backwards.
-- A rejection always gives a reason. It names by number and marks every band that's in a contradiction, and marks no other. While a number can't be read, it does that for the unreadable bands instead.
+- In an accepted table, either every band has the count that was typed, or every band has a percentage and they add up to between 99 and 101. Each count is then less than one household from its share, and is the share itself if that's whole, so 0% is nobody. Moving a household between two bands would bring them no nearer, and the earlier band wins a tie.
+- Percentages with any other sum are rejected, in a sentence that has the sum and marks no band. Only the bands' limits are then judged.
+- Apart from that, a table whose numbers can all be read is rejected exactly when it has a contradiction, and is otherwise accepted with those numbers. Percentages are judged by their counts. The contradictions are: two bands that overlap or are out of order, limits that are backwards, an income that a band's limits rule out, two bands that leave no room for an unknown cut-off between them, counts that miss the survey total, and no income at all. A band that was tallied to the cent from real households is never said to earn too much or too little, and two such bands are only said to leave no room if their limits are backwards.
+- A rejection always gives a reason. It names by number and marks every band that's in a contradiction, and marks no other. While a number can't be read, it does that for the unreadable bands instead, which in a mix include each that isn't written as Band 1 is.
 - No table is accepted with more than 100 bands, 10 billion households, or 100 trillion of income in a band.
 - The Gini index is the one that the area under the curve defines, rounded to four places. The poverty count is the curve's own. So are the income shares of the poorest and the richest, rounded to a tenth of a percent.
 - For each of those figures, no population that gives the same table is outside the range, once it's rounded in the same way, wherever its unknown cut-offs lie. Some population reaches each end, apart from the highest Gini where a cut-off is unknown. No range depends on an assumed cut-off.
@@ -56,10 +58,11 @@ It's also proved, in site/src/app.stet, that an example or an import is only ope
 The other proofs start at the numbers that were read from the cells, and stop at the values that go to the views and the file. These are only tested:
 
 - Turning what's typed or pasted into numbers, including that a table right at the limits is read, and that pasted bands keep the currency.
+- That percentages give the same summary and file as the counts that are shown for them, which is tried on generated tables, and the same counts after a reload. Sorting by those counts is tried on every order of a small table with ties.
 - What a blank limit stands for, which the claims share with the code. A separate model lists every population of small generated tables, and checks which tables are accepted, and their ranges.
 - That the highest Gini's bound is close, and that **Highest Gini** comes within 0.0001 of it, which is tried on generated tables up to the limits. Floats propose both, and proved integer code makes the bound safe.
 - Where an assumed cut-off starts, and that it goes where it's moved.
-- The wording of a rejection after its bands' numbers.
+- The wording of a rejection after its bands' numbers, and how a sum of percentages is written.
 - That the right figure is written beside each name, in the table, the summary and the file, and the poverty rate. The file is read back for generated towns and shapes, and compared with a plain model.
 - That the drawn curve is the proved one, which is tried on generated bands and shapes, the shaded room, and all else that's shown, saved or undone.
 - That the curve follows the pointer, the keys and the buttons such as **Highest Gini**, and that a smooth curve has the shape described below. Floats propose that shape, and proved integer code then fits it to the band, so a slip there can't break a rule above.
@@ -69,10 +72,10 @@ The proofs cover calls that return. Where the compiler can't rule them out, an o
 
 ## What it assumes
 
-- Published figures are taken as exact. If they were rounded, the truth may lie a little outside a range.
+- Published figures are taken as exact, and so are the counts that percentages give. If they were rounded, the truth may lie a little outside a range.
 - Bands go poorest first, and are sorted only when you ask. The page keeps one table, and doesn't ask before it replaces an example that was only dragged.
 - A band includes its lower limit and not its upper, so enter "5,000–9,999" as 5,000 to under 10,000, and "no income" as 0 to under 0.01. A gap between bands means that nobody earns in it.
-- An import's first line is skipped if it's plainly a heading. A doubtful one, such as one with "2026 homes", becomes an unreadable Band 1 to remove.
+- An import's first line is skipped if it's plainly a heading. A doubtful one, such as one with "2026 homes" or "Share 2026 %", becomes an unreadable Band 1 to remove.
 - A household is poor if it earns less than the poverty line. Households aren't weighted by size, and the ranges leave out sampling error.
 - In an income share, a household that straddles the cut counts in proportion, as it does on the drawn curve.
 - Incomes are whole cents, and never negative. Numbers are written as 12,500.50, so "1,500" is never one and a half. A currency with a digit, a dash, a comma or a leading point is ignored. The page takes up to 100 bands, 10 billion households, and 100 trillion of income in a band.
