@@ -39,30 +39,50 @@ A field is saved by Enter or by leaving it, and the browser asks before a reload
 
 ## The rules that it keeps
 
-These are proved for every input, of the code in site/src/rules, site/src/sheet/reading.stet and `Sheet.counts`:
+These rules are proved for every input, of the code in site/src/rules, site/src/sheet/reading.stet and `Sheet.counts`. They all take the table as exact. Rounded figures, and percentages above all, can put the truth outside a range, or get an honest table rejected.
 
-- The curve passes through the published totals at the end of every band.
-- No household earns less than one before it on the curve, and each earns within its band's limits, published or assumed. Two bands meet at an assumed cut-off, and no published limit is moved.
-- Household counts are whole, and add up to the survey total.
-- In an accepted table, either every band has the count that was typed, or every band has a percentage and they add up to between 99 and 101. Each count is then less than one household from its share, and is the share itself if that's whole, so 0% is nobody. Moving a household between two bands would bring them no nearer, and the earlier band wins a tie.
-- Percentages with any other sum are rejected, in a sentence that has the sum and marks no band. Only the bands' limits are then judged.
-- Apart from that, a table whose numbers can all be read is rejected exactly when it has a contradiction, and is otherwise accepted with those numbers. Percentages are judged by their counts. The contradictions are: two bands that overlap or are out of order, limits that are backwards, an income that a band's limits rule out, two bands that leave no room for an unknown cut-off between them, counts that miss the survey total, and no income at all. A band that was tallied to the cent from real households is never said to earn too much or too little, and two such bands are only said to leave no room if their limits are backwards.
-- A rejection always gives a reason. It names by number and marks every band that's in a contradiction, and marks no other. While a number can't be read, it does that for the unreadable bands instead, which in a mix include each that isn't written as Band 1 is.
-- No table is accepted with more than 100 bands, 10 billion households, or 100 trillion of income in a band.
-- The Gini index is the one that the area under the curve defines, rounded to four places. The poverty count is the curve's own. So are the income shares of the poorest and the richest, rounded to a tenth of a percent.
-- For each of those figures, no population that gives the same table is outside the range, once it's rounded in the same way, wherever its unknown cut-offs lie. Some population reaches each end, apart from the highest Gini where a cut-off is unknown. No range depends on an assumed cut-off.
-- The households that are listed for the download are the curve's own. They add up to each band's published count and income, and their running totals are right.
+The curve:
 
-It's also proved, in site/src/app.stet, that an example or an import is only opened after a yes, or after a check has found no typed figures. That the check finds them is only tested.
+- It passes through the published totals at the end of every band.
+- No household earns less than one before it, and each earns within its band's limits, published or assumed.
+- Two bands meet at an assumed cut-off, and no published limit is moved.
 
-The other proofs start at the numbers that were read from the cells, and stop at the values that go to the views and the file. These are only tested:
+The households:
 
-- Turning what's typed or pasted into numbers, including that a table right at the limits is read, and that pasted bands keep the currency.
+- Counts are whole, and add up to the survey total.
+- In an accepted table, either every band has the count that was typed, or every band has a percentage.
+- A percentage gives a count that's less than one household from its exact share. So a whole share is met exactly, and 0% is nobody. The households left over go to the largest fractions, and the earlier band wins a tie.
+
+Which tables are rejected:
+
+- A table is rejected if its survey total or a band can't be read. In a mix of counts and percentages, that includes each band that isn't written as Band 1 is.
+- It's rejected if its percentages add up to less than 99 or more than 101. A sentence gives the sum, and no band is marked for that.
+- It's rejected if it has more than 100 bands, 10 billion households, or 100 trillion of income in a band.
+- Any other table is accepted with its own numbers, unless it has one of these contradictions:
+  - two bands that overlap, are out of order, or leave no room for an unknown cut-off between them
+  - a band whose limits are backwards, or rule out its income
+  - counts that miss the survey total
+  - no income at all
+- A band with the exact count and income of real households is never said to earn too much or too little. Two such bands are only said to leave no room for a cut-off if their limits are backwards.
+- A rejection always gives a reason. It names and marks every band that's in a contradiction, and marks no other. But while the survey total or a band can't be read, it names just the unreadable bands. And while the percentages' sum is wrong, it only looks for contradictions in the limits.
+
+The figures:
+
+- The Gini index, the poverty count and the income shares are those of the curve. The index is rounded to four places, and a share to a tenth of a percent.
+- Each figure's range covers every population that gives the same table, once its figure is rounded in the same way. No range depends on an assumed cut-off.
+- Some population reaches each end of a range. The one exception is the highest Gini where a cut-off is unknown, which may be too high.
+- The households that are listed for the download are the curve's own. They add up to each band's count and income, and their running totals are right.
+
+It's also proved, in site/src/app.stet, that an example or an import only replaces your table after you've said yes, or after a check has found no typed figures in it. That the check finds them is only tested.
+
+The rules above start from the numbers that were read from the cells, and stop before anything is drawn or written. These are only tested:
+
+- Saving what's typed or pasted, and turning it into numbers, including that a table right at the limits is read, and that pasted bands keep the currency.
 - That percentages give the same summary and file as the counts that are shown for them, which is tried on generated tables, and the same counts after a reload. Sorting by those counts is tried on every order of a small table with ties.
-- What a blank limit stands for, which the claims share with the code. A separate model lists every population of small generated tables, and checks which tables are accepted, and their ranges.
+- What a blank limit stands for, since the proofs take that from the code. A separate model lists every population of small generated tables, and checks which tables are accepted, and their ranges.
 - That the highest Gini's bound is close, and that **Highest Gini** comes within 0.0001 of it, which is tried on generated tables up to the limits. Floats propose both, and proved integer code makes the bound safe.
-- Where an assumed cut-off starts, and that it goes where it's moved.
-- The wording of a rejection after its bands' numbers, and how a sum of percentages is written.
+- Where an assumed cut-off starts, that it goes where it's moved, and that the curve and the table use that value.
+- The words of a rejection, apart from its bands' numbers, and how a sum of percentages is written.
 - That the right figure is written beside each name, in the table, the summary and the file, and the poverty rate. The file is read back for generated towns and shapes, and compared with a plain model.
 - That the drawn curve is the proved one, which is tried on generated bands and shapes, the shaded room, and all else that's shown, saved or undone.
 - That the curve follows the pointer, the keys and the buttons such as **Highest Gini**, and that a smooth curve has the shape described below. Floats propose that shape, and proved integer code then fits it to the band, so a slip there can't break a rule above.
@@ -72,7 +92,7 @@ The proofs cover calls that return. Where the compiler can't rule them out, an o
 
 ## What it assumes
 
-- Published figures are taken as exact, and so are the counts that percentages give. If they were rounded, the truth may lie a little outside a range.
+- Published figures are taken as exact, and so are the counts that percentages give. If they were rounded, the truth may lie outside a range, and far outside if a small, rich band's percentage was rounded. A band that's printed as 0% is left out, whatever its average.
 - Bands go poorest first, and are sorted only when you ask. The page keeps one table, and doesn't ask before it replaces an example that was only dragged.
 - A band includes its lower limit and not its upper, so enter "5,000–9,999" as 5,000 to under 10,000, and "no income" as 0 to under 0.01. A gap between bands means that nobody earns in it.
 - An import's first line is skipped if it's plainly a heading. A doubtful one, such as one with "2026 homes" or "Share 2026 %", becomes an unreadable Band 1 to remove.
