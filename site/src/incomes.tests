@@ -1,5 +1,5 @@
 // A band keeps whichever of its total and its average she typed last, and works out the other.
-import test_tabs { BrowserTab, open_tab }
+import test_tabs { BrowserTab, css, open_tab }
 import ./pages { enter, gini, poor }
 
 with test_tabs
@@ -55,4 +55,53 @@ test "a total that's typed as it was shown stays when the band's households chan
   enter(tab, "Households, band 1", "30,000")
   expect tab.value("Total income, band 1") == "108,000,000"
   expect tab.value("Average income, band 1") == "3,600"
+}
+
+type Typing = nothing | what_is_shown | a_digit_and_backspace | another_amount
+type Leaving = enter | tab | another_field | elsewhere
+
+// Gives what she has typed in the cell, if anything.
+fn visit_cell(tab: BrowserTab, cell: Str, typing: Typing, leaving: Leaving) -> Text? {
+  tab.focus(cell)
+  match typing {
+    :nothing => {}
+    :what_is_shown => tab.type(cell, tab.value(cell))
+    :a_digit_and_backspace => for key in ["end", "7", "backspace"] { tab.press(key) }
+    :another_amount => tab.type(cell, "60")
+  }
+
+  text = tab.value(cell)
+  match leaving {
+    :enter | :tab => tab.press(leaving.name)
+    :another_field => tab.click("Title")
+    :elsewhere => tab.click(css("#bands h2"))
+  }
+
+  if typing == :nothing { none } else { text }
+}
+
+test "however she types an income and leaves it, the last that she typed is the one that stays" {
+  set_time_limit(120s)
+  cells = ["Total income, band 1", "Average income, band 1"]
+  (first, second) = (each(cells[0], cells[1]), each(cells[0], cells[1]))
+  tab = open_tab("/")
+  tab.click("Examples")
+  tab.click("A blank table")
+
+  // With no households there's no average, so the cell that's worked out may be blank too.
+  households = ["2", "0", "3"]
+  var turn = 0
+  for typing in Typing.all {
+    for leaving in Leaving.all {
+      enter(tab, first, "1200")
+      typed = visit_cell(tab, second, typing, leaving)
+      enter(tab, "Households, band 1", households[turn % 3])
+      turn += 1
+
+      (kept, text) = if typed is some(it) { (second, it) } else { (first, "1200") }
+      expect tab.value(kept) == text
+      expect tab.attribute(css(".cell.derived"), "aria-label")
+        == cells.first_where(it => it != kept)
+    }
+  }
 }
