@@ -15,7 +15,9 @@ It's written in Stet, whose pages are experimental, and has been tried only in C
 2. Drag the curve, on the main chart or in the close-up, where an assumed cut-off's dashed line can be dragged too. Escape gives up a drag. With the keyboard, tab to a handle and use the arrows (with Shift for small steps), Home and End. Ctrl+Z undoes.
 3. Copy the summary, or download the results with the households behind them.
 
-A field is saved by Enter or by leaving it, and the browser asks before a reload would lose what's being typed. Escape closes the import and keeps what's in it, and Cancel clears it.
+A field is saved by Enter or by leaving it, and the browser asks before a reload would lose what's being typed. Inside a field, Ctrl+Z is the browser's own undo. Escape closes the import and keeps what's in it, and Cancel clears it.
+
+A band keeps whichever of its total and its average you typed last, even if you typed just what the cell showed, and the other is worked out from it. Passing through a cell, or pressing Enter without typing, changes nothing. An import goes by its "averages" box, and never by a column's heading.
 
 ## Percentages
 

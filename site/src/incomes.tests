@@ -77,7 +77,8 @@ fn visit_cell(tab: BrowserTab, cell: Str, typing: Typing, leaving: Leaving) -> T
     :elsewhere => tab.click(css("#bands h2"))
   }
 
-  if typing == :nothing { none } else { text }
+  // In a blank cell, typing what's shown takes no keys.
+  if typing == :nothing or (typing == :what_is_shown and text == "") { none } else { text }
 }
 
 test "however she types an income and leaves it, the last that she typed is the one that stays" {

@@ -1,5 +1,6 @@
 // What she has typed, but not yet entered, is never lost without a word.
 import test_tabs { css, open_tab }
+import ./pages { enter, gini }
 
 with test_tabs
 
@@ -73,4 +74,35 @@ test "an import that has been drawn leaves nothing to ask about" {
   expect tab.is_focused(css("#bands"))
   tab.reload()
   expect tab.browser_messages() == []
+}
+
+test "a field that's typed just as it was leaves nothing to ask about or to undo" {
+  tab = open_tab("/")
+  enter(tab, "Survey total (households)", "200,000")
+  expect tab.is_disabled("Undo")
+  tab.reload()
+  expect tab.browser_messages() == []
+}
+
+test "inside a field, Ctrl+Z is the browser's own, and the figures wait for Enter" {
+  tab = open_tab("/")
+  tab.click("Lowest Gini")
+  tab.press_in("Survey total (households)", "end")
+  for key in ["0", "enter", "ctrl+z"] { tab.press(key) }
+  expect tab.value("Survey total (households)") == "200,000" and gini(tab) == []
+  tab.press("enter")
+  expect gini(tab)[0] == "0.3821"
+}
+
+test "typing outlasts another tab's change, unless that removes its band" {
+  (first, second) = (open_tab("/"), open_tab("/"))
+  first.type("Average income, band 1", "7,000")
+  enter(second, "Households, band 1", "10")
+  first.press("enter")
+  expect second.value("Total income, band 1") == "70,000"
+
+  first.type("Under, band 5", "900,000")
+  second.click("Remove band 5")
+  first.click("Add a band")
+  expect first.value("Under, band 5") == ""
 }

@@ -1,4 +1,5 @@
-// The page's state: the sheet, any drag that's under way, and all that follows from them.
+// The page's state: the sheet, any typing or drag that's under way, and all that follows from them.
+import router
 import storage
 import extra/undo { History }
 import widgets/dialog
@@ -10,7 +11,7 @@ import ./rules/cut_offs { Placing, after_move }
 import ./rules/shape { Shape }
 import ./sheet/examples
 import ./sheet/reading { Problem, read }
-import ./sheet/sheet { Sheet }
+import ./sheet/sheet { Field, Sheet }
 
 // What a drag has hold of, and where it has taken it. A cut-off is the one `after` a band.
 pub type Grip = curve(Shape) | cut_off(after: Int, to: Int)
@@ -19,12 +20,16 @@ pub type Grip = curve(Shape) | cut_off(after: Int, to: Int)
 // is how far from the curve or the cut-off the pointer took hold of it.
 pub data Drag { at: Int, pointer: Int, offset: Point, grip: Grip }
 
+// What she has typed in a field, until she presses Enter or leaves it.
+data Typing { field: Field, text: Text }
+
 // Only `:unsent` outlasts a crash. Earlier releases saved in `:local`, which is read until there's
 // a newer sheet.
 live earlier = storage.slot("sheet", examples.five_bands())
-live saved = storage.slot("sheet", Sheet {}, area: :unsent, on.outside_change: forget_history())
+live saved = storage.slot("sheet", Sheet {}, area: :unsent, on.outside_change: follow_other_tab())
 pub var history = History<Sheet>.new(max_steps: 200)
 pub var drag: Drag? = none
+var typing: Typing? = none
 var chosen_band: Int? = none
 
 pub live typed = @saved.found else @earlier.value
@@ -58,8 +63,34 @@ pub live problems: List<Problem> = if @verdict is :rejected(found) { found } els
 
 pub fn is_at_fault(at: Int) -> Bool { @problems.any(problem => problem.bands.has(at)) }
 
-// Every change to the sheet goes through here. It ends any drag, whose band may have changed.
+task guard_typing {
+  run while @typing is not none
+
+  await router.ask_before_leaving("Leave without saving this field?")
+}
+
+pub fn unsaved_text(field: Field) -> Text? {
+  if @typing is some(it) and it.field == field { it.text } else { none }
+}
+
+pub fn type_in(field: Field, text: Str) {
+  if @typing?.field != field { save_typing() }
+  @typing = Typing { field, text }
+}
+
+pub fn save_typing() {
+  Typing { field, text } = @typing.take() else return
+  record((edit it) => it.enter(field, text))
+}
+
+// What she was typing came first, so it's saved first.
 pub fn change(make_change: fn(edit Sheet)) {
+  save_typing()
+  record(make_change)
+}
+
+// Every change to the sheet goes through here. It ends any drag, whose band may have changed.
+fn record(make_change: fn(edit Sheet)) {
   @drag = none
   var next = copy @typed
   make_change(edit next)
@@ -86,21 +117,25 @@ pub fn open(another: Sheet) {
 }
 
 pub fn step_back() {
+  save_typing()
   @drag = none
   var next = copy @typed
   if @history.undo(edit next) { @saved.set(next) }
 }
 
 pub fn step_forward() {
+  save_typing()
   @drag = none
   var next = copy @typed
   if @history.redo(edit next) { @saved.set(next) }
 }
 
-// Once another tab has changed the sheet, Undo here would erase its work.
-fn forget_history() {
+// Once another tab has changed the sheet, Undo here would erase its work. It may also have removed
+// the band that's being typed in.
+fn follow_other_tab() {
   @drag = none
   @history.clear()
+  if @typing?.field is some(:cell(at, _)) and at >= @typed.rows.size { @typing = none }
 }
 
 pub fn reshape(at: Int, chosen: Shape) { change((edit it) => it.rows[at].shape = chosen) }

@@ -1,10 +1,9 @@
 // The published figures, in fields that can be edited.
 import fields
 import icons { Icon }
-import router
 import extra/data_table
 import ../sheet/numbers { is_currency, money, read_count, read_percentage }
-import ../sheet/sheet { Cell, max_bands }
+import ../sheet/sheet { Cell, Field, max_bands }
 import ../work
 import ./rejection { ProblemList }
 
@@ -19,23 +18,7 @@ pub view BandsTable() {
     + [data_table.actions_column("Remove")]
   live table = data_table.table(@lines, line => "{line.at}", @columns, is_paged: false)
 
-  // A field is only saved by Enter, or once the focus has left it.
-  var is_typing = false
-
-  task guard_typing {
-    run while @is_typing
-
-    await router.ask_before_leaving("Leave without saving this field?")
-  }
-
-  <section
-    class="panel"
-    id="bands"
-    tabindex="-1"
-    on.input={@is_typing = true}
-    on.change={@is_typing = false}
-    on.focusout={@is_typing = false}
-  >
+  <section class="panel" id="bands" tabindex="-1">
     <header>
       <h2>"The published bands"</h2>
     </header>
@@ -75,36 +58,43 @@ pub view BandsTable() {
   </section>
 }
 
+// It doesn't wait for `on.change`, which never comes if she types just what was shown.
+view SheetField(field: Field, saved: Str, ...input) {
+  <input
+    value={work.unsaved_text(field) else saved}
+    on.input={work.type_in(field, value)}
+    on.keydown={if event.key == "Enter" { work.save_typing() }}
+    on.blur={work.save_typing()}
+    ...
+  />
+}
+
 view SurveyFields() {
   <div class="survey-fields">
     <label>
       "Title"
-      <input value={work.typed.title} on.change={work.change((edit it) => it.title = value)}/>
+      <SheetField field={:title} saved={work.typed.title}/>
     </label>
     <label>
       "Currency"
-      <input
+      <SheetField
+        field={:currency}
+        saved={work.typed.currency}
         maxlength="6"
         aria-invalid={not is_currency(work.typed.currency)}
-        value={work.typed.currency}
-        on.change={work.change((edit it) => it.currency = value)}
       />
     </label>
     <label>
       "Survey total (households)"
-      <input
-        inputmode="numeric"
-        value={work.typed.total}
-        on.change={work.change((edit it) => it.total = value)}
-      />
+      <SheetField field={:total} saved={work.typed.total} inputmode="numeric"/>
     </label>
     <label>
       "Poverty line (per household)"
-      <input
+      <SheetField
+        field={:poverty_line}
+        saved={work.typed.poverty_line}
         inputmode="decimal"
         aria-invalid={work.poverty_line is none and not work.typed.poverty_line.is_blank()}
-        value={work.typed.poverty_line}
-        on.change={work.change((edit it) => it.poverty_line = value)}
       />
     </label>
   </div>
@@ -147,7 +137,9 @@ view CellField(at: Int, column: Cell, ...input) {
 
   row = work.typed.rows.get(at) else return
 
-  <input
+  <SheetField
+    field={:cell(at, column)}
+    saved={work.typed.cell_text(row, work.counts[at], column)}
     class="cell"
     class.derived={row.derives(column)}
     class.assumed={@assumed is not none}
@@ -156,8 +148,6 @@ view CellField(at: Int, column: Cell, ...input) {
     inputmode={if column == :households { "text" } else { "decimal" }}
     aria-label="{column.title}, band {at + 1}"
     placeholder={@assumed else work.typed.blank_text(at, column)}
-    value={work.typed.cell_text(row, work.counts[at], column)}
-    on.change={work.change((edit it) => it.set(at, column, value))}
     ...
   />
 }

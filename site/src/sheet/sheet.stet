@@ -181,6 +181,19 @@ pub fn Sheet.set(edit self, at: Int, cell: Cell, text: Str) {
   if cell.band_below(at) is some(below) and not text.is_blank() { @rows[below].cut_off = :start }
 }
 
+// A part of the sheet that she can type in.
+pub type Field = title | currency | total | poverty_line | cell(at: Int, column: Cell)
+
+pub fn Sheet.enter(edit self, field: Field, text: Str) {
+  match field {
+    :title => @title = text
+    :currency => @currency = text
+    :total => @total = text
+    :poverty_line => @poverty_line = text
+    :cell(at, column) => @set(at, column, text)
+  }
+}
+
 // For a cell that holds a limit, the band that ends there.
 pub fn Cell.band_below(self, at: Int) -> Int? {
   match self {
