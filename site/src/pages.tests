@@ -12,6 +12,11 @@ pub fn enter(tab: BrowserTab, field: Str, text: Str) {
   tab.press("enter")
 }
 
+pub fn download(tab: BrowserTab) -> Text {
+  tab.press_in("Download CSV", "enter")
+  (tab.downloads().last() else panic("nothing was downloaded")).text()
+}
+
 pub fn open_averages(cells: Str, total: Str, poverty_line: Str = "14,000") -> BrowserTab {
   tab = open_tab("/")
   tab.click("Use your bands")

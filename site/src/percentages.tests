@@ -1,6 +1,6 @@
 // Households that are given as percentages, on the page.
 import test_tabs { BrowserTab, css, open_tab }
-import ./pages { enter, gini, open_averages, poor, problems }
+import ./pages { download, enter, gini, open_averages, poor, problems }
 import ./sheet/downloads { band_totals }
 
 with test_tabs
@@ -28,11 +28,6 @@ fn counts(tab: BrowserTab) -> List<Text> {
 }
 
 fn marked(tab: BrowserTab) -> List<Text> { tab.texts(css(".badge.danger")) }
-
-fn download(tab: BrowserTab) -> Text {
-  tab.press_in("Download CSV", "enter")
-  (tab.downloads().last() else panic("nothing was downloaded")).text()
-}
 
 fn expect_five_bands(tab: BrowserTab) {
   expect households(tab) == printed

@@ -1,0 +1,55 @@
+// What the page says when rounded percentages are accepted, but aren't taken as they stand.
+import test_tabs { BrowserTab, css, open_tab }
+import ./pages { download, enter, gini, open_averages, problems }
+
+with test_tabs
+
+fn warnings(tab: BrowserTab) -> List<Text> { tab.texts(css(".details .alert")) }
+fn notes(tab: BrowserTab) -> List<Text> { tab.texts(css("#bands .alert")) }
+
+fn note_of(sum: Str) -> Text {
+  "The percentages add up to {sum}, so they were scaled to 100%."
+}
+
+const band_3_is_left_out = "Band 3 is left out: its percentage gives no households, although its "
+  + "average is above 0. The true Gini may be far outside the range."
+
+test "a band whose percentage gives no households is named, unless its average is 0" {
+  set_time_limit(120s)
+  tab = open_averages("0,20000,60%,12000\n20000,500000,40%,40000\n500000,,0%,2000000", "200,000")
+  expect gini(tab) == ["0.4079", "0.2897", "0.4963"]
+  expect warnings(tab) == [band_3_is_left_out] and notes(tab) == []
+
+  enter(tab, "Average income, band 3", "0")
+  expect warnings(tab) == [] and gini(tab)[0] == "0.4079"
+  tab.click("Undo")
+
+  enter(tab, "Households, band 2", "39.6%")
+  enter(tab, "Households, band 3", "0.4%")
+  expect warnings(tab) == [] and gini(tab) == ["0.5558", "0.4681", "0.6213"]
+
+  enter(tab, "Survey total (households)", "50")
+  expect tab.texts(css("#bands .count")) == ["= 30", "= 20", "= 0"]
+  expect warnings(tab) == [band_3_is_left_out]
+}
+
+test "once a small band is removed, a note gives the sum, and changes no result" {
+  set_time_limit(120s)
+  cells = "0,1000,30%,500\n1000,5000,69.2%,3000\n5000,9000,0.4%,7000\n9000,,0.4%,200000"
+  tab = open_averages(cells, "200,000")
+  expect gini(tab)[0] == "0.5440" and warnings(tab) == [] and notes(tab) == []
+
+  tab.click("Remove band 4")
+  expect gini(tab) == ["0.3885", "0.2396", "0.4629"] and notes(tab) == [note_of("99.6%")]
+  expect problems(tab) == [] and tab.count(css(".badge.danger, .at-fault")) == 0
+  (summary, file) = (tab.texts(css(".summary")), download(tab))
+
+  for at, count in ["60,241", "138,956", "803"] { enter(tab, "Households, band {at + 1}", count) }
+  expect notes(tab) == [] and tab.texts(css(".summary")) == summary and download(tab) == file
+}
+
+test "How it works says how much harm rounding can do" {
+  tab = open_tab("/")
+  expect tab.has_text(css(".method"), "far outside")
+  expect tab.has_text(css(".method"), "get an honest table rejected")
+}
