@@ -1,6 +1,9 @@
 // What the page says when rounded percentages are accepted, but aren't taken as they stand.
+import json
 import test_tabs { BrowserTab, css, open_tab }
 import ./pages { download, enter, gini, open_averages, problems }
+import ./sheet/numbers { percentage_text }
+import ./sheet/sheet { Row, Sheet }
 
 with test_tabs
 
@@ -52,4 +55,51 @@ test "How it works says how much harm rounding can do" {
   tab = open_tab("/")
   expect tab.has_text(css(".method"), "far outside")
   expect tab.has_text(css(".method"), "get an honest table rejected")
+}
+
+// The page takes it for another tab's change, which is quicker than typing it.
+fn show(tab: BrowserTab, typed: Sheet) { tab.store(:unsent, "sheet", json.encode(typed)) }
+
+fn band(under: Str, hundredths: Int, average: Str) -> Row {
+  Row { under, households: percentage_text(hundredths), income: average, is_average: true }
+}
+
+fn named_bands(tab: BrowserTab) -> List<Int> {
+  warnings(tab)
+    .join("")
+    .replace(",", "")
+    .split_text("Band ")
+    .list()[1..]
+    .filter_map(rest => rest.cut(' ').0.to_int())
+}
+
+test "no income drops out unnamed, no sum is scaled unsaid, and counts get neither notice" {
+  set_time_limit(120s)
+  (sum, total) = each((99_00, 50), (100_00, 50), (100_00, 1000), (101_00, 1000))
+  tab = open_tab("/")
+  for (poor_share, poor_average) in [(0, "0"), (0, "0.01"), (40, "5")] {
+    for (rich_share, rich_average) in [(0, "0"), (0, "900"), (40, "900")] {
+      rest = sum - 50_00 - poor_share - rich_share
+      var typed = Sheet {
+        total: "{total}",
+        rows: [
+          band("10", poor_share, poor_average),
+          band("50", 50_00, "30"),
+          band("100", rest, "70"),
+          band("", rich_share, rich_average),
+        ],
+      }
+
+      show(tab, typed)
+      counts = tab.texts(css("#bands .count")).map(it => it.replace("= ", ""))
+      expect problems(tab) == [] and counts.size == 4
+      expect named_bands(tab)
+        == [1, 2, 3, 4].filter(it => counts[it - 1] == "0" and typed.rows[it - 1].income != "0")
+      expect notes(tab) == if sum == 100_00 { [] } else { [note_of(percentage_text(sum))] }
+
+      for at, count in counts { typed.rows[at].households = count }
+      show(tab, typed)
+      expect problems(tab) == [] and warnings(tab) == [] and notes(tab) == []
+    }
+  }
 }
