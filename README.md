@@ -24,6 +24,8 @@ A band keeps whichever of its total and its average you typed last, even if you 
 - A "Households" cell may hold a percentage from 0 to 100, with up to two decimal places, such as "15.2%" or "20 %". The cell keeps what you typed, and shows its count with it. The survey total is always a count, and the counts follow it. Everything else goes by the counts.
 - The percentages have to add up to between 99 and 101, both included. A band's share is its percentage over their sum, so three bands of 33% each have a third.
 - Each share is rounded down to whole households, and those left over go one each to the bands with the largest fractions. In a tie, the earlier band gets it. So sorting can move a household between tied bands, and it leaves them in order by their new counts.
+- A warning under the Gini names each band whose percentage gives no households although its average is above 0. That band is left out, so the true Gini may be far outside the range.
+- If the percentages don't add up to exactly 100, a note under the table gives their sum, and says that they were scaled. It marks no band. Neither notice changes a figure, the summary or the download, and a table that's rejected, or is in counts, gets neither.
 - Either every band has a percentage or none has. In a mix, each band that isn't written as Band 1 is counts as unreadable. A cell that's neither a count nor a percentage doesn't make a mix, and if it's Band 1's, a mix is only named once that's mended.
 - Percentages give no counts while one of them or the survey total can't be read, in a mix, or while their sum is wrong. Until they do, no income is worked out from them or sorted by. A wrong sum marks no band, though bands whose limits contradict each other are still named.
 
@@ -94,7 +96,7 @@ The proofs cover calls that return. Where the compiler can't rule them out, an o
 
 ## What it assumes
 
-- Published figures are taken as exact, and so are the counts that percentages give. If they were rounded, the truth may lie outside a range, and far outside if a small, rich band's percentage was rounded. A band that's printed as 0% is left out, whatever its average.
+- Published figures are taken as exact, and so are the counts that percentages give. If they were rounded, the truth may lie outside a range, and far outside if a small, rich band's percentage was rounded. A band that's printed as 0% is left out, with a warning if its average is above 0.
 - Bands go poorest first, and are sorted only when you ask. The page keeps one table, and doesn't ask before it replaces an example that was only dragged.
 - A band includes its lower limit and not its upper, so enter "5,000–9,999" as 5,000 to under 10,000, and "no income" as 0 to under 0.01. A gap between bands means that nobody earns in it.
 - An import's first line is skipped if it's plainly a heading. A doubtful one, such as one with "2026 homes" or "Share 2026 %", becomes an unreadable Band 1 to remove.

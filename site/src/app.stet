@@ -4,7 +4,7 @@ import widgets/toasts
 import widgets/tooltips
 import ./panels/band_panel { BandPanel }
 import ./panels/bands_table { BandsTable }
-import ./panels/headlines { Headlines }
+import ./panels/headlines { Headlines, LeftOutWarning }
 import ./panels/overview { Overview }
 import ./panels/rejection { Rejection }
 import ./panels/results { Method, Results }
@@ -48,7 +48,10 @@ view Page() {
       if work.shown is some(shown) {
         <Overview shown={shown}/>
         <div class="details">
-          <Headlines shown={shown}/>
+          <div>
+            <Headlines shown={shown}/>
+            <LeftOutWarning/>
+          </div>
           <BandPanel shown={shown}/>
         </div>
       } else {

@@ -11,6 +11,7 @@ import ./rules/cut_offs { Placing, after_move }
 import ./rules/shape { Shape }
 import ./sheet/examples
 import ./sheet/reading { Problem, read }
+import ./sheet/rounding { bands_left_out, scaled_sum }
 import ./sheet/sheet { Field, Sheet }
 
 // What a drag has hold of, and where it has taken it. A cut-off is the one `after` a band.
@@ -60,6 +61,13 @@ pub live shown: Curve? = match @verdict {
 }
 
 pub live problems: List<Problem> = if @verdict is :rejected(found) { found } else { [] }
+
+pub live left_out: List<Int> = match @verdict {
+  :accepted(survey) => bands_left_out(@typed, survey)
+  :rejected(_) => []
+}
+
+pub live scaled_from: Int? = if @verdict is :accepted(_) { scaled_sum(@typed) } else { none }
 
 pub fn is_at_fault(at: Int) -> Bool { @problems.any(problem => problem.bands.has(at)) }
 

@@ -2,7 +2,7 @@
 import fields
 import icons { Icon }
 import extra/data_table
-import ../sheet/numbers { is_currency, money, read_count, read_percentage }
+import ../sheet/numbers { is_currency, money, percentage_text, read_count, read_percentage }
 import ../sheet/sheet { Cell, Field, max_bands }
 import ../work
 import ./rejection { ProblemList }
@@ -54,7 +54,16 @@ pub view BandsTable() {
         "Leave blank any limit that isn’t published."
       </p>
     </div>
-    <div role="alert"><ProblemList/></div>
+    <div>
+      <div role="alert"><ProblemList/></div>
+      <div role="status">
+        if work.scaled_from is some(sum) {
+          <p class="alert">
+            "The percentages add up to {percentage_text(sum)}, so they were scaled to 100%."
+          </p>
+        }
+      </div>
+    </div>
   </section>
 }
 

@@ -11,6 +11,8 @@ section.panel { gap: 0.375rem }
 p { display: flex; flex-wrap: wrap; align-items: baseline; gap: 0 0.5rem; font-size: 0.8125rem }
 strong { color: var(--tone); font-size: 2rem; line-height: 1.1; font-variant-numeric: tabular-nums }
 
+.alert { margin: 0.5rem 0 0 }
+
 .track {
   position: relative;
   height: 0.625rem;

@@ -3,6 +3,7 @@ import ../charts/plot { ratio }
 import ../rules/curve { Curve }
 import ../rules/findings { Finding, gini_index, poor_households }
 import ../sheet/numbers { gini_text, percent }
+import ../sheet/rounding { left_out_text }
 import ../work
 
 pub view Headlines(shown: Curve) {
@@ -37,6 +38,12 @@ pub view Headlines(shown: Curve) {
         <p class="muted">"To count them, give a poverty line below, such as 14,000."</p>
       }
     </section>
+  </div>
+}
+
+pub view LeftOutWarning() {
+  <div role="status">
+    if not work.left_out.is_empty() { <p class="alert warning">{left_out_text(work.left_out)}</p> }
   </div>
 }
 

@@ -87,7 +87,8 @@ pub view Method() {
     </p>
     <p>
       <b>"Published figures are taken as exact. "</b>
-      "If they were rounded, the truth may lie a little outside a range."
+      "If they were rounded, the truth may lie outside a range, and far outside if a small, rich "
+      "band’s percentage was rounded. Rounding can also get an honest table rejected."
     </p>
     <p>
       <b>"Each range stands alone. "</b>
