@@ -1,10 +1,10 @@
 // The page's state: the sheet, any typing or drag that's under way, and all that follows from them.
 import router
 import storage
-import extra/undo { History }
 import widgets/dialog
 import widgets/toasts
 import ./charts/plot { Point }
+import ./history { History }
 import ./rules/band { Band }
 import ./rules/curve { Curve }
 import ./rules/cut_offs { Placing, after_move }
@@ -28,7 +28,7 @@ data Typing { field: Field, text: Text }
 // a newer sheet.
 live earlier = storage.slot("sheet", examples.five_bands())
 live saved = storage.slot("sheet", Sheet {}, area: :unsent, on.outside_change: follow_other_tab())
-pub var history = History<Sheet>.new(max_steps: 200)
+var steps = History<Sheet>.new(max_steps: 200)
 pub var drag: Drag? = none
 var typing: Typing? = none
 var chosen_band: Int? = none
@@ -37,6 +37,8 @@ pub live typed = @saved.found else @earlier.value
 live verdict = read(@typed)
 pub live counts = @typed.counts()
 pub live poverty_line = @typed.amount(@typed.poverty_line)
+pub live can_undo = @steps.can_undo(@typed)
+pub live can_redo = @steps.can_redo()
 
 pub live shapes = List.filled_by(@typed.rows.size, at => {
   if @drag is some(held) and held.at == at and held.grip is :curve(pulled) {
@@ -98,18 +100,19 @@ pub fn change(make_change: fn(edit Sheet)) {
 }
 
 // Every change to the sheet goes through here. It ends any drag, whose band may have changed.
-fn record(make_change: fn(edit Sheet)) {
+fn record(make_change: fn(edit Sheet), is_replaced: Bool = false) {
   @drag = none
   var next = copy @typed
   make_change(edit next)
   if next == @typed { return }
 
-  @history.record(@typed)
+  @steps.record(@typed, is_replaced)
   @saved.set(next)
 }
 
 // It's true at once if the table has nothing of her own to lose.
 pub fn ask_to_replace() -> Bool {
+  save_typing()
   if not examples.has_own_figures(@typed) { return true }
 
   detail = "Undo can bring it back, but only until this page is closed or reloaded."
@@ -120,7 +123,7 @@ pub fn open(another: Sheet) {
   @chosen_band = none
   if another == @typed { return }
 
-  change((edit it) => it = another)
+  record((edit it) => it = another, is_replaced: true)
   toasts.show("The table was replaced. Undo brings the last one back.")
 }
 
@@ -128,21 +131,21 @@ pub fn step_back() {
   save_typing()
   @drag = none
   var next = copy @typed
-  if @history.undo(edit next) { @saved.set(next) }
+  if @steps.undo(edit next) { @saved.set(next) }
 }
 
 pub fn step_forward() {
   save_typing()
   @drag = none
   var next = copy @typed
-  if @history.redo(edit next) { @saved.set(next) }
+  if @steps.redo(edit next) { @saved.set(next) }
 }
 
 // Once another tab has changed the sheet, Undo here would erase its work. It may also have removed
 // the band that's being typed in.
 fn follow_other_tab() {
   @drag = none
-  @history.clear()
+  @steps.clear()
   if @typing?.field is some(:cell(at, _)) and at >= @typed.rows.size { @typing = none }
 }
 

@@ -21,7 +21,7 @@ pub view Toolbar() {
       class="icon ghost"
       aria-label="Undo"
       data-tip="Undo"
-      disabled={not work.history.can_undo()}
+      disabled={not work.can_undo}
       on.click={work.step_back()}
     >
       <Icon name={icons.undo_2}/>
@@ -30,7 +30,7 @@ pub view Toolbar() {
       class="icon ghost"
       aria-label="Redo"
       data-tip="Redo"
-      disabled={not work.history.can_redo()}
+      disabled={not work.can_redo}
       on.click={work.step_forward()}
     >
       <Icon name={icons.redo_2}/>
