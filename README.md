@@ -17,6 +17,8 @@ It's written in Stet, whose pages are experimental, and has been tried only in C
 
 A field is saved by Enter or by leaving it, and the browser asks before a reload would lose what's being typed. Inside a field, Ctrl+Z is the browser's own undo. Escape closes the import and keeps what's in it, and Cancel clears it.
 
+Undo goes back through your last 200 changes, and then through any table that an example or an import replaced and that it hasn't passed on the way. So it reaches each of those however many changes you make, even after undoing past one. It lasts only until the page is closed or reloaded, and a change in another tab also ends it, since it would erase that tab's work.
+
 A band keeps whichever of its total and its average you typed last, even if you typed just what the cell showed, and the other is worked out from it. Passing through a cell, or pressing Enter without typing, changes nothing. An import goes by its "averages" box, and never by a column's heading.
 
 ## Percentages
@@ -108,6 +110,6 @@ The proofs cover calls that return. Where the compiler can't rule them out, an o
 
 ## The code
 
-In site/src, rules/ has the mathematics, sheet/ reads tables and writes reports, work.stet has the state, and charts/ and panels/ have the views.
+In site/src, rules/ has the mathematics, sheet/ reads tables and writes reports, work.stet has the state, history.stet has Undo, and charts/ and panels/ have the views.
 
-The page uses Stet's look, data table, undo, dialogs, menus, toasts, tooltips, shortcuts, uploads and icons. It leaves the data table's `grid`, where a cell has to be opened before it's edited, since plain fields show at a glance that a few rows can be changed. The charts are SVG, as Stet has no part for them here.
+The page uses Stet's look, data table, dialogs, menus, toasts, tooltips, shortcuts, uploads and icons. It leaves the data table's `grid`, where a cell has to be opened before it's edited, since plain fields show at a glance that a few rows can be changed. It leaves extra/undo, which forgets its oldest steps whatever they hold. The charts are SVG, as Stet has no part for them here.

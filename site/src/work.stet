@@ -115,7 +115,8 @@ pub fn ask_to_replace() -> Bool {
   save_typing()
   if not examples.has_own_figures(@typed) { return true }
 
-  detail = "Undo can bring it back, but only until this page is closed or reloaded."
+  detail = "Undo can bring it back, but only until this page is closed or reloaded. "
+    + "A change in another tab also ends Undo."
   await dialog.confirm("Replace your table?", detail: detail, accept: "Replace")
 }
 
