@@ -15,7 +15,7 @@ It's written in Stet, whose pages are experimental, and has been tried only in C
 2. Drag the curve, on the main chart or in the close-up, where an assumed cut-off's dashed line can be dragged too. Escape gives up a drag. With the keyboard, tab to a handle and use the arrows (with Shift for small steps), Home and End. Ctrl+Z undoes.
 3. Copy the summary, or download the results with the households behind them.
 
-A field is saved by Enter or by leaving it, and the browser asks before a reload would lose what's being typed. Inside a field, Ctrl+Z is the browser's own undo. Escape closes the import and keeps what's in it, and Cancel clears it.
+A field is saved by Enter or by leaving it, and the browser asks before a reload would lose what's being typed. If you leave it by pressing a button or starting a drag, the press still acts on the band or cut-off that you pressed, and the close-up stays with it, so long as the table is accepted and that band has households. Inside a field, Ctrl+Z is the browser's own undo. Escape closes the import and keeps what's in it, and Cancel clears it.
 
 Undo goes back through your last 200 changes, and then through any table that an example or an import replaced and that it hasn't passed on the way. So it reaches each of those however many changes you make, even after undoing past one. It lasts only until the page is closed or reloaded, and a change in another tab also ends it, since it would erase that tab's work.
 

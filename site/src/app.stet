@@ -36,7 +36,7 @@ view Page() {
     }
   }
 
-  <main on.keydown={press(event)}>
+  <main on.keydown={press(event)} on.mousedown={work.follow_press()}>
     <header class="masthead">
       <hgroup>
         <h1>"Income Share Curve"</h1>

@@ -67,42 +67,51 @@ const entries: List<(Text, Field, Text)> = [
 
 type Press = click(label: Text) | drag(chart: Text, label: Text)
 
+// The window is tall enough that nothing scrolls.
 fn open_start(tab: BrowserTab, typed: Sheet = start) {
+  tab.resize(1280, 2400)
   tab.store(:unsent, "sheet", json.encode(typed))
   tab.reload()
 }
 
 fn saved(tab: BrowserTab) -> Sheet { json.decode<Sheet>(tab.stored(:unsent, "sheet") else "") }
 
-// A drag goes 3 pixels up the screen, wherever its chart has gone by then.
-fn make(tab: BrowserTab, press: Press, by_finger: Bool) {
-  match press {
-    :click(label) => if by_finger { tab.tap(label) } else { tab.click(label) }
-    :drag(name, label) => {
-      (chart, handle) = (css(name), "{name} [aria-label='{label}']")
-      (x, y) = (number(tab, handle, "cx"), number(tab, handle, "cy"))
-      tab.point_at(chart, x, y)
-      before = tab.bounding_box(chart)
-      if by_finger { tab.finger_down(chart, x, y) } else { tab.pointer_down() }
+// The middle of what's pressed, in whole pixels of the window.
+fn middle_of(tab: BrowserTab, press: Press) -> (F64, F64) {
+  box = tab.bounding_box(match press {
+    :click(label) => label
+    :drag(chart, label) => css("{chart} [aria-label='{label}']")
+  })
 
-      to = y + (before.y - 3.0 - tab.bounding_box(chart).y) * 596.0 / before.width
-      if by_finger { tab.finger_move(chart, x, to) } else { tab.point_at(chart, x, to) }
-      if by_finger { tab.finger_up() } else { tab.pointer_up() }
-    }
+  ((box.x + box.width / 2.0).round(), (box.y + box.height / 2.0).round())
+}
+
+// A drag goes 3 pixels up the window, wherever its chart has gone by then.
+fn make(tab: BrowserTab, press: Press, by_finger: Bool = false) {
+  (page, (x, y)) = (css("html"), middle_of(tab, press))
+  if by_finger {
+    tab.finger_down(page, x, y)
+    if press is :drag(_, _) { tab.finger_move(page, x, y - 3.0) }
+    tab.finger_up()
+  } else {
+    tab.point_at(page, x, y)
+    tab.pointer_down()
+    if press is :drag(_, _) { tab.point_at(page, x, y - 3.0) }
+    tab.pointer_up()
   }
 }
 
 fn expect_same_after_typing(tab: BrowserTab, press: Press, by_finger: Bool = false) {
   open_start(tab)
   heading = tab.texts(css("#band h2"))
-  make(tab, press, by_finger)
+  make(tab, press, by_finger: by_finger)
   (pressed, in_close_up) = (saved(tab), tab.texts(css("#band h2")))
   expect pressed != start or in_close_up != heading
 
   for (label, field, text) in entries {
     open_start(tab)
     tab.type(label, text)
-    make(tab, press, by_finger)
+    make(tab, press, by_finger: by_finger)
 
     var both = copy pressed
     both.enter(field, text)
@@ -125,7 +134,6 @@ test "whatever she has just typed, a press saves it and does what it would have 
     :drag("#incomes", "Assumed cut-off between bands 1 and 2"),
   )
   tab = open_tab("/")
-  tab.resize(1280, 1400)
   expect_same_after_typing(tab, press)
 }
 
@@ -134,7 +142,70 @@ test "so does a finger's" {
   press: Press = each(:click("Split"), :drag("#close-up", "Curve in band 2"))
   tab = open_blank_tab()
   tab.add_touch_screen()
-  tab.resize(1280, 1400)
   tab.visit("/")
   expect_same_after_typing(tab, press, by_finger: true)
+}
+
+test "the figures go by the new line while the drag is still held, and Escape keeps the line" {
+  tab = open_tab("/")
+  tab.type(line, "16,000")
+  tab.point_at(css("#close-up"), 331.0, 98.0)
+  tab.pointer_down()
+  tab.point_at(css("#close-up"), 331.0, 2.0)
+  expect gini(tab)[0] == "0.3975" and poor(tab)[0] == "96,600"
+  tab.press("escape")
+  tab.pointer_up()
+  expect gini(tab)[0] == "0.4043" and saved(tab).poverty_line == "16,000"
+}
+
+test "if her typing empties the band or gets the table rejected, the press shapes no band" {
+  set_time_limit(120s)
+  press: Press = each(
+    :click("Split"),
+    :drag("#close-up", "Curve in band 2"),
+    :drag("#incomes", "Assumed cut-off between bands 1 and 2"),
+  )
+  var typed = copy start
+  typed.rows[0].households = "69.5%"
+  typed.rows[1].households = "0.5%"
+  tab = open_tab("/")
+  for text in ["0%", "lots"] {
+    open_start(tab, typed)
+    tab.type("Households, band 2", text)
+    make(tab, press)
+
+    var expected = copy typed
+    expected.rows[1].households = text
+    expect saved(tab) == expected and gini(tab).is_empty() == (text == "lots")
+  }
+}
+
+test "a press on a cut-off that her typing has moved leaves it where it now starts" {
+  tab = open_tab("/")
+  open_start(tab)
+  tab.type("Average income, band 1", "9,000")
+  tab.point_at(css("#incomes"), 150.0, number(tab, ".cut-off:first-of-type .handle", "cy"))
+  tab.pointer_down()
+  tab.pointer_up()
+  expect saved(tab).rows[0] == Row { ..start.rows[0], income: "9,000" }
+}
+
+test "a press inside the field saves nothing, and one on no band lets the close-up follow the line" {
+  tab = open_tab("/")
+  tab.type(line, "26,000")
+  tab.click(line)
+  expect tab.is_disabled("Undo")
+  tab.click(css("#band h2"))
+  expect tab.has_text(css("#band h2"), "Band 3")
+}
+
+test "the download has what she typed just before, and Undo takes that back" {
+  tab = open_tab("/")
+  tab.click("Lowest Gini")
+  tab.type("Title", "Mine")
+  tab.click("Download CSV")
+  expect tab.downloads()[0].text().contains("Title,Mine")
+  tab.type("Title", "Ours")
+  tab.click("Undo")
+  expect tab.value("Title") == "Mine" and gini(tab)[0] == "0.3821"
 }

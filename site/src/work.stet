@@ -8,7 +8,7 @@ import ./history { History }
 import ./rules/band { Band }
 import ./rules/curve { Curve }
 import ./rules/cut_offs { Placing, after_move }
-import ./rules/shape { Shape }
+import ./rules/shape { Shape, can_bend }
 import ./sheet/examples
 import ./sheet/reading { Problem, read }
 import ./sheet/rounding { bands_left_out, scaled_sum }
@@ -18,11 +18,12 @@ import ./sheet/sheet { Field, Sheet }
 pub type Grip = curve(Shape) | cut_off(after: Int, to: Int)
 
 // A drag shows at once, but only changes the sheet when it's let go. `at` is its band, and `offset`
-// is how far from the curve or the cut-off the pointer took hold of it.
-pub data Drag { at: Int, pointer: Int, offset: Point, grip: Grip }
+// is how far from the curve or the cut-off the pointer took hold of it. If the press saved a field,
+// which can shift the page, `corner` is where the chart was in the window before that.
+pub data Drag { at: Int, pointer: Int, offset: Point, grip: Grip, corner: Point? }
 
 // What she has typed in a field, until she presses Enter or leaves it.
-data Typing { field: Field, text: Text }
+data Typing { field: Field, text: Text, is_left: Bool = false }
 
 // Only `:unsent` outlasts a crash. Earlier releases saved in `:local`, which is read until there's
 // a newer sheet.
@@ -89,8 +90,28 @@ pub fn type_in(field: Field, text: Str) {
 }
 
 pub fn save_typing() {
-  Typing { field, text } = @typing.take() else return
+  Typing { field, text, is_left: _ } = @typing.take() else return
   record((edit it) => it.enter(field, text))
+}
+
+// Saving a field can move the button that's being pressed. So if a press is how she leaves it, it
+// waits for the release, which comes just before the click.
+pub fn leave_field() {
+  if follow_press.running and edit @typing is some(it) { it.is_left = true } else { save_typing() }
+}
+
+pub action follow_press() {
+  skip if running
+
+  // The others are for a release that the page never hears.
+  await Window.wait_for(["mouseup", "contextmenu", "dragend", "blur", "keydown"])
+  if @typing is some(it) and it.is_left { save_typing() }
+}
+
+// For a press on the buttons of the close-up's band, which a new poverty line mustn't take away.
+pub fn save_typing_beside(at: Int) {
+  save_typing()
+  if @shown is some(curve) and band_in_focus(curve.assumed) != at { focus_on(at) }
 }
 
 // What she was typing came first, so it's saved first.
@@ -178,9 +199,37 @@ pub fn band_in_focus(bands: [Band]) -> Int {
     else panic("a survey has households")
 }
 
-pub fn hold(held: Drag) {
-  @drag = held
-  focus_on(held.at)
+// Starts to drag a band's curve, or the cut-off `after` a band. What she was typing is saved first,
+// so that the figures follow it, and that may leave nothing there to drag.
+pub fn take_hold(event: PointerEvent, at: Int, offset: Point, after: Int? = none) {
+  corner = @typing.map(_ => Point { x: event.client_x - event.x, y: event.client_y - event.y })
+  save_typing()
+  curve = @shown else return
+  band = curve.assumed[at]
+  grip: Grip = match after {
+    some(below) if band.households > 0 => :cut_off(below, curve.assumed_after(below) else return)
+    none if can_bend(band) => :curve(@typed.rows[at].shape)
+    else => return
+  }
+
+  @drag = Drag { at, pointer: event.id, offset, grip, corner }
+  focus_on(at)
+}
+
+// Where the pointer is in a chart of this size. A drag goes only as far as the pointer does, even
+// if its press shifted the page.
+pub fn position(event: PointerEvent, width: F64, height: F64) -> Point {
+  pixels = if @drag is some(held) and held.corner is some(corner) {
+    Point { x: event.client_x, y: event.client_y }.minus(corner)
+  } else {
+    Point { x: event.x, y: event.y }
+  }
+
+  Point { x: pixels.x * width / event.width, y: pixels.y * height / event.height }
+}
+
+pub fn pull(grip: Grip) {
+  if edit @drag is some(held) { held.grip = grip }
 }
 
 pub fn let_go(pointer: Int) {

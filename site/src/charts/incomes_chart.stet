@@ -3,7 +3,7 @@ import ../rules/curve { Curve }
 import ../rules/cut_offs { allowed }
 import ../rules/groups { Group }
 import ../rules/shape { whole }
-import ../work { Drag }
+import ../work
 import ./plot { Frame, Point, points_text, ratio }
 import ./rope { fine_key_step, key_step }
 
@@ -61,32 +61,27 @@ pub view IncomesChart(shown: Curve, at: Int, is_open: Bool) {
     points_text(points + [Point { x: frame.x(ratio(rank, @band.households)), y: sill }])
   }
 
-  fn position(event: PointerEvent) -> Point {
-    Point { x: event.x * width / event.width, y: event.y * height / event.height }
-  }
-
   fn press(event: PointerEvent) {
     if event.button != 0 or (work.drag is some(held) and held.pointer != event.id) { return }
 
-    point = position(event)
+    point = work.position(event, width, height)
     taken = @assumed
         .filter(it => (point.y - it.handle.y).abs() <= reach)
         .min_by(it => it.distance_to(point))
       else return
-    offset = point.minus(taken.handle)
-    work.hold(Drag { at, pointer: event.id, offset, grip: :cut_off(taken.after, taken.value) })
+    work.take_hold(event, at, point.minus(taken.handle), after: taken.after)
   }
 
   fn pull(event: PointerEvent) {
     held = work.drag else return
     :cut_off(after, was) = held.grip else return
-    y = position(event).y - held.offset.y
+    y = work.position(event, width, height).y - held.offset.y
     if held.pointer != event.id or (y - y_of(was)).abs() < 0.01 { return }
 
     // The top of an open band's chart stands for all that's above it.
     share = (frame.y(0.0) - y) / frame.height
     to = if share >= 1.0 { @band.most } else { round_amount(@band.least, @top, share) }
-    work.hold(Drag { ..held, grip: :cut_off(after, to) })
+    work.pull(:cut_off(after, to))
   }
 
   fn nudge(cut_off: CutOff, event: KeyEvent) {

@@ -1,8 +1,8 @@
 // The curve itself, with its pins and the room that it has to move in, and the ways to move it.
 import ../rules/shape { Shape, can_bend, whole }
 import ../sheet/numbers { percent }
-import ../work { Drag }
-import ./plot { Piece, Point, points_text }
+import ../work
+import ./plot { Piece, points_text }
 
 // How near the curve a press has to be to take hold of it.
 const reach = 30.0
@@ -18,19 +18,14 @@ pub view RopeChart(
   children: view(),
   ...svg,
 ) {
-  fn position(event: PointerEvent) -> Point {
-    Point { x: event.x * width / event.width, y: event.y * height / event.height }
-  }
-
   fn press(event: PointerEvent) {
     if event.button != 0 or (work.drag is some(held) and held.pointer != event.id) { return }
 
-    point = position(event)
+    point = work.position(event, width, height)
     piece = pieces.filter(it => can_bend(it.band)).min_by(it => it.distance_to(point)) else return
     if piece.distance_to(point) > reach { return }
 
-    offset = point.minus(piece.nearest(point))
-    work.hold(Drag { at: piece.at, pointer: event.id, offset, grip: :curve(work.shapes[piece.at]) })
+    work.take_hold(event, piece.at, point.minus(piece.nearest(point)))
   }
 
   fn pull(event: PointerEvent) {
@@ -38,7 +33,7 @@ pub view RopeChart(
     piece = pieces.first_where(it => it.at == held.at) else return
     if held.pointer != event.id or held.grip is not :curve(_) { return }
 
-    work.hold(Drag { ..held, grip: :curve(piece.shape_toward(position(event).minus(held.offset))) })
+    work.pull(:curve(piece.shape_toward(work.position(event, width, height).minus(held.offset))))
   }
 
   <svg

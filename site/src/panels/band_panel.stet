@@ -21,8 +21,9 @@ pub view BandPanel(shown: Curve) {
   <section class="panel" id="band">
     <header>
       <h2>"Band {@at + 1} " <small class="muted">{limits_text(work.typed, @at)}</small></h2>
-      <div class="row">
-        <div class="segmented" role="group" aria-label="This band’s shape">
+      <div class="row" on.mouseup={work.save_typing_beside(@at)}>
+        // With a key, a press can't end on another band's button if her typing empties this band.
+        <div key={@at} class="segmented" role="group" aria-label="This band’s shape">
           <Preset at={@at} preset={:even} label="Even"/>
           <Preset at={@at} preset={:smooth} label="Smooth"/>
           <Preset at={@at} preset={:split} label="Split"/>

@@ -67,13 +67,15 @@ pub view BandsTable() {
   </section>
 }
 
-// It doesn't wait for `on.change`, which never comes if she types just what was shown.
+// It doesn't wait for `on.change`, which never comes if she types just what was shown. The field
+// that she comes from is saved at once, so that this one's text is new before she selects any.
 view SheetField(field: Field, saved: Str, ...input) {
   <input
     value={work.unsaved_text(field) else saved}
     on.input={work.type_in(field, value)}
     on.keydown={if event.key == "Enter" { work.save_typing() }}
-    on.blur={work.save_typing()}
+    on.focus={work.save_typing()}
+    on.blur={work.leave_field()}
     ...
   />
 }
