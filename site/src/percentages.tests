@@ -172,3 +172,20 @@ test "random use never breaks a table of percentages" {
   set_time_limit(120s)
   open_quintiles().run_random_steps(40)
 }
+
+test "in a mix, a sort by averages moves nothing, and the odd band is still the one that's named" {
+  set_time_limit(120s)
+  (seventh, others) = each(("10", "10%"), ("10%", "20,000"))
+  cells = List<Text>.filled_by(10, at => if at == 6 { seventh } else { others })
+  tab = open_tab("/")
+  tab.click("Examples")
+  tab.click("Deciles with no cut-offs")
+  type_households(tab, cells)
+  tab.click("Sort by income")
+  expect households(tab) == cells and tab.value("Average income, band 1") == "5,400"
+  expect marked(tab) == ["7"] and problems(tab).size == 1
+  expect problems(tab)[0].starts_with("Band 7 has")
+
+  enter(tab, "Households, band 7", others)
+  expect gini(tab) == ["0.3980", "0.3911", "0.4081"]
+}
