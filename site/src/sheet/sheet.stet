@@ -107,6 +107,13 @@ pub fn Sheet.all_shaped(self, chosen: Shape, unknown: [Int]) -> Sheet {
 // be read go last. A move can pass a household between tied percentages, and so change their
 // averages, which is why one round may not be enough.
 pub fn Sheet.sort_rows(edit self) {
+  // In a mix of counts and percentages, no band is moved for its average.
+  claim if (old @rows).any(row => row.from.is_blank())
+      and (old @rows).any(row => read_count(row.households) is not none)
+      and (old @rows).any(row => read_percentage(row.households) is not none) {
+    @rows == old @rows
+  }
+
   for _ in 0..@rows.size {
     sorted = if @rows.any(row => row.from.is_blank()) {
       @rows_by_average()

@@ -110,3 +110,24 @@ test "one sort is enough, however ties and empty bands fall in a small table" {
     }
   }
 }
+
+test "however the households are written, a sort never disorders bands whose averages rise" {
+  (is_average, total) = (each(false, true), each("100", ""))
+  for written in 0..81 {
+    rows = List.filled_by(4, at => Row {
+      households: ["25", "25%", "40%"][written / 3.pow(at) % 3],
+      income: "{1000 * 10.pow(at)}",
+      is_average,
+      cut_off: :moved(5),
+    })
+
+    var typed = Sheet { total, rows }
+    typed.sort_rows()
+    expect typed.rows == rows
+  }
+}
+
+test "a mix is still sorted by its limits" {
+  rows = [Row { from: "0", households: "10%" }, Row { from: "5", households: "10" }]
+  expect sorted(rows.reversed()) == rows
+}
