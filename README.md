@@ -41,7 +41,7 @@ A band keeps whichever of its total and its average you typed last, even if you 
 - An empty band has no average, so a cut-off beside it goes by the nearest band that has one. If there's none before a published limit or the table's end, it starts where the other side has the most room. A move pushes along any cut-off that it meets across an empty band, which is the only way to drag one between two empty bands.
 - After an edit, a cut-off that you moved stays as near as the table allows. It starts afresh if its limit is typed and cleared, a band beside it is removed, or sorting reorders the bands.
 - **Highest Gini** moves the assumed cut-offs, **Lowest Gini** has no need to, and **All smooth** puts them back.
-- When any "At least" is blank, **Sort by income** goes by the averages. An empty band goes by its limit, or keeps its place if it has none.
+- When any "At least" is blank, **Sort by income** goes by the averages. An empty band goes by its limit, or keeps its place if it has none. In a mix of counts and percentages, such a sort moves nothing.
 
 ## The rules that it keeps
 

@@ -114,8 +114,13 @@ pub fn Sheet.sort_rows(edit self) {
     @rows == old @rows
   }
 
+  is_by_average = @rows.any(row => row.from.is_blank())
+
+  // In a mix only the counts give averages, so all the other bands would go last.
+  if is_by_average and @is_mix() { return }
+
   for _ in 0..@rows.size {
-    sorted = if @rows.any(row => row.from.is_blank()) {
+    sorted = if is_by_average {
       @rows_by_average()
     } else {
       @rows.sorted_by(row => @amount(row.from) else Int.max_value())
@@ -124,6 +129,11 @@ pub fn Sheet.sort_rows(edit self) {
     if sorted == @rows { return }
     @rows = sorted.map(row => Row { ..row, cut_off: :start })
   }
+}
+
+fn Sheet.is_mix(self) -> Bool {
+  @rows.any(row => read_count(row.households) is not none)
+    and @rows.any(row => read_percentage(row.households) is not none)
 }
 
 // An empty band with no limits could go anywhere, so it keeps its place.
