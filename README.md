@@ -45,7 +45,7 @@ A band keeps whichever of its total and its average you typed last, even if you 
 
 ## The rules that it keeps
 
-These rules are proved for every input, of the code in site/src/rules, site/src/sheet/reading.stet and `Sheet.counts`. They all take the table as exact. Rounded figures, and percentages above all, can put the truth outside a range, or get an honest table rejected.
+These rules are proved for every input, of the code in site/src/rules, site/src/sheet/reading.stet, `bands_left_out`, `Sheet.counts` and `Sheet.sort_rows`. They all take the table as exact. Rounded figures, and percentages above all, can put the truth outside a range, or get an honest table rejected.
 
 The curve:
 
@@ -58,6 +58,8 @@ The households:
 - Counts are whole, and add up to the survey total.
 - In an accepted table, either every band has the count that was typed, or every band has a percentage.
 - A percentage gives a count that's less than one household from its exact share. So a whole share is met exactly, and 0% is nobody. The households left over go to the largest fractions, and the earlier band wins a tie.
+- In an accepted table of percentages, the bands that are listed for the warning are just those with an income and no households. None is listed in a table of counts.
+- In a mix, a sort by averages moves nothing.
 
 Which tables are rejected:
 
@@ -81,9 +83,13 @@ The figures:
 
 It's also proved, in site/src/app.stet, that an example or an import only replaces your table after you've said yes, or after a check has found no typed figures in it. That the check finds them is only tested.
 
+And it's proved, in site/src/history.stet, that no change, Undo or Redo forgets a replaced table, and that Undo only runs out once it has shown each of them since the last change. That the page records each replacement, and shows what Undo gives, is only tested.
+
 The rules above start from the numbers that were read from the cells, and stop before anything is drawn or written. These are only tested:
 
 - Saving what's typed or pasted, and turning it into numbers, including that a table right at the limits is read, and that pasted bands keep the currency.
+- That the income that was typed last is the one that stays, which is tried with each way to type it and leave it. That a press after typing acts as it would alone, which is tried with a mouse and a finger, on entries that shift the page.
+- That the warning names the bands that were listed, and that the note gives the sum.
 - That percentages give the same summary and file as the counts that are shown for them, which is tried on generated tables, and the same counts after a reload. Sorting by those counts is tried on every order of a small table with ties.
 - What a blank limit stands for, since the proofs take that from the code. A separate model lists every population of small generated tables, and checks which tables are accepted, and their ranges.
 - That the highest Gini's bound is close, and that **Highest Gini** comes within 0.0001 of it, which is tried on generated tables up to the limits. Floats propose both, and proved integer code makes the bound safe.

@@ -103,3 +103,20 @@ test "no income drops out unnamed, no sum is scaled unsaid, and counts get neith
     }
   }
 }
+
+test "all 98 empty bands of a hundred are named, and a press after typing still lands" {
+  set_time_limit(120s)
+  shares = List<Text>.filled_by(100, at => if at == 0 or at == 50 { "49.5%" } else { "0%" })
+  lines = List.filled_by(100, at => "{shares[at]},{100 * at + 50}")
+  tab = open_averages(lines.join("\n"), "10,000,000,000", poverty_line: "10")
+  expect named_bands(tab)
+    == List.filled_by(100, at => Int(at + 1)).filter(it => it != 1 and it != 51)
+  expect notes(tab) == [note_of("99%")]
+
+  tab.type("Poverty line (per household)", "6,000")
+  tab.click("Split")
+  expect tab.has_text(css("#band h2"), "Band 1 ")
+    and tab.attribute("Split", "aria-pressed") == "true"
+  tab.resize(360, 740)
+  expect tab.bounding_boxes(css(".alert")).all(box => box.x + box.width <= 360.0)
+}
