@@ -34,7 +34,11 @@ pub fn History.can_redo<T>(self) -> Bool { not @future.is_empty() }
 // Each of these returns false, and does nothing, if there's nowhere to go.
 pub fn History.undo<T: Copy + Equal>(edit self, edit present: T) -> Bool {
   claim @replaced == old @replaced
-  claim if result { @future == old @future + [old present] } else { @has_shown_all(present) }
+  claim if result {
+    @future == old @future + [old present]
+  } else {
+    @future == old @future and present == old present and @has_shown_all(present)
+  }
 
   earlier = @past.pop() else @next_replaced(present) else return false
   @future.push(replace(edit present, earlier))
@@ -43,6 +47,7 @@ pub fn History.undo<T: Copy + Equal>(edit self, edit present: T) -> Bool {
 
 pub fn History.redo<T: Copy + Equal>(edit self, edit present: T) -> Bool {
   claim @replaced == old @replaced
+  claim old @future == if result { @future + [present] } else { @future }
 
   later = @future.pop() else return false
   @past.push(replace(edit present, later))
