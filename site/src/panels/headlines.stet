@@ -43,7 +43,9 @@ pub view Headlines(shown: Curve) {
 
 pub view LeftOutWarning() {
   <div role="status">
-    if not work.left_out.is_empty() { <p class="alert warning">{left_out_text(work.left_out)}</p> }
+    if not work.left_out.is_empty() {
+      <p class="alert warning">{left_out_text(work.left_out)}</p>
+    }
   </div>
 }
 
