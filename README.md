@@ -114,6 +114,13 @@ The proofs cover calls that return. Where the compiler can't rule them out, an o
 - A smooth band follows the cut-off exponential that has its average, which is the spread with the most entropy. A drag gives the band one more point to pass through, in place of any earlier one.
 - A smooth band rises in about 200 steps, so in a large band the poverty estimate moves by up to half a percent of its households at a time. The ranges don't depend on the steps.
 
+## Known limits
+
+- A double click on a band's ✕ removes two bands.
+- A no-break space beside a count makes it unreadable.
+- Shift and a sideways arrow don't move a split band's handle.
+- A saved table that can't be read is passed over with no notice.
+
 ## The code
 
 In site/src, rules/ has the mathematics, sheet/ reads tables and writes reports, work.stet has the state, history.stet has Undo, and charts/ and panels/ have the views.
