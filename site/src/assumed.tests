@@ -1,7 +1,7 @@
 // Tables with no cut-offs, on the page.
 import test_tabs { BrowserTab, css, open_blank_tab, open_tab }
-import ./pages { enter, gini, number, open_averages, points, poor, problems }
-import ./sheet/downloads { listed_in }
+import ./helpers/page { enter, gini, number, open_averages, points, poor, problems }
+import ./helpers/downloads { listed_in }
 
 with test_tabs
 

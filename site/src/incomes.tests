@@ -1,6 +1,6 @@
 // A band keeps whichever of its total and its average she typed last, and works out the other.
 import test_tabs { BrowserTab, css, open_tab }
-import ./pages { enter, gini, poor }
+import ./helpers/page { enter, gini, poor }
 
 with test_tabs
 

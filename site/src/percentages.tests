@@ -1,7 +1,7 @@
 // Households that are given as percentages, on the page.
 import test_tabs { BrowserTab, css, open_tab }
-import ./pages { download, enter, gini, open_averages, poor, problems }
-import ./sheet/downloads { band_totals }
+import ./helpers/page { download, enter, gini, open_averages, poor, problems }
+import ./helpers/downloads { band_totals }
 
 with test_tabs
 

@@ -1,7 +1,7 @@
 // A press that leaves a field saves it, and still acts on what she pressed.
 import json
 import test_tabs { BrowserTab, css, open_blank_tab, open_tab }
-import ./pages { gini, number, poor }
+import ./helpers/page { gini, number, poor }
 import ./sheet/sheet { Field, Row, Sheet }
 
 with test_tabs

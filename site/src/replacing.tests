@@ -1,6 +1,6 @@
 // The promise that Undo can bring back a table that she agreed to replace.
 import test_tabs { BrowserTab, css, open_tab, role }
-import ./pages { enter, gini }
+import ./helpers/page { enter, gini }
 
 with test_tabs
 

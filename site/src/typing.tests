@@ -1,6 +1,6 @@
 // What she has typed, but not yet entered, is never lost without a word.
 import test_tabs { css, open_tab }
-import ./pages { enter, gini }
+import ./helpers/page { enter, gini }
 
 with test_tabs
 

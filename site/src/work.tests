@@ -1,5 +1,5 @@
 import test_tabs { BrowserTab, css, open_tab }
-import ./pages { enter, gini }
+import ./helpers/page { enter, gini }
 
 with test_tabs
 

@@ -1,4 +1,4 @@
-import ../rules/households { Small, incomes, survey_of, unlimited, unmoved }
+import ../helpers/surveys { Small, incomes, survey_of, unlimited, unmoved }
 import ../rules/survey { Published, Survey }
 
 const frame = Frame { left: 10.0, top: 20.0, width: 300.0, height: 200.0 }

@@ -1,5 +1,5 @@
 import test_tabs { BrowserTab, css, open_blank_tab, open_tab }
-import ../pages { gini, number, points, poor }
+import ../helpers/page { gini, number, points, poor }
 
 with test_tabs
 

@@ -1,5 +1,5 @@
 import test_tabs { css, open_tab }
-import ../pages { enter, gini, number, points, poor }
+import ../helpers/page { enter, gini, number, points, poor }
 
 with test_tabs
 

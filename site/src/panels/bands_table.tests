@@ -1,5 +1,5 @@
 import test_tabs { css, open_tab }
-import ../pages { enter, gini, poor, problems }
+import ../helpers/page { enter, gini, poor, problems }
 
 with test_tabs
 

@@ -1,6 +1,6 @@
 import test_tabs { css, open_tab }
-import ../pages { enter, gini }
-import ../sheet/downloads { band_totals }
+import ../helpers/page { enter, gini }
+import ../helpers/downloads { band_totals }
 
 with test_tabs
 

@@ -1,5 +1,5 @@
 import ./groups { income_of_poorest }
-import ./households { Small, band_of, expect_fit, incomes }
+import ../helpers/surveys { Small, band_of, expect_fit, incomes }
 
 const five = Band { households: 5, income: 73, least: 10, most: 20 }
 

@@ -1,5 +1,5 @@
 import ./groups { income_of_poorest }
-import ./households { incomes, survey_of, unlimited, unmoved, village }
+import ../helpers/surveys { incomes, survey_of, unlimited, unmoved, village }
 
 expect incomes(Curve.most_equal(village()).everyone) == [4, 4, 5, 14, 14, 35, 35]
 expect incomes(Curve.most_unequal(village()).everyone) == [0, 4, 9, 10, 18, 20, 50]

@@ -1,5 +1,4 @@
-import ./households { survey_of, unlimited, unmoved }
-import ./survey { row }
+import ../helpers/surveys { row, survey_of, unlimited, unmoved }
 
 fn cut_offs(survey: Survey, placings: [Placing]) -> List<Int> {
   assumed_bands(survey, placings)[..placings.size - 1].map(it => Int(it.most))

@@ -1,5 +1,5 @@
 import ./band { Band }
-import ./households { unmoved, village }
+import ../helpers/surveys { unmoved, village }
 
 // Its households earn 0, 4, 9, 14, 14, 20 and 50.
 fn mixed() -> Curve { Curve.shaped(village(), [:split, :even, :split], unmoved(3)) }

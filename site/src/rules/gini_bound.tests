@@ -1,7 +1,7 @@
 import random
 import ./cut_offs { Placing }
 import ./findings { Finding, gini_index }
-import ./households { incomes, survey_of, unlimited }
+import ../helpers/surveys { incomes, survey_of, unlimited }
 import ./shape { Shape }
 import ./survey { Published }
 

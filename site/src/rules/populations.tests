@@ -57,7 +57,7 @@ fn has_sound_limits(table: [Published]) -> Bool {
 }
 
 // A few households are tallied in bands, and most limits are left out. Some figures are misprinted.
-pub fn small_table(seed: u32) -> List<Published> {
+fn small_table(seed: u32) -> List<Published> {
   var rng = random.new(seed), table = List<Published>(), earns = 0
   for _ in 0..1 + rng.below(5) {
     (from, households) = (earns, rng.below(4))

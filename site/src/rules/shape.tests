@@ -1,4 +1,4 @@
-import ./households { Small, band_of, expect_fit }
+import ../helpers/surveys { Small, band_of, expect_fit, incomes }
 
 // At its 400th household, the curve may be anywhere from 400,000 to 560,000. Its corner is at 600.
 const town = Band { households: 1000, income: 1_400_000, least: 1000, most: 2000 }
@@ -17,7 +17,7 @@ expect Shape.even.nudged(town, 500, 0) == :pulled(Pull { along: 5500, depth: 0 }
 
 test "a band bends unless its extremes are the same" (extras: List<Small>) {
   band = band_of(5, extras)
-  expect can_bend(band) == (households.incomes(band.even()) != households.incomes(band.split()))
+  expect can_bend(band) == (incomes(band.even()) != incomes(band.split()))
 }
 
 test "every shape fits every band" (shape: Shape, least: Small, extras: List<Small>) {

@@ -1,4 +1,4 @@
-import ./households { unmoved, village }
+import ../helpers/surveys { unmoved, village }
 
 // Its households earn 0, 4, 9, 14, 14, 35 and 35, or 111 in all. The extremes are 4, 4, 5, 14, 14,
 // 35, 35 and 0, 4, 9, 10, 18, 20, 50.

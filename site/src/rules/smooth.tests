@@ -1,6 +1,6 @@
 import ./gini { gini_of }
 import ./groups { income_of_poorest }
-import ./households { Small, band_of, expect_fit, incomes }
+import ../helpers/surveys { Small, band_of, expect_fit, incomes }
 
 const town = Band { households: 50_000, income: 70_000_000_000, least: 1_000_000, most: 1_999_999 }
 

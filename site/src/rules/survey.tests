@@ -1,8 +1,4 @@
-import ./households { survey_of, unlimited }
-
-pub fn row(from: Cents?, under: Cents?, households: Count, income: Cents) -> Published {
-  Published { from, under, households, income }
-}
+import ../helpers/surveys { row, survey_of, unlimited }
 
 expect contradictions([row(0, 10, 2, 9), row(10, none, 3, 90)], 5) == []
 expect contradictions([row(0, 10, 2, 9), row(10, none, 3, 90)], 6) == [:wrong_total]

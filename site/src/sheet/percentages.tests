@@ -1,6 +1,6 @@
 // Reading a sheet whose households are percentages.
 import json
-import ../rules/curve { Curve }
+import ../helpers/sheets { curve_of }
 import ./examples
 import ./numbers { percentage_text }
 import ./reading { Problem, read }
@@ -122,11 +122,8 @@ fn published(bands: Bands, total: Total) -> Sheet {
 
 // The file, which holds the summary and every figure, or else the reasons for the rejection.
 fn outcome(typed: Sheet) -> Text {
-  :accepted(survey) = read(typed) else return problems_of(typed).map(it => it.message).join(" ")
-  csv_text(
-    typed,
-    Curve.shaped(survey, typed.rows.map(it => it.shape), typed.rows.map(it => it.cut_off)),
-  )
+  if read(typed) is :rejected(problems) { return problems.map(it => it.message).join(" ") }
+  csv_text(typed, curve_of(typed))
 }
 
 test "percentages give what their counts would, and the same counts once they're saved" (

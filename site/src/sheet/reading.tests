@@ -1,3 +1,4 @@
+import ../helpers/sheets { without_limits }
 import ./examples
 import ./sheet { Cell }
 
@@ -131,11 +132,6 @@ test "clearing one side of every limit changes nothing" {
   cell = each(Cell.from, :under)
   for edit row in typed.rows { row.set(cell, " ") }
   expect read(typed) == read(examples.five_bands())
-}
-
-// A sheet with no limits, from each band's households and total.
-pub fn without_limits(total: Str, figures: [(Str, Str)]) -> Sheet {
-  Sheet { total, rows: figures.map(((households, income)) => Row { households, income }) }
 }
 
 test "two bands with the same average are rejected only if it isn't whole cents" {

@@ -1,14 +1,9 @@
 import ../rules/cut_offs { Placing }
 import ../rules/shape { Pull, Shape }
-import ./downloads { band_totals, listed_in }
+import ../helpers/downloads { band_totals, listed_in }
 import ./examples
-import ./reading { read, without_limits }
+import ../helpers/sheets { curve_of, without_limits }
 import ./sheet { Row }
-
-fn curve_of(typed: Sheet) -> Curve {
-  :accepted(survey) = read(typed) else panic("this table should be accepted")
-  Curve.shaped(survey, typed.rows.map(row => row.shape), typed.rows.map(row => row.cut_off))
-}
 
 fn digits_of(cell: Str) -> Int {
   cell.replace(".", "").replace("%", "").to_int() else panic("that isn't a figure")

@@ -1,8 +1,8 @@
-// Helpers for the tests of the rules.
-import ./band { Band }
-import ./cut_offs { Placing }
-import ./groups { Group }
-import ./survey { Published, Survey }
+// Helpers that build the bands and surveys of the rules' tests.
+import ../rules/band { Band }
+import ../rules/cut_offs { Placing }
+import ../rules/groups { Cents, Count, Group }
+import ../rules/survey { Published, Survey }
 
 pub type Small = Int where 0 <= it <= 40
 
@@ -26,6 +26,10 @@ pub fn expect_fit(groups: [Group], band: Band) {
   expect (earned.size, earned.sum()) == (band.households, band.income)
   expect earned == earned.sorted()
   expect earned.all(income => band.least <= income <= band.most)
+}
+
+pub fn row(from: Cents?, under: Cents?, households: Count, income: Cents) -> Published {
+  Published { from, under, households, income }
 }
 
 pub fn village() -> Survey {
