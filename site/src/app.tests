@@ -1,5 +1,5 @@
 import test_tabs { css, open_tab }
-import ./helpers/page { gini, number, points, poor }
+import ./helpers/page { gini, grab_close_up, number, open_totals, points, poor, pull_close_up }
 
 with test_tabs
 
@@ -46,19 +46,13 @@ test "a hundred bands at the largest sizes can be dragged" {
     100,
     at => "{at * 10_000},{(at + 1) * 10_000},100000000,{(2 * at + 1) * 500_000_000_000}",
   )
-  tab = open_tab("/")
-  tab.click("Use your bands")
-  tab.paste("Cells from a spreadsheet", lines.join("\n"))
-  tab.type("Households in the whole survey", "10,000,000,000")
-  tab.type("Poverty line, if there is one", "502,500")
-  tab.click("Draw the curve")
+  tab = open_totals(lines.join("\n"), "10,000,000,000", poverty_line: "502,500")
   expect tab.is_disabled("Add a band")
 
   // These incomes are uniform, so the index is a third.
   expect gini(tab) == ["0.3333", "0.3333", "0.3333"] and poor(tab)[0] == "5,025,000,000"
-  tab.point_at(css("#close-up"), 331.0, 98.0)
-  tab.pointer_down()
-  for y in reverse 0..10 { tab.point_at(css("#close-up"), 331.0, 10.0 * F64(y) + 1.0) }
+  grab_close_up(tab)
+  for y in reverse 0..10 { pull_close_up(tab, 10.0 * F64(y) + 1.0) }
   expect poor(tab)[0] == "5,000,000,000"
 }
 
@@ -68,11 +62,7 @@ test "random use never breaks the page" {
 }
 
 test "a band with nobody in it is passed over, and one with a single household can't be moved" {
-  tab = open_tab("/")
-  tab.click("Use your bands")
-  tab.type("Cells from a spreadsheet", "0,10,1,5\n10,20,0,0\n20,,2,45")
-  tab.type("Households in the whole survey", "3")
-  tab.click("Draw the curve")
+  tab = open_totals("0,10,1,5\n10,20,0,0\n20,,2,45", "3")
   expect tab.is_visible("This band’s figures leave its curve no room to move.")
   expect tab.count(css("#lorenz .pin")) == 3 and tab.count(css(".handle")) == 1
   tab.click("Richer band")

@@ -1,6 +1,9 @@
 // Tables with no cut-offs, on the page.
-import test_tabs { BrowserTab, css, open_blank_tab, open_tab }
-import ./helpers/page { enter, gini, number, open_averages, points, poor, problems }
+import test_tabs { BrowserTab, css, open_tab }
+import ./helpers/page {
+  enter, gini, number, open_averages, open_phone, open_quintiles_in_counts, pick_example, points,
+  poor, problems,
+}
 import ./helpers/downloads { listed_in }
 
 with test_tabs
@@ -9,11 +12,6 @@ const starts: List<Text> = ["12,000", "21,000", "28,000", "48,000"]
 const widest: List<Text> = ["0.3676", "0.4297", "17,143", "64,761"]
 const first = "Assumed cut-off between bands 1 and 2"
 const chart = css("#incomes")
-
-fn open_quintiles() -> BrowserTab {
-  lines = [8000, 18000, 24500, 32000, 72000].map(it => "40000\t{it}")
-  open_averages(lines.join("\n"), "200,000")
-}
 
 fn ranges(tab: BrowserTab) -> List<Text> { gini(tab)[1..] + poor(tab)[1..] }
 
@@ -28,7 +26,7 @@ fn assumed(tab: BrowserTab) -> List<Text> {
 }
 
 test "each cut-off starts at the geometric mean, and the ranges cover wherever it lies" {
-  tab = open_quintiles()
+  tab = open_quintiles_in_counts()
   marked = starts.map(it => "{it} (assumed)")
   expect stand_ins(tab, "At least") == ["0"] + marked
     and stand_ins(tab, "Under") == marked + ["no ceiling"]
@@ -41,7 +39,7 @@ test "each cut-off starts at the geometric mean, and the ranges cover wherever i
 
 test "typing a limit makes it a published one, and clearing it makes it unknown again" {
   set_time_limit(120s)
-  tab = open_quintiles()
+  tab = open_quintiles_in_counts()
   tab.click("Highest Gini")
   enter(tab, "Under, band 1", "12,000")
   expect assumed(tab).size == 3 and poor(tab)[1..] == ["40,000", "64,761"]
@@ -56,7 +54,7 @@ test "typing a limit makes it a published one, and clearing it makes it unknown 
 }
 
 test "swapped averages are named and marked, and sorting mends them" {
-  tab = open_quintiles()
+  tab = open_quintiles_in_counts()
   enter(tab, "Average income, band 2", "24500")
   enter(tab, "Average income, band 3", "18000")
   expect problems(tab) == [
@@ -69,7 +67,7 @@ test "swapped averages are named and marked, and sorting mends them" {
 }
 
 test "the whole curve reaches each end of the range, and All smooth puts the cut-offs back" {
-  tab = open_quintiles()
+  tab = open_quintiles_in_counts()
   smooth = gini(tab)[0]
   for (button, index) in [
     ("Highest Gini", "0.4297"),
@@ -85,13 +83,12 @@ test "the whole curve reaches each end of the range, and All smooth puts the cut
 
 test "the example of deciles assumes nine cut-offs" {
   tab = open_tab("/")
-  tab.click("Examples")
-  tab.click("Deciles with no cut-offs")
+  pick_example(tab, "Deciles with no cut-offs")
   expect problems(tab) == [] and tab.count(css("#bands .assumed")) == 2 * 9
 }
 
 test "the close-up marks its cut-offs as assumed" {
-  tab = open_quintiles()
+  tab = open_quintiles_in_counts()
   expect tab.texts(css("#band h2")) == ["Band 2 between assumed cut-offs"]
   expect tab.texts(css(".cut-off text")) == ["Assumed FJ$12,000", "Assumed FJ$21,000"]
   expect tab.texts(css("#incomes .edge")) == ["FJ$8,000", "FJ$24,500"]
@@ -100,7 +97,7 @@ test "the close-up marks its cut-offs as assumed" {
 }
 
 test "the shaded room and the band's own range don't follow the cut-offs" {
-  tab = open_quintiles()
+  tab = open_quintiles_in_counts()
   rooms = ["#close-up .room", "#lorenz [data-band='2'] .room"]
   (before, lowest) = (rooms.map(it => points(tab, it)), points(tab, "#close-up .assumed"))
   tab.click("Highest Gini")
@@ -120,7 +117,7 @@ fn pull_first(tab: BrowserTab, y: F64) {
 
 test "a dragged cut-off stops at each band's average, and is kept after a reload" {
   set_time_limit(120s)
-  tab = open_quintiles()
+  tab = open_quintiles_in_counts()
   pull_first(tab, 2.0)
   tab.pointer_up()
   expect assumed(tab) == ["18,000"] + starts[1..] and ranges(tab) == widest
@@ -138,7 +135,7 @@ test "a dragged cut-off stops at each band's average, and is kept after a reload
 }
 
 test "a cut-off follows the pointer, is given up by Escape, and is one step to undo" {
-  tab = open_quintiles()
+  tab = open_quintiles_in_counts()
   smooth = poor(tab)[0]
   pull_first(tab, 80.0)
   expect number(tab, "[aria-label='{first}']", "cy").is_near(80.0, 1.0) and poor(tab)[0] != smooth
@@ -156,7 +153,7 @@ test "a cut-off follows the pointer, is given up by Escape, and is one step to u
 }
 
 test "a press on a cut-off that doesn't move it leaves nothing to undo" {
-  tab = open_quintiles()
+  tab = open_quintiles_in_counts()
   enter(tab, "Average income, band 1", "8001")
   tab.reload()
   pull_first(tab, number(tab, "[aria-label='{first}']", "cy"))
@@ -165,7 +162,7 @@ test "a press on a cut-off that doesn't move it leaves nothing to undo" {
 }
 
 test "the keys move a cut-off" {
-  tab = open_quintiles()
+  tab = open_quintiles_in_counts()
   for (name, value) in [
     ("up", "12,500"), ("shift+down", "12,480"), ("end", "18,000"), ("up", "18,000"),
     ("left", "17,500"), ("home", "8,000"), ("down", "8,000"), ("ctrl+z", "17,500"),
@@ -176,14 +173,14 @@ test "the keys move a cut-off" {
 }
 
 test "an edit that rules out a moved cut-off brings it along, and isn't rejected" {
-  tab = open_quintiles()
+  tab = open_quintiles_in_counts()
   tab.press_in(first, "end")
   enter(tab, "Average income, band 2", "15,000")
   expect problems(tab) == [] and assumed(tab)[0] == "15,000"
 }
 
 test "a limit that's typed in another tab ends a drag of that cut-off" {
-  tab = open_quintiles()
+  tab = open_quintiles_in_counts()
   other = open_tab("/")
   pull_first(tab, 80.0)
   enter(other, "Under, band 1", "12,000")
@@ -203,12 +200,8 @@ test "under an empty top band, the cut-off starts off the chart, and can be brou
 }
 
 test "a finger drags a cut-off, and doesn't scroll the page" {
-  tab = open_blank_tab()
-  tab.add_touch_screen()
-  tab.resize(390, 800)
-  tab.visit("/")
-  tab.click("Examples")
-  tab.click("Deciles with no cut-offs")
+  tab = open_phone()
+  pick_example(tab, "Deciles with no cut-offs")
   tab.finger_down(chart, 150.0, number(tab, ".cut-off:first-of-type .handle", "cy"))
   for y in [70.0, 40.0, 5.0] { tab.finger_move(chart, 150.0, y) }
   tab.finger_up()
@@ -228,5 +221,5 @@ test "a hundred bands with no limits can be dragged, and reach their highest Gin
 
 test "random use never breaks a table with no cut-offs" {
   set_time_limit(120s)
-  open_quintiles().run_random_steps(60)
+  open_quintiles_in_counts().run_random_steps(60)
 }

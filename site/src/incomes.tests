@@ -1,20 +1,10 @@
 // A band keeps whichever of its total and its average she typed last, and works out the other.
 import test_tabs { BrowserTab, css, open_tab }
-import ./helpers/page { enter, gini, poor }
+import ./helpers/page { enter, gini, open_printed, pick_example, poor, survey_total }
 
 with test_tabs
 
-const survey_total = "Survey total (households)"
 const averages: List<Text> = ["6,600", "14,800", "26,300", "44,700", "98,000"]
-
-fn open_printed() -> BrowserTab {
-  tab = open_tab("/")
-  for at, text in ["15.2%", "33.1%", "29.05%", "16.25%", "6.4%"] {
-    enter(tab, "Households, band {at + 1}", text)
-  }
-
-  tab
-}
 
 test "averages that are typed just as they were shown stay when the survey total changes" {
   set_time_limit(120s)
@@ -49,8 +39,7 @@ test "an average that's typed as it was shown, and left by Tab, is still hers af
 
 test "a total that's typed as it was shown stays when the band's households change" {
   tab = open_tab("/")
-  tab.click("Examples")
-  tab.click("Deciles with no cut-offs")
+  pick_example(tab, "Deciles with no cut-offs")
   tab.type("Total income, band 1", "108,000,000")
   enter(tab, "Households, band 1", "30,000")
   expect tab.value("Total income, band 1") == "108,000,000"
@@ -86,8 +75,7 @@ test "however she types an income and leaves it, the last that she typed is the 
   cells = ["Total income, band 1", "Average income, band 1"]
   (first, second) = (each(cells[0], cells[1]), each(cells[0], cells[1]))
   tab = open_tab("/")
-  tab.click("Examples")
-  tab.click("A blank table")
+  pick_example(tab, "A blank table")
 
   // With no households there's no average, so the cell that's worked out may be blank too.
   households = ["2", "0", "3"]

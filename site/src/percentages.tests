@@ -1,22 +1,12 @@
 // Households that are given as percentages, on the page.
 import test_tabs { BrowserTab, css, open_tab }
-import ./helpers/page { download, enter, gini, open_averages, poor, problems }
+import ./helpers/page {
+  download, enter, enter_households, gini, open_averages, open_printed,
+  open_quintiles_in_percentages, pick_example, poor, printed, problems, survey_total,
+}
 import ./helpers/downloads { band_totals }
 
 with test_tabs
-
-const printed: List<Text> = ["15.2%", "33.1%", "29.05%", "16.25%", "6.4%"]
-const survey_total = "Survey total (households)"
-
-fn type_households(tab: BrowserTab, cells: [Text]) {
-  for at, text in cells { enter(tab, "Households, band {at + 1}", text) }
-}
-
-fn open_printed() -> BrowserTab {
-  tab = open_tab("/")
-  type_households(tab, printed)
-  tab
-}
 
 fn households(tab: BrowserTab) -> List<Text> {
   drawn = tab.count(css("[aria-label^='Households, band']"))
@@ -40,7 +30,7 @@ test "percentages give the example's own figures and file, and outlast a reload"
   tab = open_tab("/")
   own = download(tab)
   expect counts(tab) == []
-  type_households(tab, printed)
+  enter_households(tab, printed)
   expect_five_bands(tab)
   expect download(tab) == own
   expect tab.attribute("Households, band 2", "aria-describedby") == "count-2"
@@ -98,13 +88,8 @@ test "a field keeps the focus as its count comes and goes, and a phone offers it
   expect tab.attribute("Households, band 5", "inputmode") == "text"
 }
 
-fn open_quintiles() -> BrowserTab {
-  lines = [8000, 18000, 24500, 32000, 72000].map(it => "20 %\t{it}")
-  open_averages("% of households\tAverage income\n{lines.join("\n")}", "200,000")
-}
-
 test "two columns of percentages are imported, and a typed average stays as the total changes" {
-  tab = open_quintiles()
+  tab = open_quintiles_in_percentages()
   expect households(tab) == List<Text>.filled(5, "20 %")
   expect counts(tab) == List<Text>.filled(5, "40,000")
   expect gini(tab)[1..] == ["0.3676", "0.4297"] and poor(tab)[1..] == ["17,143", "64,761"]
@@ -124,7 +109,7 @@ test "four columns of percentages are imported, as the hint says, and the counts
 }
 
 test "a sum that's too far from 100 is given, and no band is marked" {
-  tab = open_quintiles()
+  tab = open_quintiles_in_percentages()
   for (last, sum) in [("18.9%", "98.9%"), ("21.01%", "101.01%")] {
     enter(tab, "Households, band 5", last)
     expect problems(tab)
@@ -134,7 +119,7 @@ test "a sum that's too far from 100 is given, and no band is marked" {
 }
 
 test "a total that's revised in another tab changes the counts here" {
-  tab = open_quintiles()
+  tab = open_quintiles_in_percentages()
   enter(open_tab("/"), survey_total, "100,002")
   expect counts(tab) == ["20,001", "20,001", "20,000", "20,000", "20,000"]
 }
@@ -170,7 +155,7 @@ test "the longest count isn't cut off at any width, and its row stays put when i
 
 test "random use never breaks a table of percentages" {
   set_time_limit(120s)
-  open_quintiles().run_random_steps(40)
+  open_quintiles_in_percentages().run_random_steps(40)
 }
 
 test "in a mix, a sort by averages moves nothing, and the odd band is still the one that's named" {
@@ -178,9 +163,8 @@ test "in a mix, a sort by averages moves nothing, and the odd band is still the 
   (seventh, others) = each(("10", "10%"), ("10%", "20,000"))
   cells = List<Text>.filled_by(10, at => if at == 6 { seventh } else { others })
   tab = open_tab("/")
-  tab.click("Examples")
-  tab.click("Deciles with no cut-offs")
-  type_households(tab, cells)
+  pick_example(tab, "Deciles with no cut-offs")
+  enter_households(tab, cells)
   tab.click("Sort by income")
   expect households(tab) == cells and tab.value("Average income, band 1") == "5,400"
   expect marked(tab) == ["7"] and problems(tab).size == 1

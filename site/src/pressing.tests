@@ -1,12 +1,10 @@
 // A press that leaves a field saves it, and still acts on what she pressed.
 import json
 import test_tabs { BrowserTab, css, open_blank_tab, open_tab }
-import ./helpers/page { gini, number, poor }
+import ./helpers/page { gini, grab_close_up, number, poor, poverty_line_field, pull_close_up }
 import ./sheet/sheet { Field, Row, Sheet }
 
 with test_tabs
-
-const line = "Poverty line (per household)"
 
 // Takes hold of a chart's handle, and drags it straight up to the top.
 fn drag_up(tab: BrowserTab, chart: Str, label: Str) {
@@ -20,11 +18,11 @@ fn drag_up(tab: BrowserTab, chart: Str, label: Str) {
 
 test "a drag in the close-up saves the poverty line, and moves the curve" {
   tab = open_tab("/")
-  tab.type(line, "16,000")
+  tab.type(poverty_line_field, "16,000")
   drag_up(tab, "#close-up", "Curve in band 2")
   expect gini(tab)[0] == "0.3975" and poor(tab)[0] == "96,600"
   tab.reload()
-  expect tab.value(line) == "16,000" and tab.browser_messages() == []
+  expect tab.value(poverty_line_field) == "16,000" and tab.browser_messages() == []
 }
 
 test "a drag on the main chart saves the title, and moves the curve" {
@@ -36,7 +34,7 @@ test "a drag on the main chart saves the title, and moves the curve" {
 
 test "Split acts on the band that it was beside, though the new line is in another" {
   tab = open_tab("/")
-  tab.type(line, "26,000")
+  tab.type(poverty_line_field, "26,000")
   tab.click("Split")
   expect gini(tab)[0] == "0.4076" and poor(tab)[0] == "126,812"
   expect tab.has_text(css("#band h2"), "Band 2")
@@ -59,7 +57,7 @@ const start = Sheet {
 
 // They move the close-up to Band 3, wrap the heading, bring up the warning, and change no text.
 const entries: List<(Text, Field, Text)> = [
-  (line, :poverty_line, "30,000"),
+  (poverty_line_field, :poverty_line, "30,000"),
   ("Title", :title, "Household income in the Western Division, from the survey of 2026"),
   ("Average income, band 4", :cell(3, :average), "2,000,000"),
   ("Total income, band 1", :cell(0, :total), "480,000,000"),
@@ -148,10 +146,9 @@ test "so does a finger's" {
 
 test "the figures go by the new line while the drag is still held, and Escape keeps the line" {
   tab = open_tab("/")
-  tab.type(line, "16,000")
-  tab.point_at(css("#close-up"), 331.0, 98.0)
-  tab.pointer_down()
-  tab.point_at(css("#close-up"), 331.0, 2.0)
+  tab.type(poverty_line_field, "16,000")
+  grab_close_up(tab)
+  pull_close_up(tab, 2.0)
   expect gini(tab)[0] == "0.3975" and poor(tab)[0] == "96,600"
   tab.press("escape")
   tab.pointer_up()
@@ -192,8 +189,8 @@ test "a press on a cut-off that her typing has moved leaves it where it now star
 
 test "a press inside the field saves nothing, and one on no band lets the close-up follow the line" {
   tab = open_tab("/")
-  tab.type(line, "26,000")
-  tab.click(line)
+  tab.type(poverty_line_field, "26,000")
+  tab.click(poverty_line_field)
   expect tab.is_disabled("Undo")
   tab.click(css("#band h2"))
   expect tab.has_text(css("#band h2"), "Band 3")

@@ -1,6 +1,6 @@
 // The promise that Undo can bring back a table that she agreed to replace.
 import test_tabs { BrowserTab, css, open_tab, role }
-import ./helpers/page { enter, gini }
+import ./helpers/page { enter, gini, import_bands, pick_example }
 
 with test_tabs
 
@@ -10,12 +10,8 @@ const her_gini: List<Text> = ["0.4578", "0.2333", "0.6783"]
 
 // Imports two bands, and then asks for an example in their place.
 fn ask_to_replace(tab: BrowserTab) {
-  tab.click("Use your bands")
-  tab.paste("Cells from a spreadsheet", "0,1000,300,150000\n1000,,700,2100000")
-  tab.type("Households in the whole survey", "1,000")
-  tab.click("Draw the curve")
-  tab.click("Examples")
-  tab.click("Five wide bands")
+  import_bands(tab, "0,1000,300,150000\n1000,,700,2100000", "1,000")
+  pick_example(tab, "Five wide bands")
 }
 
 fn undo_reaches_her_table(tab: BrowserTab) -> Bool {

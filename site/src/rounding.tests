@@ -1,7 +1,9 @@
 // What the page says when rounded percentages are accepted, but aren't taken as they stand.
 import json
 import test_tabs { BrowserTab, css, open_tab }
-import ./helpers/page { download, enter, gini, open_averages, problems }
+import ./helpers/page {
+  download, enter, gini, open_averages, poverty_line_field, problems, survey_total,
+}
 import ./sheet/numbers { percentage_text }
 import ./sheet/sheet { Row, Sheet }
 
@@ -31,7 +33,7 @@ test "a band whose percentage gives no households is named, unless its average i
   enter(tab, "Households, band 3", "0.4%")
   expect warnings(tab) == [] and gini(tab) == ["0.5558", "0.4681", "0.6213"]
 
-  enter(tab, "Survey total (households)", "50")
+  enter(tab, survey_total, "50")
   expect tab.texts(css("#bands .count")) == ["= 30", "= 20", "= 0"]
   expect warnings(tab) == [band_3_is_left_out]
 }
@@ -113,7 +115,7 @@ test "all 98 empty bands of a hundred are named, and a press after typing still 
     == List.filled_by(100, at => Int(at + 1)).filter(it => it != 1 and it != 51)
   expect notes(tab) == [note_of("99%")]
 
-  tab.type("Poverty line (per household)", "6,000")
+  tab.type(poverty_line_field, "6,000")
   tab.click("Split")
   expect tab.has_text(css("#band h2"), "Band 1 ")
     and tab.attribute("Split", "aria-pressed") == "true"

@@ -1,6 +1,6 @@
 // What she has typed, but not yet entered, is never lost without a word.
 import test_tabs { css, open_tab }
-import ./helpers/page { enter, gini }
+import ./helpers/page { enter, gini, open_totals, pick_example, survey_total }
 
 with test_tabs
 
@@ -35,8 +35,7 @@ fn field_labels(screen: Str) -> List<Text> {
 test "in any field of the sheet, the browser asks about typing just until it's saved" {
   set_time_limit(120s)
   tab = open_tab("/")
-  tab.click("Examples")
-  tab.click("A blank table")
+  pick_example(tab, "A blank table")
   for at, label in field_labels(tab.screen()) {
     tab.type(label, "7")
     tab.reload()
@@ -65,11 +64,7 @@ test "any field of the import outlasts Escape, and is asked about before a reloa
 }
 
 test "an import that has been drawn leaves nothing to ask about" {
-  tab = open_tab("/")
-  tab.click("Use your bands")
-  tab.type(cells, "0,10,1,5")
-  tab.type("Households in the whole survey", "2")
-  tab.click("Draw the curve")
+  tab = open_totals("0,10,1,5", "2")
   tab.click("Go to the table")
   expect tab.is_focused(css("#bands"))
   tab.reload()
@@ -78,7 +73,7 @@ test "an import that has been drawn leaves nothing to ask about" {
 
 test "a field that's typed just as it was leaves nothing to ask about or to undo" {
   tab = open_tab("/")
-  enter(tab, "Survey total (households)", "200,000")
+  enter(tab, survey_total, "200,000")
   expect tab.is_disabled("Undo")
   tab.reload()
   expect tab.browser_messages() == []
@@ -87,9 +82,9 @@ test "a field that's typed just as it was leaves nothing to ask about or to undo
 test "inside a field, Ctrl+Z is the browser's own, and the figures wait for Enter" {
   tab = open_tab("/")
   tab.click("Lowest Gini")
-  tab.press_in("Survey total (households)", "end")
+  tab.press_in(survey_total, "end")
   for key in ["0", "enter", "ctrl+z"] { tab.press(key) }
-  expect tab.value("Survey total (households)") == "200,000" and gini(tab) == []
+  expect tab.value(survey_total) == "200,000" and gini(tab) == []
   tab.press("enter")
   expect gini(tab)[0] == "0.3821"
 }

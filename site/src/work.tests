@@ -1,13 +1,14 @@
 import test_tabs { BrowserTab, css, open_tab }
-import ./helpers/page { enter, gini }
+import ./helpers/page {
+  enter, gini, grab_close_up, open_totals, poverty_line_field, pull_close_up, survey_total,
+}
 
 with test_tabs
 
 // Pulls band 2 straight, and keeps hold of it.
 fn straighten(tab: BrowserTab) {
-  tab.point_at(css("#close-up"), 331.0, 98.0)
-  tab.pointer_down()
-  for y in [80.0, 50.0, 5.0] { tab.point_at(css("#close-up"), 331.0, y) }
+  grab_close_up(tab)
+  for y in [80.0, 50.0, 5.0] { pull_close_up(tab, y) }
 }
 
 test "a whole drag is one step to undo, and is kept after a reload" {
@@ -24,8 +25,7 @@ test "a whole drag is one step to undo, and is kept after a reload" {
 test "a press that changes nothing leaves nothing to undo" {
   tab = open_tab("/")
   tab.click("Smooth")
-  tab.point_at(css("#close-up"), 331.0, 98.0)
-  tab.pointer_down()
+  grab_close_up(tab)
   tab.pointer_up()
   expect tab.is_disabled("Undo")
 }
@@ -36,7 +36,7 @@ test "Undo in the middle of a drag ends the drag" {
   tab.click("All smooth")
   straighten(tab)
   tab.press("ctrl+z")
-  tab.point_at(css("#close-up"), 331.0, 150.0)
+  pull_close_up(tab, 150.0)
   tab.pointer_up()
   expect gini(tab)[0] == "0.3821"
 }
@@ -52,15 +52,11 @@ test "Redo in the middle of a drag ends the drag" {
 }
 
 test "the close-up moves to a band with households when its own band is removed" {
-  tab = open_tab("/")
-  tab.click("Use your bands")
-  tab.type("Cells from a spreadsheet", "0,10,2,9\n10,20,0,0\n20,30,2,45")
-  tab.type("Households in the whole survey", "4")
-  tab.click("Draw the curve")
+  tab = open_totals("0,10,2,9\n10,20,0,0\n20,30,2,45", "4")
   tab.click("Richer band")
-  enter(tab, "Poverty line (per household)", "1,000")
+  enter(tab, poverty_line_field, "1,000")
   tab.click("Remove band 3")
-  enter(tab, "Survey total (households)", "2")
+  enter(tab, survey_total, "2")
   expect tab.texts(css("#band h2")) == ["Band 1 FJ$0 to under FJ$10"]
 }
 

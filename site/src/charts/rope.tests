@@ -1,18 +1,10 @@
-import test_tabs { BrowserTab, css, open_blank_tab, open_tab }
-import ../helpers/page { gini, number, points, poor }
+import test_tabs { BrowserTab, css, open_tab }
+import ../helpers/page { gini, grab_close_up, number, open_phone, points, poor }
 
 with test_tabs
 
 const chart = css("#lorenz")
 const handle = `#lorenz [aria-label="Curve in band 2"]`
-
-fn open_phone() -> BrowserTab {
-  tab = open_blank_tab()
-  tab.add_touch_screen()
-  tab.resize(390, 800)
-  tab.visit("/")
-  tab
-}
 
 // Takes hold of the middle of band 2.
 fn grab(tab: BrowserTab) {
@@ -147,8 +139,7 @@ test "wherever a drag leaves the handle, the keys can bring it to within a pixel
   set_time_limit(120s)
   tab = open_tab("/")
   moved = "#close-up .handle"
-  tab.point_at(css("#close-up"), 331.0, 98.0)
-  tab.pointer_down()
+  grab_close_up(tab)
   tab.point_at(css("#close-up"), each(123.0, 320.0, 490.0), each(45.0, 150.0))
   tab.pointer_up()
   (x, y) = (number(tab, moved, "cx"), number(tab, moved, "cy"))

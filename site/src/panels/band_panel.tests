@@ -1,5 +1,5 @@
 import test_tabs { css, open_tab }
-import ../helpers/page { enter, gini, number, points, poor }
+import ../helpers/page { enter, gini, grab_close_up, number, points, poor }
 
 with test_tabs
 
@@ -45,8 +45,7 @@ test "the drawings show the households that are counted as poor" {
 test "the close-up's room has its corner where a drag splits the band" {
   tab = open_tab("/")
   expect points(tab, "#close-up .room").has((340.8, 168.0))
-  tab.point_at(css("#close-up"), 331.0, 98.0)
-  tab.pointer_down()
+  grab_close_up(tab)
   tab.point_at(css("#close-up"), 341.0, 175.0)
   tab.pointer_up()
   expect gini(tab)[0] == "0.4076" and tab.attribute("Split", "aria-pressed") == "true"

@@ -1,5 +1,5 @@
 import test_tabs { css, open_tab }
-import ../helpers/page { enter, gini, poor, problems }
+import ../helpers/page { enter, gini, poor, poverty_line_field, problems, survey_total }
 
 with test_tabs
 
@@ -29,7 +29,7 @@ test "a band with backwards limits is the one that's named and marked" {
 test "a rejection doesn't move the table" {
   tab = open_tab("/")
   before = tab.bounding_box(css(".bench")).height
-  enter(tab, "Survey total (households)", "5")
+  enter(tab, survey_total, "5")
   expect tab.bounding_box(css(".bench")).height.is_near(before, 1.0)
 }
 
@@ -64,11 +64,11 @@ test "a band can be removed, typed in again and sorted into its place" {
 
 test "a poverty line on a band's limit gives an exact count, and a bad one gives none" {
   tab = open_tab("/")
-  enter(tab, "Poverty line (per household)", "20,000")
+  enter(tab, poverty_line_field, "20,000")
   expect poor(tab) == ["96,600", "96,600", "96,600"]
-  expect tab.attribute("Poverty line (per household)", "aria-invalid") == "false"
-  enter(tab, "Poverty line (per household)", "lots")
-  expect tab.attribute("Poverty line (per household)", "aria-invalid") == "true"
+  expect tab.attribute(poverty_line_field, "aria-invalid") == "false"
+  enter(tab, poverty_line_field, "lots")
+  expect tab.attribute(poverty_line_field, "aria-invalid") == "true"
   expect poor(tab) == [] and gini(tab)[0] == "0.4043"
 }
 

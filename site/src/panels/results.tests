@@ -1,5 +1,5 @@
 import test_tabs { css, open_tab }
-import ../helpers/page { enter, gini }
+import ../helpers/page { enter, gini, grab_close_up, pick_example, poverty_line_field }
 import ../helpers/downloads { band_totals }
 
 with test_tabs
@@ -27,14 +27,13 @@ test "the summary that's copied follows the curve" {
     + "and lies between 30,400 and 87,773."
   expect tab.copied() == "{inequality} {poverty}"
 
-  enter(tab, "Poverty line (per household)", "")
+  enter(tab, poverty_line_field, "")
   expect tab.texts(css(".summary")) == [inequality]
 }
 
 test "the file lists households that add up to the published totals" {
   tab = open_tab("/")
-  tab.click("Examples")
-  tab.click("A village of 14 households")
+  pick_example(tab, "A village of 14 households")
   tab.click("Lowest Gini")
   tab.click("Download CSV")
   text = tab.downloads()[0].text()
@@ -47,8 +46,7 @@ test "the file lists households that add up to the published totals" {
 
 test "the file follows a drag, and still adds up to the published totals" {
   tab = open_tab("/")
-  tab.point_at(css("#close-up"), 331.0, 98.0)
-  tab.pointer_down()
+  grab_close_up(tab)
   tab.point_at(css("#close-up"), 250.0, 50.0)
   tab.pointer_up()
   tab.click("Download CSV")

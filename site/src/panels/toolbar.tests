@@ -1,15 +1,12 @@
 import test_tabs { css, open_tab }
-import ../helpers/page { enter, gini, poor, problems }
+import ../helpers/page {
+  enter, finish_import, gini, import_bands, open_totals, pick_example, poor, problems,
+}
 
 with test_tabs
 
 test "pasted bands replace the table, and Undo brings it back" {
-  tab = open_tab("/")
-  tab.click("Use your bands")
-  tab.type("Cells from a spreadsheet", "0\t100\t2\t50\n100\t\t2\t350")
-  tab.type("Households in the whole survey", "4")
-  tab.type("Poverty line, if there is one", "30")
-  tab.click("Draw the curve")
+  tab = open_totals("0\t100\t2\t50\n100\t\t2\t350", "4", poverty_line: "30")
 
   // The extremes are 25, 25, 175, 175 and 0, 50, 100, 250.
   expect gini(tab)[1..] == ["0.3750", "0.5000"] and poor(tab)[1..] == ["1", "2"]
@@ -20,11 +17,7 @@ test "pasted bands replace the table, and Undo brings it back" {
 test "pasted bands keep the currency that was typed, and may be written in it" {
   tab = open_tab("/")
   enter(tab, "Currency", "WS$")
-  tab.click("Use your bands")
-  tab.type("Cells from a spreadsheet", "WS$0\tWS$100\t2\tWS$50\n100\t\t2\t350")
-  tab.type("Households in the whole survey", "4")
-  tab.type("Poverty line, if there is one", "WS$30")
-  tab.click("Draw the curve")
+  import_bands(tab, "WS$0\tWS$100\t2\tWS$50\n100\t\t2\t350", "4", poverty_line: "WS$30")
   tab.click("Replace")
   expect tab.value("Currency") == "WS$" and problems(tab) == []
   expect tab.texts(css("#band h2")) == ["Band 1 WS$0 to under WS$100"]
@@ -59,18 +52,12 @@ test "a file can give averages" {
     "From,Under,Households,Mean\n0,100,2,25\n100,,2,175\n".bytes,
   )
   tab.drop_files(css(".drop-zone"), ["bands.csv"])
-  tab.click("The incomes are averages, and not totals")
-  tab.type("Households in the whole survey", "4")
-  tab.click("Draw the curve")
+  finish_import(tab, "4", is_average: true)
   expect gini(tab)[1..] == ["0.3750", "0.5000"]
 }
 
 test "cells that aren't bands are refused, and the table is left alone" {
-  tab = open_tab("/")
-  tab.click("Use your bands")
-  tab.type("Cells from a spreadsheet", "0-100\t2\t50")
-  tab.type("Households in the whole survey", "2")
-  tab.click("Draw the curve")
+  tab = open_totals("0-100\t2\t50", "2")
   expect tab.is_visible("Band 1 has 3 columns, and needs 2 or 4.")
   tab.click("Cancel")
   expect gini(tab)[0] == "0.4043" and tab.is_disabled("Undo")
@@ -78,12 +65,10 @@ test "cells that aren't bands are refused, and the table is left alone" {
 
 test "finer bands narrow the range, and each misprint is named" {
   tab = open_tab("/")
-  tab.click("Examples")
-  tab.click("The same in ten bands")
+  pick_example(tab, "The same in ten bands")
   expect "0.3821" < gini(tab)[1] < gini(tab)[2] < "0.4170"
 
-  tab.click("Examples")
-  tab.click("A table with misprints")
+  pick_example(tab, "A table with misprints")
   expect problems(tab) == [
     "Band 2 (FJ$10,000 to under FJ$25,000) and Band 3 (FJ$20,000 to under FJ$35,000) overlap.",
     "Band 4 (FJ$35,000 to under FJ$60,000) has an average income of FJ$4,470, which is too little for it.",
@@ -95,8 +80,7 @@ test "an example only replaces typed figures if that's confirmed" {
   tab = open_tab("/")
   enter(tab, "Average income, band 1", "7,000")
   for (answer, average) in [("Cancel", "7,000"), ("Replace", "")] {
-    tab.click("Examples")
-    tab.click("A blank table")
+    pick_example(tab, "A blank table")
     tab.click(answer)
     expect tab.value("Average income, band 1") == average
   }
@@ -107,10 +91,7 @@ test "an example only replaces typed figures if that's confirmed" {
 test "pasted bands only replace typed figures if that's confirmed" {
   tab = open_tab("/")
   enter(tab, "Average income, band 1", "7,000")
-  tab.click("Use your bands")
-  tab.type("Cells from a spreadsheet", "0,,2,50")
-  tab.type("Households in the whole survey", "2")
-  tab.click("Draw the curve")
+  import_bands(tab, "0,,2,50", "2")
   expect tab.is_visible("Replace your table?")
 
   // Declining keeps both the table and what was pasted.
