@@ -1,9 +1,6 @@
 // Tables with no cut-offs, on the page.
 import test_tabs { BrowserTab, css, open_tab }
-import ./helpers/page {
-  enter, gini, number, open_averages, open_phone, open_quintiles_in_counts, pick_example, points,
-  poor, problems,
-}
+import ./helpers/page { enter, gini, number, open_averages, open_phone, open_quintiles_in_counts, pick_example, points, poor, problems }
 import ./helpers/downloads { listed_in }
 
 with test_tabs

@@ -1,9 +1,6 @@
 // Households that are given as percentages, on the page.
 import test_tabs { BrowserTab, css, open_tab }
-import ./helpers/page {
-  download, enter, enter_households, gini, open_averages, open_printed,
-  open_quintiles_in_percentages, pick_example, poor, printed, problems, survey_total,
-}
+import ./helpers/page { download, enter, enter_households, gini, open_averages, open_printed, open_quintiles_in_percentages, pick_example, poor, printed, problems, survey_total }
 import ./helpers/downloads { band_totals }
 
 with test_tabs

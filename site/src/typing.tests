@@ -1,35 +1,14 @@
 // What she has typed, but not yet entered, is never lost without a word.
-import test_tabs { css, open_tab }
-import ./helpers/page { enter, gini, open_totals, pick_example, survey_total }
+import test_tabs { open_tab }
+import ./helpers/page { enter, field_labels, gini, pick_example, survey_total }
 
 with test_tabs
-
-const cells = "Cells from a spreadsheet"
-
-test "Escape closes the import, and keeps its cells until it's canceled" {
-  tab = open_tab("/")
-  tab.click("Use your bands")
-  tab.type(cells, "0,10,1,5")
-  tab.press("escape")
-  tab.click("Use your bands")
-  expect tab.value(cells) == "0,10,1,5"
-  tab.click("Cancel")
-  tab.click("Use your bands")
-  expect tab.value(cells) == ""
-}
 
 test "the browser asks before a reload loses a title that's being typed" {
   tab = open_tab("/")
   tab.type("Title", "Mine")
   tab.reload()
   expect tab.browser_messages() == ["Leave site?"]
-}
-
-// A screen gives each field as `<Label: "text">`.
-fn field_labels(screen: Str) -> List<Text> {
-  labels = screen.split('<').list()[1..].map(field => "{field.cut_text(": \"").0}")
-  expect labels.size >= 3
-  labels
 }
 
 test "in any field of the sheet, the browser asks about typing just until it's saved" {
@@ -46,29 +25,6 @@ test "in any field of the sheet, the browser asks about typing just until it's s
     tab.reload()
     expect tab.browser_messages().size == at + 1 and tab.value(label) == "8"
   }
-}
-
-test "any field of the import outlasts Escape, and is asked about before a reload" {
-  tab = open_tab("/")
-  tab.click("Use your bands")
-  for at, label in field_labels(tab.screen().cut_text("[Cancel]").0) {
-    tab.type(label, "7")
-    tab.press("escape")
-    tab.click("Use your bands")
-    expect tab.value(label) == "7"
-
-    tab.reload()
-    expect tab.browser_messages().size == at + 1
-    tab.click("Use your bands")
-  }
-}
-
-test "an import that has been drawn leaves nothing to ask about" {
-  tab = open_totals("0,10,1,5", "2")
-  tab.click("Go to the table")
-  expect tab.is_focused(css("#bands"))
-  tab.reload()
-  expect tab.browser_messages() == []
 }
 
 test "a field that's typed just as it was leaves nothing to ask about or to undo" {

@@ -104,6 +104,13 @@ pub fn poor(tab: BrowserTab) -> List<Text> { tab.texts(css("#poverty strong, #po
 
 pub fn problems(tab: BrowserTab) -> List<Text> { tab.texts(css("#bands .problems li")) }
 
+// A screen gives each field as `<Label: "text">`.
+pub fn field_labels(screen: Str) -> List<Text> {
+  labels = screen.split('<').list()[1..].map(field => "{field.cut_text(": \"").0}")
+  expect labels.size >= 3
+  labels
+}
+
 // The corners of a polyline or a polygon.
 pub fn points(tab: BrowserTab, selector: Str) -> List<(F64, F64)> {
   listed = tab.attribute(css(selector), "points") else panic("{selector} has no points")
