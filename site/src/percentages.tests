@@ -1,7 +1,11 @@
 // Households that are given as percentages, on the page.
 import test_tabs { BrowserTab, css, open_tab }
-import ./helpers/page { download, enter, enter_households, gini, open_averages, open_printed, open_quintiles_in_percentages, pick_example, poor, printed, problems, survey_total }
 import ./helpers/downloads { band_totals }
+import ./helpers/page {
+  download, enter, enter_households, gini, open_averages, open_printed, pick_example, poor, printed,
+  problems, survey_total,
+}
+import ./helpers/quintiles { open_quintiles_in_percentages }
 
 with test_tabs
 

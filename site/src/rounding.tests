@@ -1,7 +1,9 @@
 // What the page says when rounded percentages are accepted, but aren't taken as they stand.
 import json
 import test_tabs { BrowserTab, css, open_tab }
-import ./helpers/page { download, enter, gini, open_averages, poverty_line_field, problems, survey_total }
+import ./helpers/page {
+  download, enter, gini, open_averages, poverty_line_field, problems, survey_total,
+}
 import ./sheet/numbers { percentage_text }
 import ./sheet/sheet { Row, Sheet }
 

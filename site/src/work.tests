@@ -1,5 +1,7 @@
 import test_tabs { BrowserTab, css, open_tab }
-import ./helpers/page { enter, gini, grab_close_up, open_totals, poverty_line_field, pull_close_up, survey_total }
+import ./helpers/page {
+  enter, gini, grab_close_up, open_totals, poverty_line_field, pull_close_up, survey_total,
+}
 
 with test_tabs
 

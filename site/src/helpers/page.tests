@@ -33,17 +33,6 @@ pub fn open_averages(cells: Str, total: Str, poverty_line: Str = "14,000") -> Br
   tab
 }
 
-// Both of these have the same five averages, and no limits.
-pub fn open_quintiles_in_counts() -> BrowserTab { open_averages(quintiles("40000"), "200,000") }
-
-pub fn open_quintiles_in_percentages() -> BrowserTab {
-  open_averages("% of households\tAverage income\n{quintiles("20 %")}", "200,000")
-}
-
-fn quintiles(households: Str) -> Text {
-  [8000, 18000, 24500, 32000, 72000].map(average => "{households}\t{average}").join("\n")
-}
-
 pub fn import_bands(
   tab: BrowserTab,
   cells: Str,

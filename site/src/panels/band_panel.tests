@@ -1,5 +1,5 @@
 import test_tabs { css, open_tab }
-import ../helpers/page { enter, gini, grab_close_up, number, points, poor }
+import ../helpers/page { enter, number, open_totals, points, poor }
 
 with test_tabs
 
@@ -18,17 +18,6 @@ test "the close-up starts at the poverty line's band, and steps through the othe
   expect tab.texts(css("#band .edge")) == ["93.6%", "100.0%", "FJ$60,000", "FJ$212,000+"]
 }
 
-test "the whole curve reaches each end of the range" {
-  tab = open_tab("/")
-  for (button, index) in [
-    ("Lowest Gini", "0.3821"), ("Highest Gini", "0.4170"), ("All smooth", "0.4043"),
-  ] {
-    tab.click(button)
-    expect gini(tab) == [index, "0.3821", "0.4170"]
-    expect tab.attribute(button, "aria-pressed") == "true"
-  }
-}
-
 test "the drawings show the households that are counted as poor" {
   tab = open_tab("/")
   tab.click("Split")
@@ -42,19 +31,18 @@ test "the drawings show the households that are counted as poor" {
   expect points(tab, ".earners") == [(86.0, 133.0), (86.0, 78.08), (576.0, 78.08), (576.0, 133.0)]
 }
 
-test "the close-up's room has its corner where a drag splits the band" {
-  tab = open_tab("/")
-  expect points(tab, "#close-up .room").has((340.8, 168.0))
-  grab_close_up(tab)
-  tab.point_at(css("#close-up"), 341.0, 175.0)
-  tab.pointer_up()
-  expect gini(tab)[0] == "0.4076" and tab.attribute("Split", "aria-pressed") == "true"
-}
-
 test "the close-up gives way when its own band can't be read, and then comes back" {
   tab = open_tab("/")
   enter(tab, "At least, band 2", "lots")
   expect tab.count(css("#band")) == 0
   tab.click("Undo")
   expect tab.texts(css("#band h2")) == ["Band 2 FJ$10,000 to under FJ$20,000"]
+}
+
+test "a band with nobody in it is passed over, and one with a single household can't be moved" {
+  tab = open_totals("0,10,1,5\n10,20,0,0\n20,,2,45", "3")
+  expect tab.is_visible("This band’s figures leave its curve no room to move.")
+  expect tab.count(css("#lorenz .pin")) == 3 and tab.count(css(".handle")) == 1
+  tab.click("Richer band")
+  expect tab.texts(css("#band h2")) == ["Band 3 FJ$20 and over"]
 }

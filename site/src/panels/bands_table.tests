@@ -1,5 +1,6 @@
 import test_tabs { css, open_tab }
 import ../helpers/page { enter, gini, poor, poverty_line_field, problems, survey_total }
+import ../helpers/quintiles { assumed, open_quintiles_in_counts, ranges, stand_ins, starts, widest }
 
 with test_tabs
 
@@ -85,4 +86,47 @@ test "a currency that would run into the amounts is marked, and left out" {
   enter(tab, "Currency", "FJ$000")
   expect tab.attribute("Currency", "aria-invalid") == "true"
     and tab.is_visible("29.4% under 14,000")
+}
+
+// Blank limits
+
+test "each cut-off starts at the geometric mean, and the ranges cover wherever it lies" {
+  tab = open_quintiles_in_counts()
+  marked = starts.map(it => "{it} (assumed)")
+  expect stand_ins(tab, "At least") == ["0"] + marked
+    and stand_ins(tab, "Under") == marked + ["no ceiling"]
+  expect tab.count(css("#bands .assumed")) == 8 and ranges(tab) == widest
+  expect tab.has_text(css(".summary"), "4 cut-offs were assumed")
+
+  richest = tab.texts(css("#results tbody tr:last-child > *"))
+  expect (richest[1], richest[3]) == ("23.3%", "36.2%")
+}
+
+test "typing a limit makes it a published one, and clearing it makes it unknown again" {
+  set_time_limit(120s)
+  tab = open_quintiles_in_counts()
+  tab.click("Highest Gini")
+  enter(tab, "Under, band 1", "12,000")
+  expect assumed(tab).size == 3 and poor(tab)[1..] == ["40,000", "64,761"]
+  expect stand_ins(tab, "At least")[1] == "12,000"
+
+  for at in 1..4 { enter(tab, "Under, band {at + 1}", starts[at]) }
+  expect assumed(tab) == [] and ranges(tab) == ["0.3676", "0.4112", "40,000", "57,142"]
+
+  tab.click("Highest Gini")
+  for at in 0..4 { enter(tab, "Under, band {at + 1}", "") }
+  expect assumed(tab) == starts and ranges(tab) == widest
+}
+
+test "swapped averages are named and marked, and sorting mends them" {
+  tab = open_quintiles_in_counts()
+  enter(tab, "Average income, band 2", "24500")
+  enter(tab, "Average income, band 3", "18000")
+  expect problems(tab) == [
+    "Band 2 and Band 3 are out of order: someone in the first earns at least FJ$24,500, "
+      + "and someone in the second earns at most FJ$18,000.",
+  ]
+  expect tab.texts(css(".badge.danger")) == ["2", "3"] and stand_ins(tab, "Under")[0] == "unknown"
+  tab.click("Sort by income")
+  expect ranges(tab) == widest
 }

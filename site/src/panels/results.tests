@@ -1,6 +1,6 @@
 import test_tabs { css, open_tab }
-import ../helpers/page { enter, gini, grab_close_up, pick_example, poverty_line_field }
 import ../helpers/downloads { band_totals }
+import ../helpers/page { enter, gini, grab_close_up, pick_example, poverty_line_field }
 
 with test_tabs
 

@@ -27,3 +27,9 @@ test "an example only replaces typed figures if that's confirmed" {
 
   expect tab.is_focused(css("#bands"))
 }
+
+test "the example of deciles assumes nine cut-offs" {
+  tab = open_tab("/")
+  pick_example(tab, "Deciles with no cut-offs")
+  expect problems(tab) == [] and tab.count(css("#bands .assumed")) == 2 * 9
+}
