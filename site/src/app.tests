@@ -1,6 +1,12 @@
 import test_tabs { css, open_tab }
-import ./helpers/page { gini, grab_close_up, open_averages, open_totals, poor, pull_close_up }
-import ./helpers/quintiles { assumed, open_quintiles_in_counts, pull_first }
+import ./helpers/downloads { band_totals }
+import ./helpers/page {
+  counts, download, enter, gini, grab_close_up, open_averages, open_totals, poor, pull_close_up,
+  survey_total,
+}
+import ./helpers/quintiles {
+  assumed, open_quintiles_in_counts, open_quintiles_in_percentages, pull_first,
+}
 
 with test_tabs
 
@@ -37,6 +43,19 @@ test "a hundred bands with no limits can be dragged, and reach their highest Gin
   expect gini(tab)[0] == gini(tab)[2]
 }
 
+test "a hundred percentages share the largest total" {
+  set_time_limit(120s)
+  lines = List.filled_by(100, at => "0.99%,{(2 * at + 1) * 5000}")
+  tab = open_averages(lines.join("\n"), "9,999,999,902")
+
+  // The table only draws the rows that are in view, but the file has them all.
+  expect counts(tab)[..3] == ["100,000,000", "100,000,000", "99,999,999"]
+  expect band_totals(download(tab), 100).map(it => it.0)
+    == List.filled(2, 100_000_000) + List.filled(98, 99_999_999)
+  enter(tab, survey_total, "10,000,000,000")
+  expect counts(tab)[2] == "100,000,000" and gini(tab)[1] == "0.3333"
+}
+
 test "random use never breaks the page" {
   set_time_limit(120s)
   open_tab("/").run_random_steps(80)
@@ -45,4 +64,9 @@ test "random use never breaks the page" {
 test "random use never breaks a table with no cut-offs" {
   set_time_limit(120s)
   open_quintiles_in_counts().run_random_steps(60)
+}
+
+test "random use never breaks a table of percentages" {
+  set_time_limit(120s)
+  open_quintiles_in_percentages().run_random_steps(40)
 }

@@ -2,7 +2,7 @@
 import json
 import test_tabs { BrowserTab, css, open_tab }
 import ./helpers/page {
-  download, enter, gini, open_averages, poverty_line_field, problems, survey_total,
+  counts, download, enter, gini, open_averages, poverty_line_field, problems, survey_total,
 }
 import ./sheet/numbers { percentage_text }
 import ./sheet/sheet { Row, Sheet }
@@ -93,13 +93,13 @@ test "no income drops out unnamed, no sum is scaled unsaid, and counts get neith
       }
 
       show(tab, typed)
-      counts = tab.texts(css("#bands .count")).map(it => it.replace("= ", ""))
-      expect problems(tab) == [] and counts.size == 4
+      shown = counts(tab)
+      expect problems(tab) == [] and shown.size == 4
       expect named_bands(tab)
-        == [1, 2, 3, 4].filter(it => counts[it - 1] == "0" and typed.rows[it - 1].income != "0")
+        == [1, 2, 3, 4].filter(it => shown[it - 1] == "0" and typed.rows[it - 1].income != "0")
       expect notes(tab) == if sum == 100_00 { [] } else { [note_of(percentage_text(sum))] }
 
-      for at, count in counts { typed.rows[at].households = count }
+      for at, count in shown { typed.rows[at].households = count }
       show(tab, typed)
       expect problems(tab) == [] and warnings(tab) == [] and notes(tab) == []
     }

@@ -93,6 +93,19 @@ pub fn poor(tab: BrowserTab) -> List<Text> { tab.texts(css("#poverty strong, #po
 
 pub fn problems(tab: BrowserTab) -> List<Text> { tab.texts(css("#bands .problems li")) }
 
+// The numbers of the bands that are marked as at fault.
+pub fn marked(tab: BrowserTab) -> List<Text> { tab.texts(css(".badge.danger")) }
+
+// What the "Households" cells hold, and the counts that are shown beside them.
+pub fn households(tab: BrowserTab) -> List<Text> {
+  drawn = tab.count(css("[aria-label^='Households, band']"))
+  List.filled_by(drawn, at => tab.value("Households, band {at + 1}"))
+}
+
+pub fn counts(tab: BrowserTab) -> List<Text> {
+  tab.texts(css("#bands .count:not(:empty)")).map(it => it.replace("= ", ""))
+}
+
 // A screen gives each field as `<Label: "text">`.
 pub fn field_labels(screen: Str) -> List<Text> {
   labels = screen.split('<').list()[1..].map(field => "{field.cut_text(": \"").0}")

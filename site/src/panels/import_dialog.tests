@@ -1,7 +1,9 @@
 import test_tabs { css, open_tab }
 import ../helpers/page {
-  enter, field_labels, finish_import, gini, import_bands, open_totals, poor, problems,
+  counts, enter, field_labels, finish_import, gini, households, import_bands, open_averages,
+  open_totals, poor, problems, survey_total,
 }
+import ../helpers/quintiles { open_quintiles_in_percentages }
 
 with test_tabs
 
@@ -112,4 +114,24 @@ test "an import that has been drawn leaves nothing to ask about" {
   expect tab.is_focused(css("#bands"))
   tab.reload()
   expect tab.browser_messages() == []
+}
+
+test "two columns of percentages are imported, and a typed average stays as the total changes" {
+  tab = open_quintiles_in_percentages()
+  expect households(tab) == List<Text>.filled(5, "20 %")
+  expect counts(tab) == List<Text>.filled(5, "40,000")
+  expect gini(tab)[1..] == ["0.3676", "0.4297"] and poor(tab)[1..] == ["17,143", "64,761"]
+
+  enter(tab, survey_total, "100,000")
+  expect counts(tab) == List<Text>.filled(5, "20,000") and poor(tab)[1..] == ["8,572", "32,380"]
+  expect tab.value("Total income, band 1") == "160,000,000"
+  expect tab.value("Average income, band 1") == "8000"
+}
+
+test "four columns of percentages are imported, as the hint says, and the counts are whole" {
+  tab = open_averages("0,1000,30%,500\n1000,,70%,3000", "1,001", poverty_line: "800")
+  expect counts(tab) == ["300", "701"]
+  expect gini(tab)[1..] == ["0.2331", "0.6783"] and poor(tab)[1..] == ["113", "300"]
+  tab.click("Use your bands")
+  expect tab.has_text(css("form small"), "or percentages")
 }
