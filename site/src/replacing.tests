@@ -1,11 +1,9 @@
 // The promise that Undo can bring back a table that she agreed to replace.
-import test_tabs { BrowserTab, css, open_tab, role }
-import ./helpers/page { enter, gini, import_bands, pick_example }
+import test_tabs { BrowserTab, css, open_tab }
+import ./helpers/page { enter, gini, import_bands, pick_example, undo_button }
 
 with test_tabs
 
-// Its tooltip has the same word.
-const undo = role(:button, "Undo")
 const her_gini: List<Text> = ["0.4578", "0.2333", "0.6783"]
 
 // Imports two bands, and then asks for an example in their place.
@@ -15,8 +13,8 @@ fn ask_to_replace(tab: BrowserTab) {
 }
 
 fn undo_reaches_her_table(tab: BrowserTab) -> Bool {
-  while tab.is_enabled(undo) {
-    tab.press_in(undo, "enter")
+  while tab.is_enabled(undo_button) {
+    tab.press_in(undo_button, "enter")
     if gini(tab) == her_gini { return true }
   }
 
@@ -40,7 +38,7 @@ test "Undo still reaches her table if she undoes past it, and then makes a chang
   tab = open_tab("/")
   ask_to_replace(tab)
   tab.click("Replace")
-  for _ in 0..2 { tab.click(undo) }
+  for _ in 0..2 { tab.click(undo_button) }
   tab.click("Lowest Gini")
   expect undo_reaches_her_table(tab)
 }
@@ -51,7 +49,7 @@ test "the question says that a change in another tab ends Undo, as it does" {
   expect tab.has_text(css("dialog"), "A change in another tab also ends Undo.")
   tab.click("Replace")
   other = open_tab("/")
-  expect tab.is_enabled(undo)
+  expect tab.is_enabled(undo_button)
   enter(other, "Title", "Theirs")
-  expect tab.is_disabled(undo) and tab.value("Title") == "Theirs"
+  expect tab.is_disabled(undo_button) and tab.value("Title") == "Theirs"
 }

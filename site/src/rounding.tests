@@ -3,6 +3,7 @@ import json
 import test_tabs { BrowserTab, css, open_tab }
 import ./helpers/page {
   counts, download, enter, gini, open_averages, poverty_line_field, problems, survey_total,
+  undo_button,
 }
 import ./sheet/numbers { percentage_text }
 import ./sheet/sheet { Row, Sheet }
@@ -51,6 +52,18 @@ test "once a small band is removed, a note gives the sum, and changes no result"
 
   for at, count in ["60,241", "138,956", "803"] { enter(tab, "Households, band {at + 1}", count) }
   expect notes(tab) == [] and tab.texts(css(".summary")) == summary and download(tab) == file
+}
+
+test "a rejected table gets no note of its sum, and Undo brings the note back" {
+  tab = open_averages("0,1000,30%,500\n1000,5000,69.2%,3000\n5000,9000,0.4%,7000", "200,000")
+  expect notes(tab) == [note_of("99.6%")]
+  enter(tab, "Average income, band 1", "1,500")
+  expect notes(tab) == []
+    and problems(tab) == [
+      "Band 1 (FJ$0 to under FJ$1,000) has an average income of FJ$1,500, which is too much for it.",
+    ]
+  tab.click(undo_button)
+  expect notes(tab) == [note_of("99.6%")] and gini(tab) == ["0.3885", "0.2396", "0.4629"]
 }
 
 test "How it works says how much harm rounding can do" {

@@ -1,7 +1,8 @@
 import test_tabs { BrowserTab, css, open_tab }
 import ./helpers/page {
-  enter, gini, grab_close_up, open_totals, poverty_line_field, pull_close_up, survey_total,
+  enter, gini, grab_close_up, open_totals, poor, poverty_line_field, pull_close_up, survey_total,
 }
+import ./helpers/quintiles { assumed }
 
 with test_tabs
 
@@ -94,4 +95,24 @@ test "a sheet that an earlier release saved is opened, and can be changed" {
   enter(tab, "Households, band 1", "2")
   tab.reload()
   expect tab.value("Title") == "Old" and tab.value("Households, band 1") == "2"
+}
+
+test "every kind of shape and cut-off is opened and saved under the name that it has always had" {
+  rows = [
+    `"income":"100","is_average":true,"shape":"split","cut_off":"most_unequal"`,
+    `"income":"400","is_average":true,"shape":"even","cut_off":{"moved":50000}`,
+    `"income":"900","is_average":true,"shape":{"pulled":{"along":3000,"depth":10000}},"cut_off":"start"`,
+    `"income":"20000","is_average":false,"shape":"smooth","cut_off":"start"`,
+  ].map(rest => `{"from":"","under":"","households":"10",` + rest + `}`)
+  text = `{"title":"Old","currency":"FJ$","total":"40","poverty_line":"600","rows":[`
+    + rows.join(",")
+    + `]}`
+
+  tab = open_tab("/")
+  tab.store(:unsent, "sheet", text)
+  tab.reload()
+  expect gini(tab) == ["0.4956", "0.4559", "0.5432"] and poor(tab) == ["23", "14", "27"]
+  expect assumed(tab) == ["166.67", "500", "1,341.64"]
+  enter(tab, "Title", "New")
+  expect tab.stored(:unsent, "sheet") == text.replace("Old", "New")
 }

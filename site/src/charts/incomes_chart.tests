@@ -1,4 +1,4 @@
-import test_tabs { css, open_tab }
+import test_tabs { BrowserTab, css, open_tab }
 import ../helpers/downloads { listed_in }
 import ../helpers/page { enter, number, open_averages, open_phone, pick_example, poor, problems }
 import ../helpers/quintiles {
@@ -110,4 +110,45 @@ test "a finger drags a cut-off, and doesn't scroll the page" {
   for y in [70.0, 40.0, 5.0] { tab.finger_move(chart, 150.0, y) }
   tab.finger_up()
   expect assumed(tab)[1] == "12,700"
+}
+
+const between_2_and_3 = "Assumed cut-off between bands 2 and 3"
+const decile_starts: List<Text> = ["FJ$11,156.16", "FJ$14,075.51"]
+
+// The close-up's cut-offs, with the lower one first.
+fn labels(tab: BrowserTab) -> List<Text> {
+  tab.texts(css(".cut-off text")).map(it => it.replace("Assumed ", ""))
+}
+
+test "a touch that's interrupted puts a cut-off back, and a second finger moves neither" {
+  tab = open_phone()
+  pick_example(tab, "Deciles with no cut-offs")
+  expect labels(tab) == decile_starts
+  lower = number(tab, ".cut-off:first-of-type .handle", "cy")
+  upper = number(tab, ".cut-off:last-of-type .handle", "cy")
+
+  tab.finger_down(chart, 150.0, lower)
+  tab.finger_move(chart, 150.0, 5.0)
+  expect labels(tab)[0] == "FJ$12,700"
+  tab.cancel_touch()
+  expect labels(tab) == decile_starts
+
+  tab.finger_down(chart, 150.0, lower)
+  tab.finger_down(chart, 450.0, upper, finger: 2)
+  tab.finger_move(chart, 450.0, 140.0, finger: 2)
+  tab.finger_up(finger: 2)
+  expect labels(tab) == decile_starts
+
+  tab.finger_move(chart, 150.0, 5.0)
+  tab.finger_up()
+  expect labels(tab) == ["FJ$12,700", "FJ$14,075.51"]
+}
+
+test "with Ctrl, a key is the browser's, and moves no cut-off" {
+  tab = open_tab("/")
+  pick_example(tab, "Deciles with no cut-offs")
+  tab.press_in(between_2_and_3, "ctrl+end")
+  expect labels(tab) == decile_starts
+  tab.press("end")
+  expect labels(tab)[0] == "FJ$12,700"
 }

@@ -1,8 +1,14 @@
 // Helpers that open the page, use it and read it back.
-import test_tabs { BrowserTab, css, open_blank_tab, open_tab }
+import test_tabs { BrowserTab, css, open_blank_tab, open_tab, role }
 
 pub const survey_total = "Survey total (households)"
 pub const poverty_line_field = "Poverty line (per household)"
+
+// Their tooltips have the same words.
+pub const undo_button = role(:button, "Undo")
+pub const redo_button = role(:button, "Redo")
+
+pub const was_replaced = "The table was replaced. Undo brings the last one back."
 
 // The households of "Fiji in five bands", as a publisher would print them.
 pub const printed: List<Text> = ["15.2%", "33.1%", "29.05%", "16.25%", "6.4%"]

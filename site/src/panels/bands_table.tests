@@ -86,6 +86,15 @@ test "a new band starts where the last one ends" {
   expect tab.value("At least, band 5") == "60,000"
 }
 
+test "a table with no bands says so, and its first new band starts at 0" {
+  tab = open_tab("/")
+  pick_example(tab, "A blank table")
+  tab.click("Remove band 1")
+  expect tab.is_visible("Add a band to begin.") and problems(tab) == ["There are no bands yet."]
+  tab.click("Add a band")
+  expect tab.value("At least, band 1") == "0"
+}
+
 test "a currency that would run into the amounts is marked, and left out" {
   tab = open_tab("/")
   expect tab.attribute("Currency", "aria-invalid") == "false"

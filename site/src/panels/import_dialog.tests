@@ -1,13 +1,23 @@
 import test_tabs { css, open_tab }
 import ../helpers/page {
   counts, enter, field_labels, finish_import, gini, households, import_bands, open_averages,
-  open_totals, poor, problems, survey_total,
+  open_totals, poor, problems, survey_total, was_replaced,
 }
 import ../helpers/quintiles { open_quintiles_in_percentages }
 
 with test_tabs
 
 const cells = "Cells from a spreadsheet"
+
+test "README.md's example gives the figures that it shows" {
+  tab = open_totals(
+    "0, 10000, 300, 1950000\n10000, , 700, 16800000",
+    "1,000",
+    poverty_line: "8,000",
+  )
+  expect tab.texts(css(".overview h2")) == ["Lorenz curve"] and tab.is_visible(was_replaced)
+  expect gini(tab) == ["0.3861", "0.1960", "0.5723"] and poor(tab) == ["189", "57", "300"]
+}
 
 test "pasted bands replace the table, and Undo brings it back" {
   tab = open_totals("0\t100\t2\t50\n100\t\t2\t350", "4", poverty_line: "30")
@@ -58,6 +68,14 @@ test "a file can give averages" {
   tab.drop_files(css(".drop-zone"), ["bands.csv"])
   finish_import(tab, "4", is_average: true)
   expect gini(tab)[1..] == ["0.3750", "0.5000"]
+}
+
+test "incomes are totals unless the box is ticked, whatever their heading says" {
+  tab = open_totals("Households,Average income\n3,300\n2,800", "5")
+  expect [1, 2].map(band => tab.value("Average income, band {band}")) == ["100", "400"]
+  expect gini(tab)[1..] == ["0.3273", "0.4727"]
+  expect tab.texts(css("#poverty p"))
+    == ["To count them, give a poverty line below, such as 14,000."]
 }
 
 test "cells that aren't bands are refused, and the table is left alone" {

@@ -1,7 +1,12 @@
 import test_tabs { css, open_tab }
-import ../helpers/page { enter, gini, pick_example, problems }
+import ../helpers/page {
+  enter, gini, pick_example, poor, poverty_line_field, problems, redo_button, undo_button,
+  was_replaced,
+}
 
 with test_tabs
+
+const question = "Replace your table?"
 
 test "finer bands narrow the range, and each misprint is named" {
   tab = open_tab("/")
@@ -32,4 +37,28 @@ test "the example of deciles assumes nine cut-offs" {
   tab = open_tab("/")
   pick_example(tab, "Deciles with no cut-offs")
   expect problems(tab) == [] and tab.count(css("#bands .assumed")) == 2 * 9
+}
+
+test "a poverty line is a figure of her own, which Cancel keeps" {
+  tab = open_tab("/")
+  enter(tab, poverty_line_field, "16,000")
+  pick_example(tab, "A village of 14 households")
+  expect tab.is_visible(question)
+  tab.click("Cancel")
+  expect tab.value(poverty_line_field) == "16,000" and poor(tab) == ["72,106", "43,640", "96,600"]
+}
+
+test "the example that's shown is only opened again once it's been shaped, and without a question" {
+  tab = open_tab("/")
+  pick_example(tab, "Five wide bands")
+  expect not tab.is_visible(question) and not tab.is_visible(was_replaced)
+  expect tab.is_disabled(undo_button)
+
+  tab.click("Split")
+  pick_example(tab, "Five wide bands")
+  expect not tab.is_visible(question) and tab.is_visible(was_replaced) and gini(tab)[0] == "0.4043"
+  tab.click(undo_button)
+  expect gini(tab)[0] == "0.4076"
+  tab.click(redo_button)
+  expect gini(tab)[0] == "0.4043" and tab.is_disabled(redo_button)
 }
