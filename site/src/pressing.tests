@@ -2,7 +2,8 @@
 import json
 import test_tabs { BrowserTab, css, open_blank_tab, open_tab }
 import ./helpers/page { gini, grab_close_up, number, poor, poverty_line_field, pull_close_up }
-import ./sheet/sheet { Field, Row, Sheet }
+import ./sheet/cells { Field, write }
+import ./sheet/sheet { Row, Sheet }
 
 with test_tabs
 
@@ -112,7 +113,7 @@ fn expect_same_after_typing(tab: BrowserTab, press: Press, by_finger: Bool = fal
     make(tab, press, by_finger: by_finger)
 
     var both = copy pressed
-    both.enter(field, text)
+    write(edit both, field, text)
     expect saved(tab) == both
     if press is not :click("Lowest Gini" | "Add a band") {
       expect tab.texts(css("#band h2")) == in_close_up

@@ -9,10 +9,11 @@ import ./rules/band { Band }
 import ./rules/curve { Curve }
 import ./rules/cut_offs { Placing, after_move }
 import ./rules/shape { Shape, can_bend }
+import ./sheet/cells { Field, write }
 import ./sheet/examples
 import ./sheet/reading { Problem, read }
 import ./sheet/rounding { bands_left_out, scaled_sum }
-import ./sheet/sheet { Field, Sheet }
+import ./sheet/sheet { Sheet }
 
 // What a drag has hold of, and where it has taken it. A cut-off is the one `after` a band.
 pub type Grip = curve(Shape) | cut_off(after: Int, to: Int)
@@ -91,7 +92,7 @@ pub fn type_in(field: Field, text: Str) {
 
 pub fn save_typing() {
   Typing { field, text, is_left: _ } = @typing.take() else return
-  record((edit it) => it.enter(field, text))
+  record((edit it) => write(edit it, field, text))
 }
 
 // Saving a field can move the button that's being pressed. So if a press is how she leaves it, it

@@ -2,8 +2,9 @@
 import fields
 import icons { Icon }
 import extra/data_table
+import ../sheet/cells { Column, Field, blank_text, cell_text }
 import ../sheet/numbers { is_currency, money, percentage_text, read_count, read_percentage }
-import ../sheet/sheet { Cell, Field, max_bands }
+import ../sheet/sheet { max_bands }
 import ../work
 import ./rejection { ProblemList }
 
@@ -14,7 +15,7 @@ Line is fields.Fields
 pub view BandsTable() {
   live lines = List.filled_by(work.typed.rows.size, at => Line { at })
   live columns = [data_table.column("at", "Band", sortable: false, width: 56)]
-    + Cell.all.map(cell => data_table.column(cell.name, cell.title, numeric: true, has_data: false))
+    + Column.all.map(it => data_table.column(it.name, it.title, numeric: true, has_data: false))
     + [data_table.actions_column("Remove")]
   live table = data_table.table(@lines, line => "{line.at}", @columns, is_paged: false)
 
@@ -25,9 +26,9 @@ pub view BandsTable() {
     <SurveyFields/>
     <data_table.Table table={@table} label="Bands" empty="Add a band to begin.">
       view cell(line, field) {
-        if field == Cell.households.name {
+        if field == Column.households.name {
           <HouseholdsField at={line.at}/>
-        } else if Cell.from_name(field) is some(column) {
+        } else if Column.from_name(field) is some(column) {
           <CellField at={line.at} column={column}/>
         } else if field == "at" {
           <span class="badge" class.danger={work.is_at_fault(line.at)}>"{line.at + 1}"</span>
@@ -112,7 +113,7 @@ view SurveyFields() {
 }
 
 // It's none unless the cell is at an unknown cut-off of a table that's accepted.
-fn assumed_text(at: Int, column: Cell) -> Text? {
+fn assumed_text(at: Int, column: Column) -> Text? {
   shown = try work.shown
   cents = try shown.assumed_after(try column.band_below(at))
   "{money(cents, "")} (assumed)"
@@ -143,22 +144,22 @@ view HouseholdsField(at: Int) {
 
 fn count_text(count: Int) -> Text { "= {count.with_commas()}" }
 
-view CellField(at: Int, column: Cell, ...input) {
+view CellField(at: Int, column: Column, ...input) {
   live assumed = assumed_text(at, column)
 
   row = work.typed.rows.get(at) else return
 
   <SheetField
     field={:cell(at, column)}
-    saved={work.typed.cell_text(row, work.counts[at], column)}
+    saved={cell_text(work.typed, row, work.counts[at], column)}
     class="cell"
-    class.derived={row.derives(column)}
+    class.derived={column.is_derived_in(row)}
     class.assumed={@assumed is not none}
     class.at-fault={work.is_at_fault(at)}
     // A phone's keypad for numbers has no percent sign.
     inputmode={if column == :households { "text" } else { "decimal" }}
     aria-label="{column.title}, band {at + 1}"
-    placeholder={@assumed else work.typed.blank_text(at, column)}
+    placeholder={@assumed else blank_text(work.typed, at, column)}
     ...
   />
 }

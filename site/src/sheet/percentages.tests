@@ -5,7 +5,7 @@ import ./examples
 import ./numbers { percentage_text }
 import ./reading { Problem, read }
 import ./report { csv_text }
-import ./sheet { Cell, Row, Sheet }
+import ./sheet { Row, Sheet }
 
 // The five bands, with these as their households.
 fn five_with(households: [Str]) -> Sheet {
@@ -136,7 +136,7 @@ test "percentages give what their counts would, and the same counts once they're
   expect counts.size == bands.size and counts.sum() == total
 
   var counted = copy typed
-  for at, count in counts { counted.set(at, Cell.households, count.with_commas()) }
+  for at, count in counts { counted.rows[at].households = count.with_commas() }
   expect outcome(typed) == outcome(counted)
   expect json.decode<Sheet>(json.encode(typed)).counts() == typed.counts()
 }

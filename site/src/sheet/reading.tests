@@ -1,6 +1,6 @@
 import ../helpers/sheets { without_limits }
+import ./cells { Column, write }
 import ./examples
-import ./sheet { Cell }
 
 fn complaints(change: fn(edit Sheet)) -> List<Text> {
   var typed = examples.five_bands()
@@ -121,16 +121,16 @@ test "a count that's whole, but too large, is told the limit" {
 }
 
 test "any cell that's too large is told its limit" {
-  cell = Cell.all[each(0..Cell.all.size)]
-  limit = if cell == :households { "10 billion" } else { "100 trillion" }
+  column = Column.all[each(0..Column.all.size)]
+  limit = if column == :households { "10 billion" } else { "100 trillion" }
   too_large = "9".repeat(each(15, 30))
-  expect complaints((edit it) => it.rows[1].set(cell, too_large))[0].contains(limit)
+  expect complaints((edit it) => write(edit it, :cell(1, column), too_large))[0].contains(limit)
 }
 
 test "clearing one side of every limit changes nothing" {
   var typed = examples.five_bands()
-  cell = each(Cell.from, :under)
-  for edit row in typed.rows { row.set(cell, " ") }
+  column = each(Column.from, :under)
+  for at in 0..typed.rows.size { write(edit typed, :cell(at, column), " ") }
   expect read(typed) == read(examples.five_bands())
 }
 

@@ -1,8 +1,9 @@
+import ../helpers/downloads { band_totals, listed_in }
+import ../helpers/sheets { curve_of, without_limits }
 import ../rules/cut_offs { Placing }
 import ../rules/shape { Pull, Shape }
-import ../helpers/downloads { band_totals, listed_in }
+import ./cells { write }
 import ./examples
-import ../helpers/sheets { curve_of, without_limits }
 import ./sheet { Row }
 
 fn digits_of(cell: Str) -> Int {
@@ -59,9 +60,9 @@ test "the summary counts the assumed cut-offs, and the file lists them" {
     ["Between bands 2 and 3", "5000.50"],
   ]
 
-  typed.set(0, :under, "2,000")
+  write(edit typed, :cell(0, :under), "2,000")
   expect summary(typed, curve_of(typed)).contains(" 1 cut-off was assumed.")
-  typed.set(2, :from, "6,000")
+  write(edit typed, :cell(2, :from), "6,000")
   expect not csv_text(typed, curve_of(typed)).contains("cut-off")
 }
 

@@ -166,88 +166,3 @@ fn Sheet.level(self, row: Row, count: Count?) -> i128? {
 
   parts * (try @amount(row.income)) / if row.is_average { 1 } else { households }
 }
-
-pub table Cell | title: Str {
-  from         | "At least"
-  under        | "Under"
-  households   | "Households"
-  total        | "Total income"
-  average      | "Average income"
-}
-
-// Whether the cell is worked out from the others, and wasn't typed.
-pub fn Row.derives(self, cell: Cell) -> Bool {
-  cell == if @is_average { Cell.total } else { Cell.average }
-}
-
-pub fn Row.set(edit self, cell: Cell, text: Str) {
-  match cell {
-    :from => @from = text
-    :under => @under = text
-    :households => @households = text
-    :total | :average => {
-      @income = text
-      @is_average = cell == :average
-    }
-  }
-}
-
-// Typing a limit makes it a published one, so what was assumed for it is forgotten.
-pub fn Sheet.set(edit self, at: Int, cell: Cell, text: Str) {
-  @rows[at].set(cell, text)
-  if cell.band_below(at) is some(below) and not text.is_blank() { @rows[below].cut_off = :start }
-}
-
-// A part of the sheet that she can type in.
-pub type Field = title | currency | total | poverty_line | cell(at: Int, column: Cell)
-
-pub fn Sheet.enter(edit self, field: Field, text: Str) {
-  match field {
-    :title => @title = text
-    :currency => @currency = text
-    :total => @total = text
-    :poverty_line => @poverty_line = text
-    :cell(at, column) => @set(at, column, text)
-  }
-}
-
-// For a cell that holds a limit, the band that ends there.
-pub fn Cell.band_below(self, at: Int) -> Int? {
-  match self {
-    :from if at > 0 => at - 1
-    :under => at
-    else => none
-  }
-}
-
-// What a limit's cell stands for while it's blank.
-pub fn Sheet.blank_text(self, at: Int, cell: Cell) -> Text {
-  other_side = match cell {
-    :from => @rows.get(at - 1)?.under else "0"
-    :under => @rows.get(at + 1)?.from else "no ceiling"
-    else => return ""
-  }
-
-  if other_side.is_blank() { "unknown" } else { other_side }
-}
-
-pub fn Sheet.cell_text(self, row: Row, count: Count?, cell: Cell) -> Text {
-  match cell {
-    :from => row.from
-    :under => row.under
-    :households => row.households
-    :total | :average => if row.derives(cell) {
-      @other_income(row, count) else ""
-    } else {
-      row.income
-    }
-  }
-}
-
-// The band's average if its total was typed, and its total if its average was.
-fn Sheet.other_income(self, row: Row, count: Count?) -> Text? {
-  (amount, households) = (try @amount(row.income), try count)
-  if row.is_average { return money(try amount.checked_mul(households), "") }
-  if households == 0 { return none }
-  money((amount + households / 2) / households, "")
-}

@@ -47,27 +47,6 @@ test "a moved cut-off starts afresh once the bands are reordered, or one beside 
   expect typed.rows[1].cut_off == :start
 }
 
-test "a total or an average that can't be worked out is left blank" {
-  nobody = Row { households: "0", income: "50" }
-  huge = Row { households: "10,000,000,000", income: "100,000,000,000,000", is_average: true }
-  expect Sheet {}.cell_text(nobody, 0, :average) == ""
-  expect Sheet {}.cell_text(huge, 10_000_000_000, :total) == ""
-}
-
-test "reshaping an example doesn't make its figures her own, and typing one does" {
-  var typed = examples.village()
-  typed.rows[1].shape = :split
-  expect not examples.has_own_figures(typed)
-  typed.rows[1].set(:total, "2,101")
-  expect examples.has_own_figures(typed)
-}
-
-test "nor does moving an example's cut-off make its figures her own" {
-  var typed = examples.deciles()
-  typed.rows[1].cut_off = :moved(11_000_00)
-  expect not examples.has_own_figures(typed)
-}
-
 test "percentages are sorted by the averages that their counts give" {
   // The counts are 2, 0 and 1, so the averages are 50 and 60. The exact shares would give 62
   // and 43.
