@@ -5,6 +5,7 @@ import extra/data_table
 import ../sheet/cells { Column, Field, blank_text, cell_text }
 import ../sheet/numbers { is_currency, money, percentage_text, read_count, read_percentage }
 import ../sheet/sheet { max_bands }
+import ../sheet/sorting { sort_rows }
 import ../work
 import ./rejection { ProblemList }
 
@@ -47,7 +48,7 @@ pub view BandsTable() {
       <button disabled={@lines.size >= max_bands} on.click={work.change((edit it) => it.add_row())}>
         <Icon name={icons.plus}/>"Add a band"
       </button>
-      <button class="ghost" on.click={work.change((edit it) => it.sort_rows())}>
+      <button class="ghost" on.click={work.change((edit it) => sort_rows(edit it))}>
         "Sort by income"
       </button>
       <p class="hint end">

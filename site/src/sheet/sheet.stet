@@ -5,7 +5,7 @@ import ../rules/apportion { apportion, is_apportioned }
 import ../rules/cut_offs { Placing }
 import ../rules/groups { Cents, Count }
 import ../rules/shape { Shape }
-import ./numbers { max_households, money, read_amount, read_count, read_percentage }
+import ./numbers { money, read_amount, read_count, read_percentage }
 
 // That's enough for a table of percentiles.
 pub const max_bands = 100
@@ -101,68 +101,4 @@ pub fn Sheet.all_shaped(self, chosen: Shape, unknown: [Int]) -> Sheet {
   }
 
   Sheet { ..self, rows }
-}
-
-// Bands go by their lower limits, or by their averages if any of those is blank. Those that can't
-// be read go last. A move can pass a household between tied percentages, and so change their
-// averages, which is why one round may not be enough.
-pub fn Sheet.sort_rows(edit self) {
-  // In a mix of counts and percentages, no band is moved for its average.
-  claim if (old @rows).any(row => row.from.is_blank())
-      and (old @rows).any(row => read_count(row.households) is not none)
-      and (old @rows).any(row => read_percentage(row.households) is not none) {
-    @rows == old @rows
-  }
-
-  is_by_average = @rows.any(row => row.from.is_blank())
-
-  // In a mix only the counts give averages, so all the other bands would go last.
-  if is_by_average and @is_mix() { return }
-
-  for _ in 0..@rows.size {
-    sorted = if is_by_average {
-      @rows_by_average()
-    } else {
-      @rows.sorted_by(row => @amount(row.from) else Int.max_value())
-    }
-
-    if sorted == @rows { return }
-    @rows = sorted.map(row => Row { ..row, cut_off: :start })
-  }
-}
-
-fn Sheet.is_mix(self) -> Bool {
-  @rows.any(row => read_count(row.households) is not none)
-    and @rows.any(row => read_percentage(row.households) is not none)
-}
-
-// An empty band with no limits could go anywhere, so it keeps its place.
-fn Sheet.rows_by_average(self) -> List<Row> {
-  counts = @counts()
-  var sorted = List
-    .filled_by(@rows.size, at => at)
-    .filter(at => not @rows[at].fits_anywhere(counts[at]))
-    .sorted_by(at => @level(@rows[at], counts[at]) else i128.max_value())
-    .map(at => @rows[at])
-  for at, row in @rows {
-    if row.fits_anywhere(counts[at]) { sorted.insert(at, row) }
-  }
-
-  sorted
-}
-
-fn Row.fits_anywhere(self, count: Count?) -> Bool {
-  count == 0 and @from.is_blank() and @under.is_blank()
-}
-
-// The band's average, in parts of a cent that are small enough to tell any two apart. An empty band
-// has none, and goes by an income within its limits.
-fn Sheet.level(self, row: Row, count: Count?) -> i128? {
-  parts = i128(max_households) * max_households
-  households = try count
-  if households == 0 {
-    return parts * (@amount(row.from) else ((try @amount(row.under)) - 1))
-  }
-
-  parts * (try @amount(row.income)) / if row.is_average { 1 } else { households }
 }
