@@ -11,8 +11,9 @@ import ./rules/cut_offs { Placing, after_move }
 import ./rules/shape { Shape, can_bend }
 import ./sheet/cells { Field, write }
 import ./sheet/examples
+import ./sheet/households { counts_of, percentage_sum }
+import ./sheet/notices { bands_left_out }
 import ./sheet/reading { Problem, read }
-import ./sheet/rounding { bands_left_out, scaled_sum }
 import ./sheet/sheet { Sheet }
 
 // What a drag has hold of, and where it has taken it. A cut-off is the one `after` a band.
@@ -37,7 +38,7 @@ var chosen_band: Int? = none
 
 pub live typed = @saved.found else @earlier.value
 live verdict = read(@typed)
-pub live counts = @typed.counts()
+pub live counts = counts_of(@typed)
 pub live poverty_line = @typed.amount(@typed.poverty_line)
 pub live can_undo = @steps.can_undo(@typed)
 pub live can_redo = @steps.can_redo()
@@ -71,7 +72,12 @@ pub live left_out: List<Int> = match @verdict {
   :rejected(_) => []
 }
 
-pub live scaled_from: Int? = if @verdict is :accepted(_) { scaled_sum(@typed) } else { none }
+pub live scaled_from: Int? = if @verdict is :accepted(_)
+    and percentage_sum(@typed) is some(:scaled(sum)) {
+  sum
+} else {
+  none
+}
 
 pub fn is_at_fault(at: Int) -> Bool { @problems.any(problem => problem.bands.has(at)) }
 

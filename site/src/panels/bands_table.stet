@@ -3,7 +3,9 @@ import fields
 import icons { Icon }
 import extra/data_table
 import ../sheet/cells { Column, Field, blank_text, cell_text }
-import ../sheet/numbers { is_currency, money, percentage_text, read_count, read_percentage }
+import ../sheet/households { notation_of }
+import ../sheet/notices { scaled_text }
+import ../sheet/numbers { is_currency, money, read_count }
 import ../sheet/sheet { max_bands }
 import ../sheet/sorting { sort_rows }
 import ../work
@@ -60,9 +62,7 @@ pub view BandsTable() {
       <div role="alert"><ProblemList/></div>
       <div role="status">
         if work.scaled_from is some(sum) {
-          <p class="alert">
-            "The percentages add up to {percentage_text(sum)}, so they were scaled to 100%."
-          </p>
+          <p class="alert">{scaled_text(sum)}</p>
         }
       </div>
     </div>
@@ -126,7 +126,7 @@ fn count_id(at: Int) -> HtmlName { "count-{at + 1}" }
 // that the rows stay put as the counts come and go.
 view HouseholdsField(at: Int) {
   row = work.typed.rows.get(at) else return
-  is_percentage = read_percentage(row.households) is not none
+  is_percentage = notation_of(row.households) == :percentage
   largest = read_count(work.typed.total) else 0
 
   <div class="households">

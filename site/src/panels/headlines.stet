@@ -2,8 +2,8 @@
 import ../charts/plot { ratio }
 import ../rules/curve { Curve }
 import ../rules/findings { Finding, gini_index, poor_households }
+import ../sheet/notices { left_out_text }
 import ../sheet/numbers { gini_text, percent }
-import ../sheet/rounding { left_out_text }
 import ../work
 
 pub view Headlines(shown: Curve) {

@@ -5,6 +5,9 @@ import ../rules/survey {
   Contradiction, Published, Survey, contradictions, describes, highest_start, is_true_of,
   lower_limit, lowest_end, upper_limit,
 }
+import ./households {
+  Notation, counts_of, notation_of, notations_in, percentage_sum, percentages_of,
+}
 import ./numbers { max_cents, percentage_text, read_count, read_percentage }
 import ./sheet { Row, Sheet }
 
@@ -90,7 +93,7 @@ spec fn is_verdict_on(verdict: Reading, table: [Published], total: Int) -> Bool 
 // Every band has the count that was typed, or else every band has its percentage's share.
 spec fn has_the_households_of(accepted: Survey, typed: Sheet) -> Bool {
   counts = accepted.bands.map(band => band.households)
-  match typed.percentages() {
+  match percentages_of(typed) {
     some(weights) =>
       99_00 <= weights.sum() <= 101_00 and is_apportioned(counts, accepted.households, weights)
     none => counts.size == typed.rows.size
@@ -99,11 +102,11 @@ spec fn has_the_households_of(accepted: Survey, typed: Sheet) -> Bool {
 }
 
 pub fn read(typed: Sheet) -> Reading {
-  spec stated =
-    range_list(0, typed.rows.size).map(at => stated_band(typed, typed.rows[at], typed.counts()[at]))
+  spec stated = range_list(0, typed.rows.size)
+    .map(at => stated_band(typed, typed.rows[at], counts_of(typed)[at]))
 
   claim if read_count(typed.total) is some(total) and not stated.has(none) {
-    if typed.wrong_sum() is none {
+    if percentage_sum(typed) is not some(:wrong(_)) {
       is_verdict_on(result, stated.filter_map(it => it), total)
     } else {
       // There are no counts, so these bands have only their limits.
@@ -117,7 +120,7 @@ pub fn read(typed: Sheet) -> Reading {
   claim if result is :accepted(accepted) { has_the_households_of(accepted, typed) }
 
   // A wrong sum is always given, in a sentence that marks no band.
-  claim if typed.percentages() is some(weights) and not (99_00 <= weights.sum() <= 101_00) {
+  claim if percentages_of(typed) is some(weights) and not (99_00 <= weights.sum() <= 101_00) {
     result is :rejected(problems) and any it in problems {
       it.bands.is_empty() and it.message.contains(percentage_text(weights.sum()))
     }
@@ -138,7 +141,7 @@ pub fn read(typed: Sheet) -> Reading {
     return :rejected([problem([], "There are no bands yet.")])
   }
 
-  counts = typed.counts()
+  counts = counts_of(typed)
   var table = List<Published>(), problems = List<Problem>()
   for at, row in typed.rows {
     invariant table == stated[..at].filter_map(it => it)
@@ -157,7 +160,12 @@ pub fn read(typed: Sheet) -> Reading {
     }
   }
 
-  sum_problems: List<Problem> = if typed.wrong_sum() is some(sum) { [explain_sum(sum)] } else { [] }
+  sum_problems: List<Problem> = if percentage_sum(typed) is some(:wrong(sum)) {
+    [explain_sum(sum)]
+  } else {
+    []
+  }
+
   total = read_count(typed.total) else return :rejected(
     problems
       + [problem([], "The survey total needs a whole number of households, from 0 to 10 billion.")]
@@ -198,7 +206,7 @@ fn judge(typed: Sheet, table: [Published], total: Count) -> Reading {
 
 // Such as "FJ$10,000 to under FJ$20,000".
 pub fn limits_text(typed: Sheet, at: Int) -> Text {
-  counts = typed.counts()
+  counts = counts_of(typed)
   table = List.filled_by(
     counts.size,
     band => read_row(typed, typed.rows[band], counts[band]),
@@ -238,22 +246,17 @@ fn read_row(typed: Sheet, row: Row, count: Count?) -> Published {
   Published { from, under, households, income: Int(income) }
 }
 
-table Notation | noun: Str      | advice: Str {
-  count        | "a count"      | "a whole number of households, from 0 to 10 billion"
-  percentage   | "a percentage" | "a percentage of households like 15.2%, from 0 to 100, with up to two decimal places"
-}
-
-fn notation_of(text: Str) -> Notation? {
-  if read_count(text) is not none { return :count }
-  if read_percentage(text) is not none { :percentage } else { none }
+table advice_on(notation: Notation) -> Str {
+  :count      => "a whole number of households, from 0 to 10 billion"
+  :percentage => "a percentage of households like 15.2%, from 0 to 100, with up to two decimal places"
 }
 
 fn check_households(typed: Sheet, text: Str) {
   notation = notation_of(text)
-    else fail Unreadable { reason: "needs {meant_notation(typed, text).advice}" }
+    else fail Unreadable { reason: "needs {advice_on(meant_notation(typed, text))}" }
   if notation_of(typed.rows[0].households) is some(first) and first != notation {
     fail Unreadable {
-      reason: "has {notation.noun} of households, but Band 1 has {first.noun}, and a table can’t mix the two",
+      reason: "has a {notation.name} of households, but Band 1 has a {first.name}, and a table can’t mix the two",
     }
   }
 }
@@ -261,7 +264,7 @@ fn check_households(typed: Sheet, text: Str) {
 // A cell that can't be read, and has no percent sign, was likely meant to be like the others.
 fn meant_notation(typed: Sheet, text: Str) -> Notation {
   if text.has('%') { return :percentage }
-  typed.rows.filter_map(row => notation_of(row.households)).first() else :count
+  notations_in(typed).first() else :count
 }
 
 fn read_cell(typed: Sheet, text: Str, name: Str) -> Cents {

@@ -1,5 +1,6 @@
 // What "Sort by income" does.
 import ../rules/groups { Count }
+import ./households { counts_of, is_mix }
 import ./numbers { max_households, read_count, read_percentage }
 import ./sheet { Row, Sheet }
 
@@ -31,14 +32,9 @@ pub fn sort_rows(edit typed: Sheet) {
   }
 }
 
-fn is_mix(typed: Sheet) -> Bool {
-  typed.rows.any(row => read_count(row.households) is not none)
-    and typed.rows.any(row => read_percentage(row.households) is not none)
-}
-
 // An empty band with no limits could go anywhere, so it keeps its place.
 fn rows_by_average(typed: Sheet) -> List<Row> {
-  counts = typed.counts()
+  counts = counts_of(typed)
   var sorted = List
     .filled_by(typed.rows.size, at => at)
     .filter(at => not fits_anywhere(typed.rows[at], counts[at]))

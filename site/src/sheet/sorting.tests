@@ -60,7 +60,7 @@ test "if a sort passes a tied household on, the bands end in order by their new 
   // The counts start as 2, 1 and 3. Once `tied` has the household, its average falls under 100.
   var typed = Sheet { total: "6", rows: [rich, tied, whole] }
   sort_rows(edit typed)
-  expect typed.rows == [tied, whole, rich] and typed.counts().filter_map(it => it) == [2, 3, 1]
+  expect typed.rows == [tied, whole, rich] and counts_of(typed).filter_map(it => it) == [2, 3, 1]
 }
 
 test "one sort is enough, however ties and empty bands fall in a small table" {

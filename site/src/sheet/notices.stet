@@ -1,5 +1,7 @@
 // What she has to be told about an accepted table of percentages. None of it changes a figure.
 import ../rules/survey { Survey }
+import ./households { percentages_of }
+import ./numbers { percentage_text }
 import ./sheet { Sheet }
 
 // The bands whose percentages give no households, although they have an income. That can only be an
@@ -8,7 +10,7 @@ pub fn bands_left_out(typed: Sheet, accepted: Survey) -> List<Int> {
   require typed.rows.size == accepted.bands.size
 
   // With percentages, no income that she typed is left out of the figures unless its band is named.
-  claim if typed.percentages() is not none {
+  claim if percentages_of(typed) is not none {
     every at, row in typed.rows {
       if typed.amount(row.income) is some(cents) and cents > 0 {
         accepted.bands[at].households > 0 or result.has(at)
@@ -18,14 +20,14 @@ pub fn bands_left_out(typed: Sheet, accepted: Survey) -> List<Int> {
 
   // No other band is named, and none in a table of counts.
   claim every at in result {
-    typed.percentages() is not none
+    percentages_of(typed) is not none
       and 0 <= at < typed.rows.size
       and accepted.bands[at].households == 0
       and typed.amount(typed.rows[at].income) is some(cents)
       and cents > 0
   }
 
-  if typed.percentages() is none { return [] }
+  if percentages_of(typed) is none { return [] }
   List.filled_by(typed.rows.size, at => Int(at)).filter(at => {
     accepted.bands[at].households == 0
       and typed.amount(typed.rows[at].income) is some(cents)
@@ -48,10 +50,8 @@ pub fn left_out_text(bands: [Int]) -> Text {
   "{fact} above 0. The true Gini may be far outside the range."
 }
 
-// The percentages' sum, unless it's exactly 100.
-pub fn scaled_sum(typed: Sheet) -> Int? {
-  sum = (try typed.percentages()).sum()
-  if sum == 100_00 { none } else { sum }
+pub fn scaled_text(basis_points: Int) -> Text {
+  "The percentages add up to {percentage_text(basis_points)}, so they were scaled to 100%."
 }
 
 expect left_out_text([0, 2, 9])

@@ -1,12 +1,11 @@
 // What the page says when rounded percentages are accepted, but aren't taken as they stand.
 import json
 import test_tabs { BrowserTab, css, open_tab }
-import ./helpers/page {
+import ../helpers/page {
   counts, download, enter, gini, open_averages, poverty_line_field, problems, survey_total,
   undo_button,
 }
-import ./sheet/numbers { percentage_text }
-import ./sheet/sheet { Row, Sheet }
+import ./sheet { Row }
 
 with test_tabs
 

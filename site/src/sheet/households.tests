@@ -5,7 +5,7 @@ import ./examples
 import ./numbers { percentage_text }
 import ./reading { Problem, read }
 import ./report { csv_text }
-import ./sheet { Row, Sheet }
+import ./sheet { Row }
 
 // The five bands, with these as their households.
 fn five_with(households: [Str]) -> Sheet {
@@ -46,7 +46,7 @@ test "any other sum is given, and marks no band, though its shares wouldn't fit 
   (last, sum) = each(("5.39%", "98.99%"), ("7.41%", "101.01%"), ("64%", "157.6%"), ("0%", "93.6%"))
   var typed = printed()
   typed.rows[4].households = last
-  expect problems_of(typed) == [sum_problem(sum)] and typed.counts().all(it => it is none)
+  expect problems_of(typed) == [sum_problem(sum)] and counts_of(typed).all(it => it is none)
 }
 
 expect problems_of(five_with(["0%"; 5])) == [sum_problem("0%")]
@@ -132,11 +132,11 @@ test "percentages give what their counts would, and the same counts once they're
 ) {
   set_time_limit(120s)
   typed = published(bands, total)
-  counts = typed.counts().filter_map(it => it)
+  counts = counts_of(typed).filter_map(it => it)
   expect counts.size == bands.size and counts.sum() == total
 
   var counted = copy typed
   for at, count in counts { counted.rows[at].households = count.with_commas() }
   expect outcome(typed) == outcome(counted)
-  expect json.decode<Sheet>(json.encode(typed)).counts() == typed.counts()
+  expect counts_of(json.decode<Sheet>(json.encode(typed))) == counts_of(typed)
 }
