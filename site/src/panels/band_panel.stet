@@ -7,20 +7,21 @@ import ../rules/curve { Curve }
 import ../rules/poverty { fewest_poor, most_poor }
 import ../rules/shape { Shape, can_bend }
 import ../rules/survey { Survey }
-import ../sheet/reading { limits_text }
+import ../sheet/limits { accepted_limits_text }
 import ../work
 
 pub view BandPanel(shown: Curve) {
   live bands = shown.survey.bands
   live at = work.band_in_focus(shown.assumed)
   live band = @bands[@at]
+  live limits = accepted_limits_text(work.typed, shown.survey, @at)
   live poorer = @bands[..@at].find_last_where(it => it.households > 0)
   live richer =
     @bands[@at + 1..].find_where(it => it.households > 0).map(skipped => @at + 1 + skipped)
 
   <section class="panel" id="band">
     <header>
-      <h2>"Band {@at + 1} " <small class="muted">{limits_text(work.typed, @at)}</small></h2>
+      <h2>"Band {@at + 1} " <small class="muted">{@limits}</small></h2>
       <div class="row" on.mouseup={work.save_typing_beside(@at)}>
         // With a key, a press can't end on another band's button if her typing empties this band.
         <div key={@at} class="segmented" role="group" aria-label="This band’s shape">

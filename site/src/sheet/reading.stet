@@ -8,6 +8,7 @@ import ../rules/survey {
 import ./households {
   Notation, counts_of, notation_of, notations_in, percentage_sum, percentages_of,
 }
+import ./limits { limits_text }
 import ./numbers { max_cents, percentage_text, read_count, read_percentage }
 import ./sheet { Row, Sheet }
 
@@ -204,27 +205,6 @@ fn judge(typed: Sheet, table: [Published], total: Count) -> Reading {
   :rejected(contradictions(table, total).map(found => explain(found, typed, table, total)))
 }
 
-// Such as "FJ$10,000 to under FJ$20,000".
-pub fn limits_text(typed: Sheet, at: Int) -> Text {
-  counts = counts_of(typed)
-  table = List.filled_by(
-    counts.size,
-    band => read_row(typed, typed.rows[band], counts[band]),
-  ) catch _ {
-    panic("only a table that was read has limits")
-  }
-
-  limits_between(typed, table, at, "assumed cut-off")
-}
-
-// `cut_off` is what to call a limit that's unknown.
-fn limits_between(typed: Sheet, table: [Published], at: Int, cut_off: Str) -> Text {
-  from = lower_limit(table, at).map(it => typed.money(it)) else "an {cut_off}"
-  if upper_limit(table, at) is some(under) { return "{from} to under {typed.money(under)}" }
-  if at + 1 == table.size { return "{from} and over" }
-  if lower_limit(table, at) is none { "between {cut_off}s" } else { "{from} to an {cut_off}" }
-}
-
 fn read_row(typed: Sheet, row: Row, count: Count?) -> Published {
   require not typed.rows.is_empty()
   claim if succeeds {
@@ -325,8 +305,9 @@ fn blame_both(typed: Sheet, table: [Published], earlier: Size, later: Size, faul
 }
 
 fn name(typed: Sheet, table: [Published], at: Int) -> Text {
-  if lower_limit(table, at) is none and upper_limit(table, at) is none { return "Band {at + 1}" }
-  "Band {at + 1} ({limits_between(typed, table, at, "unknown cut-off")})"
+  (from, under) = (lower_limit(table, at), upper_limit(table, at))
+  if from is none and under is none { return "Band {at + 1}" }
+  "Band {at + 1} ({limits_text(typed, from, under, at + 1 == table.size, "unknown cut-off")})"
 }
 
 // These two say whether it's a band's limit or its income that leaves no room for a cut-off.
