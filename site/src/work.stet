@@ -13,7 +13,8 @@ import ./sheet/cells { Field, write }
 import ./sheet/examples
 import ./sheet/households { counts_of, percentage_sum }
 import ./sheet/notices { bands_left_out }
-import ./sheet/reading { Problem, read }
+import ./sheet/reading { read }
+import ./sheet/rejections { Problem }
 import ./sheet/sheet { Sheet }
 
 // What a drag has hold of, and where it has taken it. A cut-off is the one `after` a band.

@@ -3,7 +3,8 @@ import json
 import ../helpers/sheets { curve_of }
 import ./examples
 import ./numbers { percentage_text }
-import ./reading { Problem, read }
+import ./reading { read }
+import ./rejections { Problem }
 import ./report { csv_text }
 import ./sheet { Row }
 

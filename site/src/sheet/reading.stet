@@ -1,23 +1,16 @@
-// Turns a sheet into a survey, or into sentences that say why it isn't one.
+// Turns a sheet into a survey, or into the problems that say why it isn't one.
 import ../rules/apportion { is_apportioned }
 import ../rules/groups { Cents, Count }
-import ../rules/survey {
-  Contradiction, Published, Survey, contradictions, describes, highest_start, is_true_of,
-  lower_limit, lowest_end, upper_limit,
-}
-import ./households {
-  Notation, counts_of, notation_of, notations_in, percentage_sum, percentages_of,
-}
-import ./limits { limits_text }
+import ../rules/survey { Contradiction, Published, Survey, contradictions, describes, is_true_of }
+import ./households { counts_of, notation_of, percentage_sum, percentages_of }
 import ./numbers { max_cents, percentage_text, read_count, read_percentage }
+import ./rejections {
+  Problem, Unreadable, bands_at_fault, explain_contradiction, explain_no_bands, explain_sum,
+  explain_total, explain_unreadable, names,
+}
 import ./sheet { Row, Sheet }
 
-// `bands` has the positions of the bands that are at fault.
-pub data Problem { bands: List<Int>, message: Text }
-
 pub type Reading = accepted(Survey) | rejected(List<Problem>)
-
-type Unreadable { reason: Text }
 
 // The row has a count or a percentage, and Band 1 doesn't have the other kind.
 spec fn has_households(typed: Sheet, row: Row) -> Bool {
@@ -37,21 +30,6 @@ spec fn stated_band(typed: Sheet, row: Row, count: Count?) -> Published? {
   income = if row.is_average { amount * households } else { amount }
   if income > max_cents { return none }
   Published { from, under, households, income }
-}
-
-spec fn bands_at_fault(found: Contradiction) -> [Int] {
-  match found {
-    :backwards(at) | :too_little(at) | :too_much(at) => [at]
-    :clash(earlier, later) | :no_cut_off(earlier, later) => [earlier, later]
-    :wrong_total | :no_income => []
-  }
-}
-
-// The problem marks just these bands, and its sentence calls them by their numbers.
-spec fn names(it: Problem, bands: [Int]) -> Bool {
-  it.bands == bands
-    and (if bands.size > 0 { it.message.starts_with("Band {bands[0] + 1} ") })
-    and (if bands.size > 1 { it.message.contains(" and Band {bands[1] + 1} ") })
 }
 
 // Every band that can't be read is named, and no other is marked.
@@ -139,7 +117,7 @@ pub fn read(typed: Sheet) -> Reading {
 
   if typed.rows.is_empty() {
     prove is_true_of(:no_income, stated.filter_map(it => it), read_count(typed.total) else 0)
-    return :rejected([problem([], "There are no bands yet.")])
+    return :rejected([explain_no_bands()])
   }
 
   counts = counts_of(typed)
@@ -156,8 +134,8 @@ pub fn read(typed: Sheet) -> Reading {
       }
     }
 
-    table.push(read_row(typed, row, counts[at])) catch e {
-      problems.push(problem([at], "Band {at + 1} {e.reason}."))
+    table.push(read_row(typed, row, counts[at])) catch why {
+      problems.push(explain_unreadable(why, typed, at))
     }
   }
 
@@ -167,11 +145,7 @@ pub fn read(typed: Sheet) -> Reading {
     []
   }
 
-  total = read_count(typed.total) else return :rejected(
-    problems
-      + [problem([], "The survey total needs a whole number of households, from 0 to 10 billion.")]
-      + sum_problems
-  )
+  total = read_count(typed.total) else return :rejected(problems + [explain_total()] + sum_problems)
 
   if not problems.is_empty() { return :rejected(problems + sum_problems) }
   if sum_problems is [of_sum] { return :rejected(judge_limits(typed, table, of_sum)) }
@@ -186,15 +160,11 @@ fn judge_limits(typed: Sheet, table: [Published], of_sum: Problem) -> List<Probl
   proved require of_sum.bands.is_empty(), is_true_of(:no_income, table, 0)
   claim names_the_contradictions(result, table, 0) and result.has(of_sum)
 
-  contradictions(table, 0)
-    .map(found => if found == :no_income { of_sum } else { explain(found, typed, table, 0) })
-}
-
-fn explain_sum(sum: Int) -> Problem {
-  claim result.bands.is_empty() and result.message.contains(percentage_text(sum))
-
-  allowed = "but have to add up to between 99% and 101%"
-  problem([], "The bands’ percentages add up to {percentage_text(sum)}, {allowed}.")
+  contradictions(table, 0).map(found => if found == :no_income {
+    of_sum
+  } else {
+    explain_contradiction(found, typed, table, 0)
+  })
 }
 
 fn judge(typed: Sheet, table: [Published], total: Count) -> Reading {
@@ -202,7 +172,9 @@ fn judge(typed: Sheet, table: [Published], total: Count) -> Reading {
   claim if result is :rejected(problems) { problems.size > 0 }
 
   if Survey.of(table, total) is some(accepted) { return :accepted(accepted) }
-  :rejected(contradictions(table, total).map(found => explain(found, typed, table, total)))
+  :rejected(
+    contradictions(table, total).map(found => explain_contradiction(found, typed, table, total))
+  )
 }
 
 fn read_row(typed: Sheet, row: Row, count: Count?) -> Published {
@@ -213,124 +185,21 @@ fn read_row(typed: Sheet, row: Row, count: Count?) -> Published {
     stated_band(typed, row, count) is none
   }
 
-  from = if row.from.is_blank() { none } else { some(read_cell(typed, row.from, "lower limit")) }
-  under = if row.under.is_blank() { none } else { some(read_cell(typed, row.under, "upper limit")) }
-  check_households(typed, row.households)
-  amount = read_cell(typed, row.income, "income")
-  households = count else return Published { from, under, households: 0, income: 0 }
-  income = i128(amount) * if row.is_average { households } else { 1 }
-  if income > max_cents {
-    fail Unreadable { reason: "has an income of over 100 trillion" }
+  from = read_limit(typed, row.from, :lower_limit)
+  under = read_limit(typed, row.under, :upper_limit)
+  notation = notation_of(row.households) else fail Unreadable.households
+  if notation_of(typed.rows[0].households) is some(first) and first != notation {
+    fail Unreadable.mix(notation, first)
   }
 
+  amount = typed.amount(row.income) else fail Unreadable.income
+  households = count else return Published { from, under, households: 0, income: 0 }
+  income = i128(amount) * if row.is_average { households } else { 1 }
+  if income > max_cents { fail Unreadable.income_too_large }
   Published { from, under, households, income: Int(income) }
 }
 
-table advice_on(notation: Notation) -> Str {
-  :count      => "a whole number of households, from 0 to 10 billion"
-  :percentage => "a percentage of households like 15.2%, from 0 to 100, with up to two decimal places"
+// It's none for a blank cell.
+fn read_limit(typed: Sheet, text: Str, otherwise: Unreadable) -> Cents? {
+  if text.is_blank() { none } else { some(typed.amount(text) else fail otherwise) }
 }
-
-fn check_households(typed: Sheet, text: Str) {
-  notation = notation_of(text)
-    else fail Unreadable { reason: "needs {advice_on(meant_notation(typed, text))}" }
-  if notation_of(typed.rows[0].households) is some(first) and first != notation {
-    fail Unreadable {
-      reason: "has a {notation.name} of households, but Band 1 has a {first.name}, and a table can’t mix the two",
-    }
-  }
-}
-
-// A cell that can't be read, and has no percent sign, was likely meant to be like the others.
-fn meant_notation(typed: Sheet, text: Str) -> Notation {
-  if text.has('%') { return :percentage }
-  notations_in(typed).first() else :count
-}
-
-fn read_cell(typed: Sheet, text: Str, name: Str) -> Cents {
-  if typed.amount(text) is some(cents) { return cents }
-  if text.is_blank() { fail Unreadable { reason: "needs its {name}" } }
-  fail Unreadable {
-    reason: "has “{text}” as its {name}, which should be an amount like 12,500.50, from 0 to 100 trillion",
-  }
-}
-
-fn explain(found: Contradiction, typed: Sheet, table: [Published], total: Count) -> Problem {
-  claim names(result, bands_at_fault(found))
-
-  match found {
-    :backwards(at) => problem([at], "{name(typed, table, at)} has to end above where it starts.")
-    :too_little(at) => problem(
-      [at],
-      "{name(typed, table, at)} {earnings(typed, table[at], :down)}, which is too little for it.",
-    )
-    :too_much(at) => problem(
-      [at],
-      "{name(typed, table, at)} {earnings(typed, table[at], :up)}, which is too much for it.",
-    )
-    :clash(earlier, later) => {
-      is_swapped = upper_limit(table, later) is some(under)
-        and lower_limit(table, earlier) is some(from)
-        and under <= from
-      blame_both(
-        typed,
-        table,
-        earlier,
-        later,
-        if is_swapped { "are out of order" } else { "overlap" },
-      )
-    }
-    :no_cut_off(earlier, later) => {
-      fault = "are out of order: {reach_text(typed, table, earlier)}, and {start_text(typed, table, later)}"
-      blame_both(typed, table, earlier, later, fault)
-    }
-    :wrong_total => {
-      counted = table.sum(row => row.households).with_commas()
-      problem(
-        [],
-        "The bands’ households add up to {counted}, but the survey total is {total.with_commas()}.",
-      )
-    }
-    :no_income => problem([], "No band has any income, so there are no shares to draw.")
-  }
-}
-
-fn blame_both(typed: Sheet, table: [Published], earlier: Size, later: Size, fault: Str) -> Problem {
-  claim names(result, [earlier, later])
-
-  first = name(typed, table, earlier)
-  message = "{first} and {name(typed, table, later)} {fault}."
-  prove appears_at(message, " and Band {later + 1} ", first.size)
-  problem([earlier, later], message)
-}
-
-fn name(typed: Sheet, table: [Published], at: Int) -> Text {
-  (from, under) = (lower_limit(table, at), upper_limit(table, at))
-  if from is none and under is none { return "Band {at + 1}" }
-  "Band {at + 1} ({limits_text(typed, from, under, at + 1 == table.size, "unknown cut-off")})"
-}
-
-// These two say whether it's a band's limit or its income that leaves no room for a cut-off.
-fn reach_text(typed: Sheet, table: [Published], at: Int) -> Text {
-  end = lowest_end(table, at)
-  if lower_limit(table, at) == end { return "the first starts at {typed.money(end)}" }
-  "someone in the first earns at least {typed.money(end)}"
-}
-
-fn start_text(typed: Sheet, table: [Published], at: Int) -> Text {
-  start = highest_start(table, at)
-  if upper_limit(table, at) is some(under) and under - 1 == start {
-    return "the second is under {typed.money(under)}"
-  }
-
-  "someone in the second earns at most {typed.money(start)}"
-}
-
-// The average is rounded away from the band, so that it never looks as if it were inside.
-fn earnings(typed: Sheet, row: Published, rounding: Round) -> Text {
-  average = i128(row.income).div_round(row.households, rounding)
-    else return "has no households but an income of {typed.money(row.income)}"
-  "has an average income of {typed.money(Int(average))}"
-}
-
-fn problem(take bands: List<Int>, message: Str) -> Problem { Problem { bands, message } }

@@ -47,7 +47,8 @@ test "an average is multiplied by the band's households" {
   expect read(typed) == read(examples.five_bands())
 
   typed.rows[0].income = "100,000,000,000,000"
-  expect read(typed) == :rejected([problem([0], "Band 1 has an income of over 100 trillion.")])
+  expect read(typed)
+    == :rejected([Problem { bands: [0], message: "Band 1 has an income of over 100 trillion." }])
 }
 
 test "a band with backwards limits is named and marked, whichever band it is" {
@@ -103,7 +104,10 @@ test "10 billion households are accepted, and one more is refused even if each b
   typed.total = "10,000,000,001"
   typed.rows[1].households = "2"
   expect read(typed) == :rejected([
-    problem([], "The survey total needs a whole number of households, from 0 to 10 billion."),
+    Problem {
+      bands: [],
+      message: "The survey total needs a whole number of households, from 0 to 10 billion.",
+    },
   ])
 }
 
@@ -113,7 +117,8 @@ test "an average may come to 100 trillion, and not a cent more" {
   expect read(typed) is :accepted(largest) and largest.income == 10_000_000_000_000_000
 
   typed.rows[0].income = "50,000,000,000,000.01"
-  expect read(typed) == :rejected([problem([0], "Band 1 has an income of over 100 trillion.")])
+  expect read(typed)
+    == :rejected([Problem { bands: [0], message: "Band 1 has an income of over 100 trillion." }])
 }
 
 test "a count that's whole, but too large, is told the limit" {
@@ -140,14 +145,14 @@ test "two bands with the same average are rejected only if it isn't whole cents"
   message = "Band 1 (FJ$0 to an unknown cut-off) and Band 2 are out of order: "
     + "someone in the first earns at least FJ$0.02, and someone in the second earns at most FJ$0.01."
   expect read(without_limits("4", [("2", "0.03"), ("2", "0.03")]))
-    == :rejected([problem([0, 1], message)])
+    == :rejected([Problem { bands: [0, 1], message }])
 }
 
 test "bands that contradict each other across an empty band are named, and it isn't" {
   typed = without_limits("4", [("2", "600"), ("0", "0"), ("2", "400")])
   message = "Band 1 (FJ$0 to an unknown cut-off) and Band 3 are out of order: "
     + "someone in the first earns at least FJ$300, and someone in the second earns at most FJ$200."
-  expect read(typed) == :rejected([problem([0, 2], message)])
+  expect read(typed) == :rejected([Problem { bands: [0, 2], message }])
 }
 
 test "limits that are backwards across an unknown cut-off are named" {
@@ -156,5 +161,5 @@ test "limits that are backwards across an unknown cut-off are named" {
   typed.rows[2].from = "500"
   message = "Band 1 (FJ$500 to an unknown cut-off) and Band 2 (an unknown cut-off to under FJ$500) "
     + "are out of order: the first starts at FJ$500, and the second is under FJ$500."
-  expect read(typed) == :rejected([problem([0, 1], message)])
+  expect read(typed) == :rejected([Problem { bands: [0, 1], message }])
 }
