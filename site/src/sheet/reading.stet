@@ -10,7 +10,20 @@ import ./rejections {
 }
 import ./sheet { Row, Sheet }
 
+part proofs/reading
+
 pub type Reading = accepted(Survey) | rejected(List<Problem>)
+
+// A row's cells, as numbers. It has no figures while its percentage gives no count.
+data Entry { from: Cents?, under: Cents?, figures: Figures? }
+data Figures { households: Count, income: Cents }
+
+fn Entry.published(self) -> Published {
+  proved require @figures is not none
+
+  Figures { households, income } = @figures else panic("it has figures")
+  Published { from: @from, under: @under, households, income }
+}
 
 // The row has a count or a percentage, and Band 1 doesn't have the other kind.
 spec fn has_households(typed: Sheet, row: Row) -> Bool {
@@ -88,7 +101,8 @@ pub fn read(typed: Sheet) -> Reading {
     if percentage_sum(typed) is not some(:wrong(_)) {
       is_verdict_on(result, stated.filter_map(it => it), total)
     } else {
-      // There are no counts, so these bands have only their limits.
+      // There are no counts, so these bands have only their limits. They have no income either,
+      // which the sum's sentence accounts for.
       result is :rejected(problems)
         and names_the_contradictions(problems, stated.filter_map(it => it), 0)
     }
@@ -121,66 +135,56 @@ pub fn read(typed: Sheet) -> Reading {
   }
 
   counts = counts_of(typed)
-  var table = List<Published>(), problems = List<Problem>()
-  for at, row in typed.rows {
-    invariant table == stated[..at].filter_map(it => it)
-    invariant problems.is_empty() == not stated[..at].has(none)
-    invariant names_the_unreadable(problems, stated[..at])
-    invariant if problems.is_empty() {
-      table.size == at and every done in 0..at {
-        table[done].households == (counts[done] else 0)
-          and table[done].income <= max_cents
-          and has_households(typed, typed.rows[done])
-      }
-    }
-
-    table.push(read_row(typed, row, counts[at])) catch why {
-      problems.push(explain_unreadable(why, typed, at))
-    }
-  }
-
-  sum_problems: List<Problem> = if percentage_sum(typed) is some(:wrong(sum)) {
+  (entries, unreadable) = read_rows(typed, counts)
+  wrong_sum: List<Problem> = if percentage_sum(typed) is some(:wrong(sum)) {
     [explain_sum(sum)]
   } else {
     []
   }
 
-  total = read_count(typed.total) else return :rejected(problems + [explain_total()] + sum_problems)
+  total = read_count(typed.total) else return :rejected(unreadable + [explain_total()] + wrong_sum)
+  if not unreadable.is_empty() { return :rejected(unreadable + wrong_sum) }
 
-  if not problems.is_empty() { return :rejected(problems + sum_problems) }
-  if sum_problems is [of_sum] { return :rejected(judge_limits(typed, table, of_sum)) }
-  prove every at, row in table { counts[at] == row.households }
+  // A wrong sum gives no counts, so no income can be judged, but limits can still contradict.
+  if wrong_sum is [of_sum] {
+    prove every at, it in entries { counts[at] is none and it.figures is none }
+    return :rejected(judge_limits(typed, entries) + [of_sum])
+  }
+
+  table = entries.map(it => it.published())
+  prove table == entries.map(as_stated)
+  prove every at, row in table { counts[at] == row.households and row.income <= max_cents }
   prove table.map(row => row.households) == counts.filter_map(it => it)
   judge(typed, table, total)
 }
 
-// With no counts, no income can be judged, but limits can still contradict each other. The wrong
-// sum is why no band has an income, so it's given in place of that.
-fn judge_limits(typed: Sheet, table: [Published], of_sum: Problem) -> List<Problem> {
-  proved require of_sum.bands.is_empty(), is_true_of(:no_income, table, 0)
-  claim names_the_contradictions(result, table, 0) and result.has(of_sum)
+// The rows that can be read, and a problem for each of the others.
+fn read_rows(typed: Sheet, counts: [Count?]) -> (List<Entry>, List<Problem>) {
+  proved require counts.size == typed.rows.size
+  spec stated =
+    range_list(0, typed.rows.size).map(at => stated_band(typed, typed.rows[at], counts[at]))
+  claim accounts_for(stated, result.0, result.1)
+  claim if result.1.is_empty() {
+    result.0.size == counts.size and have_counts(result.0, typed, counts)
+  }
 
-  contradictions(table, 0).map(found => if found == :no_income {
-    of_sum
-  } else {
-    explain_contradiction(found, typed, table, 0)
-  })
+  var entries = List<Entry>(), problems = List<Problem>()
+  for at, row in typed.rows {
+    invariant accounts_for(stated[..at], entries, problems)
+    invariant if problems.is_empty() { entries.size == at and have_counts(entries, typed, counts) }
+
+    entries.push(read_row(typed, row, counts[at])) catch why {
+      problems.push(explain_unreadable(why, typed, at))
+    }
+  }
+
+  (entries, problems)
 }
 
-fn judge(typed: Sheet, table: [Published], total: Count) -> Reading {
-  claim is_verdict_on(result, table, total)
-  claim if result is :rejected(problems) { problems.size > 0 }
-
-  if Survey.of(table, total) is some(accepted) { return :accepted(accepted) }
-  :rejected(
-    contradictions(table, total).map(found => explain_contradiction(found, typed, table, total))
-  )
-}
-
-fn read_row(typed: Sheet, row: Row, count: Count?) -> Published {
+fn read_row(typed: Sheet, row: Row, count: Count?) -> Entry {
   require not typed.rows.is_empty()
   claim if succeeds {
-    stated_band(typed, row, count) == result
+    stated_band(typed, row, count) == as_stated(result) and result.figures?.households == count
   } else {
     stated_band(typed, row, count) is none
   }
@@ -193,13 +197,40 @@ fn read_row(typed: Sheet, row: Row, count: Count?) -> Published {
   }
 
   amount = typed.amount(row.income) else fail Unreadable.income
-  households = count else return Published { from, under, households: 0, income: 0 }
+  households = count else return Entry { from, under, figures: none }
   income = i128(amount) * if row.is_average { households } else { 1 }
   if income > max_cents { fail Unreadable.income_too_large }
-  Published { from, under, households, income: Int(income) }
+  Entry { from, under, figures: Figures { households, income: Int(income) } }
 }
 
 // It's none for a blank cell.
 fn read_limit(typed: Sheet, text: Str, otherwise: Unreadable) -> Cents? {
   if text.is_blank() { none } else { some(typed.amount(text) else fail otherwise) }
+}
+
+// An empty band fits any limits that are sound. So the contradictions that empty bands would have
+// with each other, or with themselves, are just those of the limits.
+fn judge_limits(typed: Sheet, entries: [Entry]) -> List<Problem> {
+  proved require every it in entries { it.figures is none }
+  claim every of_sum: Problem {
+    if of_sum.bands.is_empty() {
+      names_the_contradictions(result + [of_sum], entries.map(as_stated), 0)
+    }
+  }
+
+  table = entries.map(it => Published { from: it.from, under: it.under, households: 0, income: 0 })
+  prove table == entries.map(as_stated) and is_true_of(:no_income, table, 0)
+  contradictions(table, 0)
+    .filter(found => found != :no_income)
+    .map(found => explain_contradiction(found, typed, table, 0))
+}
+
+fn judge(typed: Sheet, table: [Published], total: Count) -> Reading {
+  claim is_verdict_on(result, table, total)
+  claim if result is :rejected(problems) { problems.size > 0 }
+
+  if Survey.of(table, total) is some(accepted) { return :accepted(accepted) }
+  :rejected(
+    contradictions(table, total).map(found => explain_contradiction(found, typed, table, total))
+  )
 }
