@@ -1,6 +1,6 @@
 // One band's piece of the curve, hung level and stretched, so that its room is easy to work in.
 import ../rules/curve { Curve }
-import ../sheet/numbers { percent }
+import ../sheet/numbers { percent_from_ratio }
 import ./plot { Frame, Piece, Point }
 import ./rope { RopeChart }
 
@@ -21,10 +21,10 @@ pub view CloseUp(shown: Curve, at: Int) {
     <text class="axis-title" x="0" y="80">"Curve,"</text>
     <text class="axis-title" x="0" y="80" dy="1.2em">"magnified"</text>
     <text class="edge" x={frame.x(0.0)} y="14" text-anchor="middle">
-      {percent(@poorer, shown.survey.households)}
+      {percent_from_ratio(@poorer, shown.survey.households)}
     </text>
     <text class="edge" x={frame.x(1.0)} y="14" text-anchor="middle">
-      {percent(@poorer + @bands[at].households, shown.survey.households)}
+      {percent_from_ratio(@poorer + @bands[at].households, shown.survey.households)}
     </text>
     <text x={frame.x(0.5)} y="18" text-anchor="middle">"↑ more equal · less equal ↓"</text>
   </RopeChart>

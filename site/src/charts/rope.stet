@@ -1,6 +1,6 @@
 // The curve itself, with its pins and the room that it has to move in, and the ways to move it.
 import ../rules/shape { Shape, can_bend, whole }
-import ../sheet/numbers { percent }
+import ../sheet/numbers { percent_from_ratio }
 import ../work
 import ./plot { Piece, points_text }
 
@@ -113,7 +113,7 @@ view Handle(piece: Piece, chosen: Shape, size: F64) {
     role="slider"
     aria-label="Curve in band {piece.at + 1}"
     aria-valuenow={@held.depth * 100 / whole}
-    aria-valuetext="{percent(@held.depth, whole)} of the way down, {percent(@held.along, whole)} along"
+    aria-valuetext="{percent_from_ratio(@held.depth, whole)} of the way down, {percent_from_ratio(@held.along, whole)} along"
     on.focus={work.focus_on(piece.at)}
     on.keydown={press(event)}
   />

@@ -3,7 +3,7 @@ import ../charts/plot { ratio }
 import ../rules/curve { Curve }
 import ../rules/findings { Finding, gini_index, poor_households }
 import ../sheet/notices { left_out_text }
-import ../sheet/numbers { gini_text, percent }
+import ../sheet/numbers { gini_text, percent_from_ratio }
 import ../work
 
 pub view Headlines(shown: Curve) {
@@ -23,7 +23,7 @@ pub view Headlines(shown: Curve) {
       <h2>"Households in poverty"</h2>
       if work.poverty_line is some(line) {
         poor = poor_households(shown, line)
-        rate = percent(poor.estimate, shown.survey.households)
+        rate = percent_from_ratio(poor.estimate, shown.survey.households)
         <p>
           <strong>{poor.estimate.with_commas()}</strong> <span class="muted">
             "{rate} under {work.typed.money(line)}"

@@ -2,7 +2,7 @@
 import json
 import ../helpers/sheets { curve_of }
 import ./examples
-import ./numbers { percentage_text }
+import ./numbers { percent_from_basis_points }
 import ./reading { read }
 import ./rejections { Problem }
 import ./report { csv_text }
@@ -112,7 +112,7 @@ fn published(bands: Bands, total: Total) -> Sheet {
     tenths = (2000 * weights[at] / weights.sum() + 1) / 2
     Row {
       from: if band.has_limit { "{100 * at}" } else { "" },
-      households: percentage_text(10 * tenths),
+      households: percent_from_basis_points(10 * tenths),
       income: "{if band.is_average { average } else { average * total * tenths / 1000 }}",
       is_average: band.is_average,
     }

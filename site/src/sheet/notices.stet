@@ -1,7 +1,7 @@
 // What she has to be told about an accepted table of percentages. None of it changes a figure.
 import ../rules/survey { Survey }
 import ./households { percentages_of }
-import ./numbers { percentage_text }
+import ./numbers { percent_from_basis_points }
 import ./sheet { Sheet }
 
 // The bands whose percentages give no households, although they have an income. That can only be an
@@ -51,7 +51,7 @@ pub fn left_out_text(bands: [Int]) -> Text {
 }
 
 pub fn scaled_text(basis_points: Int) -> Text {
-  "The percentages add up to {percentage_text(basis_points)}, so they were scaled to 100%."
+  "The percentages add up to {percent_from_basis_points(basis_points)}, so they were scaled to 100%."
 }
 
 expect left_out_text([0, 2, 9])

@@ -74,8 +74,13 @@ test "How it works says how much harm rounding can do" {
 // The page takes it for another tab's change, which is quicker than typing it.
 fn show(tab: BrowserTab, typed: Sheet) { tab.store(:unsent, "sheet", json.encode(typed)) }
 
-fn band(under: Str, hundredths: Int, average: Str) -> Row {
-  Row { under, households: percentage_text(hundredths), income: average, is_average: true }
+fn band(under: Str, basis_points: Int, average: Str) -> Row {
+  Row {
+    under,
+    households: percent_from_basis_points(basis_points),
+    income: average,
+    is_average: true,
+  }
 }
 
 fn named_bands(tab: BrowserTab) -> List<Int> {
@@ -109,7 +114,8 @@ test "no income drops out unnamed, no sum is scaled unsaid, and counts get neith
       expect problems(tab) == [] and shown.size == 4
       expect named_bands(tab)
         == [1, 2, 3, 4].filter(it => shown[it - 1] == "0" and typed.rows[it - 1].income != "0")
-      expect notes(tab) == if sum == 100_00 { [] } else { [note_of(percentage_text(sum))] }
+      expect notes(tab)
+        == if sum == 100_00 { [] } else { [note_of(percent_from_basis_points(sum))] }
 
       for at, count in shown { typed.rows[at].households = count }
       show(tab, typed)

@@ -10,12 +10,12 @@ pub const max_cents = 100_000_000_000_000 * 100
 
 pub fn read_count(typed: Str) -> Count? { read_whole(typed.trim(), max_households) }
 
-// A percentage is held in hundredths, so this is 100%.
+// A percentage is held in basis points, which are hundredths of a percent, so this is 100%.
 const all_households = 100_00
 
 // Reads a percentage such as "15.2%" or "20 %". A spreadsheet may write a no-break space there.
 pub fn read_percentage(typed: Str) -> Count? {
-  claim if result is some(hundredths) { hundredths <= 100_00 and read_count(typed) is none }
+  claim if result is some(basis_points) { basis_points <= 100_00 and read_count(typed) is none }
 
   read_hundredths(unicode.trim(try typed.trim().strip_suffix("%")), all_households)
 }
@@ -58,24 +58,29 @@ pub fn money(cents: Int, currency: Str) -> Text {
   if cents % 100 == 0 { units } else { "{units}.{(cents % 100).zero_pad(2)}" }
 }
 
-// Writes what `read_percentage` reads, with no more decimal places than it needs.
-pub fn percentage_text(hundredths: Int) -> Text {
-  if hundredths % 100 == 0 { return "{hundredths / 100}%" }
-  if hundredths % 10 == 0 { return share_text(hundredths / 10) }
-  "{hundredths / 100}.{(hundredths % 100).zero_pad(2)}%"
-}
-
 pub fn gini_text(index: Int) -> Text { "{index / gini_scale}.{(index % gini_scale).zero_pad(4)}" }
 
-pub fn share_text(share: Int) -> Text { "{share / 10}.{share % 10}%" }
+// Writes what `read_percentage` reads, with no more decimal places than it needs.
+pub fn percent_from_basis_points(basis_points: Int) -> Text {
+  if basis_points % 100 == 0 { return "{basis_points / 100}%" }
+  if basis_points % 10 == 0 { return percent_from_thousandths(basis_points / 10) }
+  "{basis_points / 100}.{(basis_points % 100).zero_pad(2)}%"
+}
 
-pub fn percent(part: Int, all: Int) -> Text { share_text(thousandths(part, all)) }
+// These two always have one decimal place.
+pub fn percent_from_thousandths(share: Int) -> Text { "{share / 10}.{share % 10}%" }
+
+pub fn percent_from_ratio(part: Int, all: Int) -> Text {
+  percent_from_thousandths(thousandths(part, all))
+}
 
 expect read_amount(" FJ$ 12,500.5", "FJ$") == 1_250_050
 expect read_amount("$0.07", "") == 7
 expect read_amount("14,000", "1") == 1_400_000
 expect read_count("200,000") == 200_000
-expect (gini_text(905), percent(2, 3), percent(1, 2000)) == ("0.0905", "66.7%", "0.1%")
+
+expect (gini_text(905), percent_from_ratio(2, 3), percent_from_ratio(1, 2000))
+  == ("0.0905", "66.7%", "0.1%")
 
 test "text that isn't plainly a number is refused" {
   typed = each("", "-5", "1,5", "1.234", ",100", "1e3", "2.-1", "ten", "100,000,000,000,001")

@@ -65,11 +65,11 @@ test "text that isn't plainly a percentage is refused" {
 }
 
 test "every percentage that's shown can be read back, and never as a count or an amount" {
-  for hundredths in 0..=100_00 {
-    text = percentage_text(hundredths)
-    expect read_percentage(text) == hundredths
+  for basis_points in 0..=100_00 {
+    text = percent_from_basis_points(basis_points)
+    expect read_percentage(text) == basis_points
     expect read_count(text) is none and read_amount(text, "%") is none
   }
 }
 
-expect [98_00, 98_90, 101_01].map(percentage_text) == ["98%", "98.9%", "101.01%"]
+expect [98_00, 98_90, 101_01].map(percent_from_basis_points) == ["98%", "98.9%", "101.01%"]

@@ -3,7 +3,7 @@ import ../rules/apportion { is_apportioned }
 import ../rules/groups { Cents, Count }
 import ../rules/survey { Contradiction, Published, Survey, contradictions, describes, is_true_of }
 import ./households { counts_of, notation_of, percentage_sum, percentages_of }
-import ./numbers { max_cents, percentage_text, read_count, read_percentage }
+import ./numbers { max_cents, percent_from_basis_points, read_count, read_percentage }
 import ./rejections {
   Problem, Unreadable, bands_at_fault, explain_contradiction, explain_no_bands, explain_sum,
   explain_total, explain_unreadable, names,
@@ -115,7 +115,7 @@ pub fn read(typed: Sheet) -> Reading {
   // A wrong sum is always given, in a sentence that marks no band.
   claim if percentages_of(typed) is some(weights) and not (99_00 <= weights.sum() <= 101_00) {
     result is :rejected(problems) and any it in problems {
-      it.bands.is_empty() and it.message.contains(percentage_text(weights.sum()))
+      it.bands.is_empty() and it.message.contains(percent_from_basis_points(weights.sum()))
     }
   }
 

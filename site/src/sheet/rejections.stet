@@ -5,7 +5,7 @@ import ../rules/survey {
 }
 import ./households { Notation, notations_in }
 import ./limits { limits_text }
-import ./numbers { percentage_text }
+import ./numbers { percent_from_basis_points }
 import ./sheet { Sheet }
 
 // `bands` has the positions of the bands that are at fault.
@@ -33,10 +33,10 @@ pub fn explain_total() -> Problem {
 }
 
 pub fn explain_sum(sum: Int) -> Problem {
-  claim result.bands.is_empty() and result.message.contains(percentage_text(sum))
+  claim result.bands.is_empty() and result.message.contains(percent_from_basis_points(sum))
 
   allowed = "but have to add up to between 99% and 101%"
-  problem([], "The bands’ percentages add up to {percentage_text(sum)}, {allowed}.")
+  problem([], "The bands’ percentages add up to {percent_from_basis_points(sum)}, {allowed}.")
 }
 
 // Why a band can't be read.

@@ -5,7 +5,7 @@ import ../rules/curve { Curve }
 import ../rules/findings { Finding, gini_index, poor_households }
 import ../rules/listing { list_households }
 import ../rules/shares { share_of_poorest, share_of_richest }
-import ./numbers { gini_text, money, percent, share_text }
+import ./numbers { gini_text, money, percent_from_ratio, percent_from_thousandths }
 import ./sheet { Sheet }
 
 pub data Measure { name: Text, lowest: Text, estimate: Text, highest: Text }
@@ -16,13 +16,15 @@ pub fn measures(typed: Sheet, shown: Curve) -> List<Measure> {
   if typed.amount(typed.poverty_line) is some(line) {
     poor = poor_households(shown, line)
     listed.push(measure("Households in poverty", poor, count => count.with_commas()))
-    listed.push(measure("Poverty rate", poor, count => percent(count, shown.survey.households)))
+    listed.push(
+      measure("Poverty rate", poor, count => percent_from_ratio(count, shown.survey.households))
+    )
   }
 
   listed + [
-    measure("Income share, poorest 20%", share_of_poorest(shown, 2), share_text),
-    measure("Income share, poorest 40%", share_of_poorest(shown, 4), share_text),
-    measure("Income share, richest 10%", share_of_richest(shown, 1), share_text),
+    measure("Income share, poorest 20%", share_of_poorest(shown, 2), percent_from_thousandths),
+    measure("Income share, poorest 40%", share_of_poorest(shown, 4), percent_from_thousandths),
+    measure("Income share, richest 10%", share_of_richest(shown, 1), percent_from_thousandths),
   ]
 }
 
