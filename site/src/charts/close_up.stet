@@ -33,7 +33,7 @@ pub view CloseUp(shown: Curve, at: Int) {
 fn stretched(shown: Curve, at: Int) -> Piece {
   unscaled = Piece {
     at,
-    band: shown.assumed[at],
+    assumed: shown.assumed[at],
     widest: shown.survey.bands[at],
     spread: shown.spreads[at],
     start: Point { x: frame.x(0.0), y: frame.top },

@@ -2,7 +2,7 @@
 import ../rules/curve { Curve }
 import ../rules/cut_offs { allowed }
 import ../rules/groups { Group }
-import ../rules/shape { whole }
+import ../rules/shape { full_scale }
 import ../work
 import ./plot { Frame, Point, points_text, ratio }
 import ./rope { fine_key_step, key_step }
@@ -24,17 +24,17 @@ fn CutOff.distance_to(self, point: Point) -> F64 {
 
 // The chart spans all that the band's households could earn, so it stays still as a cut-off moves.
 pub view IncomesChart(shown: Curve, at: Int, is_open: Bool) {
-  live band = shown.survey.bands[at]
+  live widest = shown.survey.bands[at]
 
   // An open band's richest household could flatten all the rest, so its chart stops short.
   live top = max(
-    @band.least + 1,
+    @widest.least + 1,
     if is_open {
-      4 * (@band.income / @band.households) - 3 * @band.least
+      4 * (@widest.income / @widest.households) - 3 * @widest.least
     } else if shown.survey.is_unknown_after(at) {
-      @band.most
+      @widest.most
     } else {
-      @band.most + 1
+      @widest.most + 1
     },
   )
 
@@ -45,7 +45,7 @@ pub view IncomesChart(shown: Curve, at: Int, is_open: Bool) {
   })
 
   fn y_of(income: Int) -> F64 {
-    frame.y(min(ratio(income - @band.least, @top - @band.least), 1.0))
+    frame.y(min(ratio(income - @widest.least, @top - @widest.least), 1.0))
   }
 
   // The bars stand on a sill, so that households on the band's floor can still be seen.
@@ -53,12 +53,12 @@ pub view IncomesChart(shown: Curve, at: Int, is_open: Bool) {
     sill = frame.y(0.0) + 5.0
     var points: List<Point> = [Point { x: frame.left, y: sill }], rank = 0
     for group in groups {
-      points.push(Point { x: frame.x(ratio(rank, @band.households)), y: y_of(group.earns) })
+      points.push(Point { x: frame.x(ratio(rank, @widest.households)), y: y_of(group.earns) })
       rank += group.households
-      points.push(Point { x: frame.x(ratio(rank, @band.households)), y: y_of(group.earns) })
+      points.push(Point { x: frame.x(ratio(rank, @widest.households)), y: y_of(group.earns) })
     }
 
-    points_text(points + [Point { x: frame.x(ratio(rank, @band.households)), y: sill }])
+    points_text(points + [Point { x: frame.x(ratio(rank, @widest.households)), y: sill }])
   }
 
   fn press(event: PointerEvent) {
@@ -80,7 +80,7 @@ pub view IncomesChart(shown: Curve, at: Int, is_open: Bool) {
 
     // The top of an open band's chart stands for all that's above it.
     share = (frame.y(0.0) - y) / frame.height
-    to = if share >= 1.0 { @band.most } else { round_amount(@band.least, @top, share) }
+    to = if share >= 1.0 { @widest.most } else { round_amount(@widest.least, @top, share) }
     work.pull(:cut_off(after, to))
   }
 
@@ -88,7 +88,7 @@ pub view IncomesChart(shown: Curve, at: Int, is_open: Bool) {
     if event.ctrl or event.alt or event.meta { return }
 
     (lowest, highest) = allowed(shown.survey, cut_off.after)
-    steps = whole / if event.shift { fine_key_step } else { key_step }
+    steps = full_scale / if event.shift { fine_key_step } else { key_step }
     step = max((min(highest, @top) - lowest) / steps, 1)
     to = match event.key {
       "ArrowUp" | "ArrowRight" => cut_off.value + step
@@ -119,12 +119,12 @@ pub view IncomesChart(shown: Curve, at: Int, is_open: Bool) {
       <line class="grid" x1="0" x2={frame.x(1.0)} y1={y} y2={y}/>
     }
     <text class="axis-title" x="0" y="82">"Incomes"</text>
-    <text class="edge" x="0" y={frame.y(0.0) + 20.0}>{work.typed.money(@band.least)}</text>
+    <text class="edge" x="0" y={frame.y(0.0) + 20.0}>{work.typed.money(@widest.least)}</text>
     <text class="edge" x="0" y={frame.top - 6.0}>
       {work.typed.money(@top)} if is_open { "+" }
     </text>
     <polygon class="earners" points={bars(shown.spreads[at])}/>
-    if work.poverty_line is some(line) and line > @band.least {
+    if work.poverty_line is some(line) and line > @widest.least {
       <polygon class="poor" points={bars(shown.spreads[at].filter(group => group.earns < line))}/>
       if line < @top {
         <line

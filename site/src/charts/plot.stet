@@ -19,10 +19,11 @@ pub fn Frame.y(self, share: F64) -> F64 { @top + (1.0 - share) * @height }
 
 // One band's piece of the curve, hung between two pins. It sags below the straight line between
 // them by `sag_scale` for each cent that its poorer households fall short of an equal share.
-// `band` is between its assumed cut-offs, and `widest` is as wide as the table lets it be.
+// `assumed` is the band between its assumed cut-offs, and `widest` is as wide as the table lets it
+// be.
 pub data Piece {
   key at: Int,
-  band: Band,
+  assumed: Band,
   widest: Band,
   spread: List<Group>,
   start: Point,
@@ -48,7 +49,7 @@ pub fn pieces_of(shown: Curve, frame: Frame) -> List<Piece> {
 
     pieces.push(Piece {
       at,
-      band: shown.assumed[at],
+      assumed: shown.assumed[at],
       widest: band,
       spread: shown.spreads[at],
       start,
@@ -72,7 +73,7 @@ pub fn Piece.room(self) -> List<Point> {
 }
 
 // The lowest that the curve goes between the cut-offs that are now assumed.
-pub fn Piece.lowest_line(self) -> List<Point> { @trace(@band.split()) }
+pub fn Piece.lowest_line(self) -> List<Point> { @trace(@assumed.split()) }
 
 // The point of the curve that's nearest to another.
 pub fn Piece.nearest(self, to: Point) -> Point {
@@ -87,8 +88,8 @@ pub fn Piece.distance_to(self, point: Point) -> F64 { @nearest(point).distance_t
 pub fn Piece.shape_toward(self, point: Point) -> Shape {
   along = ((point.x - @start.x) / (@end.x - @start.x)).clamp(0.0, 1.0)
   shortfall = (point.y - between(@start.y, @end.y, along)) / @sag_scale
-  rank = shape.rank_near(@band, along)
-  Shape.toward(@band, rank, ratio(rank, @band.households) * F64(@band.income) - shortfall)
+  rank = shape.rank_near(@assumed, along)
+  Shape.toward(@assumed, rank, ratio(rank, @assumed.households) * F64(@assumed.income) - shortfall)
 }
 
 fn Piece.trace(self, spread: [Group]) -> List<Point> {
@@ -103,8 +104,8 @@ fn Piece.trace(self, spread: [Group]) -> List<Point> {
 }
 
 fn Piece.place(self, rank: Int, income: Int) -> Point {
-  along = ratio(rank, @band.households)
-  shortfall = along * F64(@band.income) - F64(income)
+  along = ratio(rank, @assumed.households)
+  shortfall = along * F64(@assumed.income) - F64(income)
   Point {
     x: between(@start.x, @end.x, along),
     y: between(@start.y, @end.y, along) + shortfall * @sag_scale,

@@ -1,13 +1,13 @@
 // The curve itself, with its pins and the room that it has to move in, and the ways to move it.
-import ../rules/shape { Shape, can_bend, whole }
+import ../rules/shape { Shape, can_bend, full_scale }
 import ../sheet/numbers { percent_from_ratio }
 import ../work
 import ./plot { Piece, points_text }
 
 // How near the curve a press has to be to take hold of it.
 const reach = 30.0
-pub const key_step = whole / 20
-pub const fine_key_step = whole / 500  // That's under a pixel of the close-up.
+pub const key_step = full_scale / 20
+pub const fine_key_step = full_scale / 500  // That's under a pixel of the close-up.
 
 // `children` are drawn behind the curve.
 pub view RopeChart(
@@ -22,7 +22,8 @@ pub view RopeChart(
     if event.button != 0 or (work.drag is some(held) and held.pointer != event.id) { return }
 
     point = work.position(event, width, height)
-    piece = pieces.filter(it => can_bend(it.band)).min_by(it => it.distance_to(point)) else return
+    piece =
+      pieces.filter(it => can_bend(it.assumed)).min_by(it => it.distance_to(point)) else return
     if piece.distance_to(point) > reach { return }
 
     work.take_hold(event, piece.at, point.minus(piece.nearest(point)))
@@ -52,13 +53,13 @@ pub view RopeChart(
       line = points_text(piece.line())
       <g class="piece" data-band={piece.at + 1}>
         <polygon class="room" points={points_text(piece.room())}/>
-        if piece.band != piece.widest {
+        if piece.assumed != piece.widest {
           <polyline class="assumed" points={points_text(piece.lowest_line())}/>
         }
         <polyline class="rope" points={line}/>
 
         // A finger drags the curve here, and scrolls the page anywhere else.
-        if can_bend(piece.band) {
+        if can_bend(piece.assumed) {
           <polyline
             class="grip"
             points={line}
@@ -75,7 +76,7 @@ pub view RopeChart(
       <circle class="pin" cx={piece.end.x} cy={piece.end.y} r={dot_size}/>
     }
     for piece in pieces {
-      if can_bend(piece.band) and work.shapes.get(piece.at) is some(chosen) {
+      if can_bend(piece.assumed) and work.shapes.get(piece.at) is some(chosen) {
         <Handle piece={piece} chosen={chosen} size={dot_size}/>
       }
     }
@@ -83,18 +84,18 @@ pub view RopeChart(
 }
 
 view Handle(piece: Piece, chosen: Shape, size: F64) {
-  live center = piece.point_at(chosen.handle_rank(piece.band))
-  live held = chosen.as_pull(piece.band)
+  live center = piece.point_at(chosen.handle_rank(piece.assumed))
+  live held = chosen.as_pull(piece.assumed)
 
   fn press(event: KeyEvent) {
     if event.ctrl or event.alt or event.meta { return }
 
     step = if event.shift { fine_key_step } else { key_step }
     next: Shape = match event.key {
-      "ArrowUp" => chosen.nudged(piece.band, 0, -step)
-      "ArrowDown" => chosen.nudged(piece.band, 0, step)
-      "ArrowLeft" => chosen.nudged(piece.band, -step, 0)
-      "ArrowRight" => chosen.nudged(piece.band, step, 0)
+      "ArrowUp" => chosen.nudged(piece.assumed, 0, -step)
+      "ArrowDown" => chosen.nudged(piece.assumed, 0, step)
+      "ArrowLeft" => chosen.nudged(piece.assumed, -step, 0)
+      "ArrowRight" => chosen.nudged(piece.assumed, step, 0)
       "Home" => :even
       "End" => :split
       else => return
@@ -112,8 +113,8 @@ view Handle(piece: Piece, chosen: Shape, size: F64) {
     tabindex="0"
     role="slider"
     aria-label="Curve in band {piece.at + 1}"
-    aria-valuenow={@held.depth * 100 / whole}
-    aria-valuetext="{percent_from_ratio(@held.depth, whole)} of the way down, {percent_from_ratio(@held.along, whole)} along"
+    aria-valuenow={@held.depth * 100 / full_scale}
+    aria-valuetext="{percent_from_ratio(@held.depth, full_scale)} of the way down, {percent_from_ratio(@held.along, full_scale)} along"
     on.focus={work.focus_on(piece.at)}
     on.keydown={press(event)}
   />

@@ -5,10 +5,10 @@ pub data Listed { band: Int, households: Int, earns: Int }
 
 fn cents(cell: Str) -> Int {
   (units, decimals) = cell.cut('.')
-  whole(units) * 100 + whole((decimals else "").pad_end(2, fill: '0'))
+  whole_number(units) * 100 + whole_number((decimals else "").pad_end(2, fill: '0'))
 }
 
-fn whole(cell: Str) -> Int {
+fn whole_number(cell: Str) -> Int {
   cell.parse_digits(10) else panic("that isn't a whole number")
 }
 
@@ -19,10 +19,15 @@ pub fn listed_in(file: Str) -> List<Listed> {
 
   var listed = List<Listed>(), households = 0, income = 0
   for cells in rows[1..] {
-    it = Listed { band: whole(cells[0]), households: whole(cells[1]), earns: cents(cells[2]) }
+    it = Listed {
+      band: whole_number(cells[0]),
+      households: whole_number(cells[1]),
+      earns: cents(cells[2]),
+    }
+
     households += it.households
     income += it.households * it.earns
-    expect (whole(cells[3]), cents(cells[4])) == (households, income)
+    expect (whole_number(cells[3]), cents(cells[4])) == (households, income)
     expect it.households > 0 and it.earns >= (listed.last()?.earns else 0)
     listed.push(it)
   }

@@ -13,7 +13,7 @@ import ../work
 pub view BandPanel(shown: Curve) {
   live bands = shown.survey.bands
   live at = work.band_in_focus(shown.assumed)
-  live band = @bands[@at]
+  live widest = @bands[@at]
   live limits = accepted_limits_text(work.typed, shown.survey, @at)
   live poorer = @bands[..@at].find_last_where(it => it.households > 0)
   live richer =
@@ -35,7 +35,7 @@ pub view BandPanel(shown: Curve) {
     </header>
     <CloseUp shown={shown} at={@at}/>
     <IncomesChart shown={shown} at={@at} is_open={is_open(shown.survey, @at)}/>
-    <p class="hint">{hint(@band, shown.assumed[@at])}</p>
+    <p class="hint">{hint(@widest, shown.assumed[@at])}</p>
   </section>
 }
 
@@ -62,8 +62,8 @@ fn is_open(survey: Survey, at: Int) -> Bool {
   survey.is_unknown_after(at) and survey.bands[at + 1].households == 0 and is_open(survey, at + 1)
 }
 
-fn hint(band: Band, assumed: Band) -> Text {
-  if not can_bend(band) {
+fn hint(widest: Band, assumed: Band) -> Text {
+  if not can_bend(widest) {
     return "This band’s figures leave its curve no room to move."
   }
 
@@ -73,14 +73,14 @@ fn hint(band: Band, assumed: Band) -> Text {
 
   line = work.poverty_line
     else return "Drag the curve, or tab to its handle and use the arrow keys, with Shift for small steps."
-  (fewest, most) = (fewest_poor(band, line), most_poor(band, line))
+  (fewest, most) = (fewest_poor(widest, line), most_poor(widest, line))
   if most == 0 {
     return "Nobody in this band is poor, so its shape doesn’t move the poverty count."
   }
 
-  if fewest == band.households {
+  if fewest == widest.households {
     return "All of this band is poor, so its shape doesn’t move the poverty count."
   }
 
-  "From {fewest.with_commas()} to {most.with_commas()} of its {band.households.with_commas()} households could be under the poverty line."
+  "From {fewest.with_commas()} to {most.with_commas()} of its {widest.households.with_commas()} households could be under the poverty line."
 }

@@ -11,12 +11,13 @@ spec fn shortfall(counts: [Count], total: Int, weights: [Count], at: Int) -> Int
 // Every household is counted, and each count is less than one from its exact share. Moving a
 // household to another band would bring the two no nearer, and the earlier band has it in a tie.
 pub spec fn is_apportioned(counts: [Count], total: Int, weights: [Count]) -> Bool {
-  whole = weights.sum()
+  weight_sum = weights.sum()
   counts.size == weights.size and counts.sum() == total and every to in 0..weights.size {
-    -whole < shortfall(counts, total, weights, to) < whole and every from in 0..weights.size {
-      gap = shortfall(counts, total, weights, to) - shortfall(counts, total, weights, from)
-      gap < whole or (gap == whole and from < to)
-    }
+    -weight_sum < shortfall(counts, total, weights, to) < weight_sum
+      and every from in 0..weights.size {
+        gap = shortfall(counts, total, weights, to) - shortfall(counts, total, weights, from)
+        gap < weight_sum or (gap == weight_sum and from < to)
+      }
   }
 }
 
@@ -29,23 +30,23 @@ pub fn apportion(total: Count, weights: [Count]) -> List<Count> {
     if weight * total % weights.sum() == 0 { result[at] * weights.sum() == weight * total }
   }
 
-  whole = weights.sum()
-  var counts: List<Count> = weights.map(weight => weight * total / whole)
-  var shortfalls = weights.map(weight => weight * total % whole)
+  weight_sum = weights.sum()
+  var counts: List<Count> = weights.map(weight => weight * total / weight_sum)
+  var shortfalls = weights.map(weight => weight * total % weight_sum)
   proof shortfalls_add_up(counts, shortfalls, total, weights, weights.size)
   for counted in counts.sum()..total {
     invariant counts.size == weights.size and shortfalls.size == weights.size
-    invariant counts.sum() == counted and shortfalls.sum() == (total - counted) * whole
+    invariant counts.sum() == counted and shortfalls.sum() == (total - counted) * weight_sum
     invariant every at in 0..weights.size {
       shortfalls[at] == shortfall(counts, total, weights, at)
     }
 
-    invariant are_fair(shortfalls, whole)
+    invariant are_fair(shortfalls, weight_sum)
 
     neediest = first_largest(shortfalls)
     prove shortfalls[neediest] > 0
     counts[neediest] += 1
-    shortfalls[neediest] -= whole
+    shortfalls[neediest] -= weight_sum
   }
 
   counts

@@ -135,7 +135,8 @@ fn band_after(bands: [Band], rank: Count) -> Size {
   bands.size
 }
 
-pub fn Curve.most_unequal(survey: Survey) -> Curve {
+// Where no cut-off is unknown, one curve is the lowest everywhere.
+pub fn Curve.most_unequal_with_known_cut_offs(survey: Survey) -> Curve {
   proved require every at in 0..survey.bands.size { not survey.is_unknown_after(at) }
   claim result.survey == survey
   claim every other: Curve {

@@ -2,9 +2,12 @@ import ./groups { income_of_poorest }
 import ../helpers/surveys { incomes, survey_of, unlimited, unmoved, village }
 
 expect incomes(Curve.most_equal(village()).everyone) == [4, 4, 5, 14, 14, 35, 35]
-expect incomes(Curve.most_unequal(village()).everyone) == [0, 4, 9, 10, 18, 20, 50]
+
+expect incomes(Curve.most_unequal_with_known_cut_offs(village()).everyone)
+  == [0, 4, 9, 10, 18, 20, 50]
+
 expect income_of_poorest(Curve.most_equal(village()).everyone, 4) == 27
-expect income_of_poorest(Curve.most_unequal(village()).everyone, 4) == 23
+expect income_of_poorest(Curve.most_unequal_with_known_cut_offs(village()).everyone, 4) == 23
 
 test "each band takes its own shape" {
   curve = Curve.shaped(village(), [:split, :even, :split], unmoved(3))

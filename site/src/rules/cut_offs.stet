@@ -4,12 +4,14 @@ import ./band { Band }
 import ./bisection { bisect }
 import ./groups { Cents }
 import ./survey { Survey }
-import ./trade_off { most_unequal_cut_offs }
+import ./trade_off { cut_offs_for_highest_gini }
 
 // Where she wants the cut-off above a band, if it's unknown. It's only a wish, which is followed as
 // far as the table allows, so none is impossible for any table.
-pub type Placing = start | most_unequal | moved(to: Cents)
-pub Placing is Json
+pub type Placing = start | for_highest_gini | moved(to: Cents)
+
+// Saved tables have `for_highest_gini` under its earlier name.
+pub Placing is Json { for_highest_gini as "most_unequal" }
 
 // The bands have the same figures between limits that are no wider, and none ends above the start
 // of a later one.
@@ -39,14 +41,19 @@ pub fn assumed_bands(survey: Survey, placings: [Placing]) -> List<Band> {
     }
   }
 
-  unequal: List<Int> = if placings.has(:most_unequal) { most_unequal_cut_offs(survey) } else { [] }
+  for_highest: List<Int> = if placings.has(:for_highest_gini) {
+    cut_offs_for_highest_gini(survey)
+  } else {
+    []
+  }
+
   var assumed = List<Band>()
   for at, band in survey.bands {
     least = max(band.least, assumed.last()?.most else 0)
     most = if survey.is_unknown_after(at) {
       wished = match placings[at] {
         :start => starting_value(survey, at)
-        :most_unequal => unequal[at]
+        :for_highest_gini => for_highest[at]
         :moved(to) => to
       }
 

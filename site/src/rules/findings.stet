@@ -58,7 +58,7 @@ fn highest_gini(survey: Survey) -> Int {
 
   if not survey.unknown_cut_offs().is_empty() { return gini_bound(survey) }
 
-  unequal = Curve.most_unequal(survey)
+  unequal = Curve.most_unequal_with_known_cut_offs(survey)
   prove every other: Curve {
     if other.survey == survey {
       defined_gini(other.everyone) <= defined_gini(unequal.everyone)

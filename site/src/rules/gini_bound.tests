@@ -6,13 +6,13 @@ import ./shape { Shape }
 import ./survey { Published }
 
 // What "Highest Gini" draws.
-fn most_unequal(table: [Published]) -> Curve {
+fn highest_gini_curve(table: [Published]) -> Curve {
   shapes = List.filled(table.size, Shape.split)
-  Curve.shaped(survey_of(table), shapes, List.filled(table.size, Placing.most_unequal))
+  Curve.shaped(survey_of(table), shapes, List.filled(table.size, Placing.for_highest_gini))
 }
 
 test "the bound counts in whole households" {
-  shown = most_unequal(unlimited([(3, 300_00), (2, 800_00)]))
+  shown = highest_gini_curve(unlimited([(3, 300_00), (2, 800_00)]))
   expect incomes(shown.everyone) == [0, 150_00, 150_00, 150_00, 650_00]
   expect gini_index(shown) == Finding { lowest: 3273, estimate: 4727, highest: 4727 }
 }
@@ -47,7 +47,7 @@ test "with an average of 100 or more, the most unequal curve is within 0.0001 of
   table = large_table(seed)
   if table.all(row => row.income == 0) { return }
 
-  shown = most_unequal(table)
+  shown = highest_gini_curve(table)
   found = gini_index(shown)
   expect found.estimate <= found.highest <= 10_000
   if shown.survey.income >= 100_00 * shown.survey.households {

@@ -4,9 +4,10 @@ import ./band { Band, Mark, fits }
 import ./groups { Cents, Count, Group, income_of_poorest }
 import ./smooth { is_reachable, smoothest, smoothest_through }
 
-pub const whole = 10_000
+// The Fraction that stands for 1.
+pub const full_scale = 10_000
 
-pub type Fraction = Int where 0 <= it <= whole
+pub type Fraction = Int where 0 <= it <= full_scale
 
 // Where the curve is held: how far `along` the band's households, and at what `depth` from the
 // highest curve there to the lowest. Both are fractions, so no pull is impossible for any band.
@@ -33,12 +34,15 @@ fn Pull.mark(self, band: Band) -> Mark {
 
   rank = rank_at(band, @along)
   (floor, ceiling) = room_at(band, rank)
-  Mark { rank, income: ceiling - Int((i128(ceiling - floor) * @depth + whole / 2) / whole) }
+  Mark {
+    rank,
+    income: ceiling - Int((i128(ceiling - floor) * @depth + full_scale / 2) / full_scale),
+  }
 }
 
 // The nearest gap between two of the band's households.
 fn rank_at(band: Band, along: Fraction) -> Count {
-  ((band.households * along + whole / 2) / whole).clamp(1, band.households - 1)
+  ((band.households * along + full_scale / 2) / full_scale).clamp(1, band.households - 1)
 }
 
 // The least and the most that the band's first `rank` households can earn between them.
@@ -69,7 +73,7 @@ pub fn Shape.handle_rank(self, band: Band) -> Count {
   match self {
     :pulled(pull) => rank_at(band, pull.along)
     :split => corner(band)
-    else => rank_at(band, whole / 2)
+    else => rank_at(band, full_scale / 2)
   }
 }
 
@@ -85,10 +89,10 @@ pub fn Shape.toward(band: Band, rank: Count, income: F64) -> Shape {
 // Moves the handle by fractions of its room. A move along the band is at least one household.
 pub fn Shape.nudged(self, band: Band, along: Int, deeper: Int) -> Shape {
   from = @as_pull(band)
-  step = along.sign() * max(along.abs(), whole / band.households)
+  step = along.sign() * max(along.abs(), full_scale / band.households)
   to = Pull {
-    along: (from.along + step).clamp(0, whole),
-    depth: (from.depth + deeper).clamp(0, whole),
+    along: (from.along + step).clamp(0, full_scale),
+    depth: (from.depth + deeper).clamp(0, full_scale),
   }
 
   pulled(band, to)
@@ -108,7 +112,7 @@ pub fn Shape.as_pull(self, band: Band) -> Pull {
 // No hand could land on the corner exactly, so a pull that's near it snaps there.
 fn pulled(band: Band, pull: Pull) -> Shape {
   is_near_corner = (rank_at(band, pull.along) - corner(band)).abs() <= band.households / 50
-  if pull.depth == whole and is_near_corner { :split } else { :pulled(pull) }
+  if pull.depth == full_scale and is_near_corner { :split } else { :pulled(pull) }
 }
 
 fn depth_of(band: Band, rank: Count, income: F64) -> Fraction {
@@ -117,5 +121,5 @@ fn depth_of(band: Band, rank: Count, income: F64) -> Fraction {
 }
 
 fn fraction(part: F64, all: F64) -> Fraction {
-  (part / all * F64(whole)).round().to_int_clamped(0, whole)
+  (part / all * F64(full_scale)).round().to_int_clamped(0, full_scale)
 }

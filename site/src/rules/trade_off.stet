@@ -7,7 +7,7 @@ import ./bisection { bisect }
 import ./survey { Survey }
 
 // The top of each band. Each is the best for the ones before it, to the nearest cent.
-pub fn most_unequal_cut_offs(survey: Survey) -> List<Int> {
+pub fn cut_offs_for_highest_gini(survey: Survey) -> List<Int> {
   var tops = List<Int>()
   for at, band in survey.bands {
     if not survey.is_unknown_after(at) {

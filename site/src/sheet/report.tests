@@ -92,8 +92,11 @@ test "nothing overflows in the report of a table that's at every limit at once" 
 test "nothing overflows in that table once its limits are left out" {
   set_time_limit(120s)
   var typed = Sheet { ..largest_table(), poverty_line: "500,000" }
-  (shape, cut_off) =
-    each((Shape.smooth, Placing.start), (:split, :most_unequal), (:split, :moved(Int.max_value())))
+  (shape, cut_off) = each(
+    (Shape.smooth, Placing.start),
+    (:split, :for_highest_gini),
+    (:split, :moved(Int.max_value())),
+  )
   for edit row in typed.rows { row = Row { ..row, from: "", under: "", shape, cut_off } }
   expect band_totals(csv_text(typed, curve_of(typed)), 100)
     == typed.rows.map(row => (digits_of(row.households), 9_999_999_999_999_999))

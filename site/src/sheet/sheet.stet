@@ -57,7 +57,7 @@ pub fn Sheet.all_shaped(self, chosen: Shape, unknown: [Int]) -> Sheet {
   var rows = @rows.map(row => Row { ..row, shape: chosen })
   for at in unknown {
     if chosen == :smooth { rows[at].cut_off = :start }
-    if chosen == :split { rows[at].cut_off = :most_unequal }
+    if chosen == :split { rows[at].cut_off = :for_highest_gini }
   }
 
   Sheet { ..self, rows }

@@ -1,11 +1,11 @@
 part of apportion
 
 // What `is_apportioned` asks of the shortfalls, which holds while households are still left over.
-spec fn are_fair(shortfalls: [Int], whole: Int) -> Bool {
+spec fn are_fair(shortfalls: [Int], weight_sum: Int) -> Bool {
   every to in 0..shortfalls.size {
-    -whole < shortfalls[to] < whole and every from in 0..shortfalls.size {
+    -weight_sum < shortfalls[to] < weight_sum and every from in 0..shortfalls.size {
       gap = shortfalls[to] - shortfalls[from]
-      gap < whole or (gap == whole and from < to)
+      gap < weight_sum or (gap == weight_sum and from < to)
     }
   }
 }
