@@ -11,6 +11,7 @@ import ./panels/results { Method, Results }
 import ./panels/toolbar { Toolbar }
 import ./sheet/examples
 import ./work
+import ./work/typing
 
 // Undo doesn't outlast a reload, so her own figures are only replaced once she has agreed.
 claim before work.open(_) {
@@ -36,7 +37,7 @@ view Page() {
     }
   }
 
-  <main on.keydown={press(event)} on.mousedown={work.follow_press()}>
+  <main on.keydown={press(event)} on.mousedown={typing.follow_press()}>
     <header class="masthead">
       <hgroup>
         <h1>"Income Share Curve"</h1>

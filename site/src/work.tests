@@ -1,7 +1,5 @@
-import test_tabs { BrowserTab, css, open_tab }
-import ./helpers/page {
-  enter, gini, grab_close_up, open_totals, poor, poverty_line_field, pull_close_up, survey_total,
-}
+import test_tabs { BrowserTab, open_tab }
+import ./helpers/page { enter, gini, grab_close_up, poor, pull_close_up }
 import ./helpers/quintiles { assumed }
 
 with test_tabs
@@ -50,15 +48,6 @@ test "Redo in the middle of a drag ends the drag" {
   tab.press("ctrl+shift+z")
   tab.pointer_up()
   expect gini(tab)[0] == "0.4170"
-}
-
-test "the close-up moves to a band with households when its own band is removed" {
-  tab = open_totals("0,10,2,9\n10,20,0,0\n20,30,2,45", "4")
-  tab.click("Richer band")
-  enter(tab, poverty_line_field, "1,000")
-  tab.click("Remove band 3")
-  enter(tab, survey_total, "2")
-  expect tab.texts(css("#band h2")) == ["Band 1 FJ$0 to under FJ$10"]
 }
 
 test "another tab's change shows here, and ends a drag that's under way" {

@@ -4,6 +4,7 @@ import ../rules/cut_offs { allowed }
 import ../rules/groups { Group }
 import ../rules/shape { full_scale }
 import ../work
+import ../work/band_focus
 import ./plot { Frame, Point, points_text, ratio }
 import ./rope { fine_key_step, key_step }
 
@@ -173,7 +174,7 @@ pub view IncomesChart(shown: Curve, at: Int, is_open: Bool) {
           aria-valuemax={ratio(highest, 100)}
           aria-valuenow={ratio(cut_off.value, 100)}
           aria-valuetext={work.typed.money(cut_off.value)}
-          on.focus={work.focus_on(at)}
+          on.focus={band_focus.move_to(at)}
           on.keydown={nudge(cut_off, event)}
         />
       </g>

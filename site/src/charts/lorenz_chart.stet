@@ -1,6 +1,7 @@
 import ../rules/curve { Curve }
 import ../rules/findings { poor_households }
 import ../work
+import ../work/band_focus
 import ./plot { Frame, Point, pieces_of, points_text, ratio }
 import ./rope { RopeChart }
 
@@ -10,7 +11,7 @@ const frame = Frame { left: 70.0, top: 14.0, width: 500.0, height: 500.0 }
 
 pub view LorenzChart(shown: Curve) {
   live pieces = pieces_of(shown, frame)
-  live in_focus = work.band_in_focus(shown.assumed)
+  live in_focus = band_focus.among(shown.assumed)
 
   <figure>
     <RopeChart

@@ -2,6 +2,7 @@
 import ../rules/shape { Shape, can_bend, full_scale }
 import ../sheet/numbers { percent_from_ratio }
 import ../work
+import ../work/band_focus
 import ./plot { Piece, points_text }
 
 // How near the curve a press has to be to take hold of it.
@@ -115,7 +116,7 @@ view Handle(piece: Piece, chosen: Shape, size: F64) {
     aria-label="Curve in band {piece.at + 1}"
     aria-valuenow={@held.depth * 100 / full_scale}
     aria-valuetext="{percent_from_ratio(@held.depth, full_scale)} of the way down, {percent_from_ratio(@held.along, full_scale)} along"
-    on.focus={work.focus_on(piece.at)}
+    on.focus={band_focus.move_to(piece.at)}
     on.keydown={press(event)}
   />
 }

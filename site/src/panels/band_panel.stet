@@ -9,10 +9,12 @@ import ../rules/shape { Shape, can_bend }
 import ../rules/survey { Survey }
 import ../sheet/limits { accepted_limits_text }
 import ../work
+import ../work/band_focus
+import ../work/typing
 
 pub view BandPanel(shown: Curve) {
   live bands = shown.survey.bands
-  live at = work.band_in_focus(shown.assumed)
+  live at = band_focus.among(shown.assumed)
   live widest = @bands[@at]
   live limits = accepted_limits_text(work.typed, shown.survey, @at)
   live poorer = @bands[..@at].find_last_where(it => it.households > 0)
@@ -22,7 +24,7 @@ pub view BandPanel(shown: Curve) {
   <section class="panel" id="band">
     <header>
       <h2>"Band {@at + 1} " <small class="muted">{@limits}</small></h2>
-      <div class="row" on.mouseup={work.save_typing_beside(@at)}>
+      <div class="row" on.mouseup={typing.save_beside(@at)}>
         // With a key, a press can't end on another band's button if her typing empties this band.
         <div key={@at} class="segmented" role="group" aria-label="This band’s shape">
           <Preset at={@at} preset={:even} label="Even"/>
@@ -49,7 +51,7 @@ view Step(to: Int?, children: view(), ...button) {
   <button
     class="icon ghost small"
     disabled={to is none}
-    on.click={if to is some(at) { work.focus_on(at) }}
+    on.click={if to is some(at) { band_focus.move_to(at) }}
     ...
   >
     children()

@@ -2,13 +2,14 @@
 import fields
 import icons { Icon }
 import extra/data_table
-import ../sheet/cells { Column, Field, blank_text, cell_text }
+import ../sheet/cells { Column, blank_text, cell_text }
 import ../sheet/households { notation_of }
 import ../sheet/notices { scaled_text }
 import ../sheet/numbers { is_currency, money, read_count }
 import ../sheet/sheet { max_bands }
 import ../sheet/sorting { sort_rows }
 import ../work
+import ../work/typing { SheetField }
 import ./rejection { ProblemList }
 
 // The table draws each line from the sheet, so a line only has to say where it is.
@@ -69,43 +70,30 @@ pub view BandsTable() {
   </section>
 }
 
-// It doesn't wait for `on.change`, which never comes if she types just what was shown. The field
-// that she comes from is saved at once, so that this one's text is new before she selects any.
-view SheetField(field: Field, saved: Str, ...input) {
-  <input
-    value={work.unsaved_text(field) else saved}
-    on.input={work.type_in(field, value)}
-    on.keydown={if event.key == "Enter" { work.save_typing() }}
-    on.focus={work.save_typing()}
-    on.blur={work.leave_field()}
-    ...
-  />
-}
-
 view SurveyFields() {
   <div class="survey-fields">
     <label>
       "Title"
-      <SheetField field={:title} saved={work.typed.title}/>
+      <SheetField field={:title} saved_text={work.typed.title}/>
     </label>
     <label>
       "Currency"
       <SheetField
         field={:currency}
-        saved={work.typed.currency}
+        saved_text={work.typed.currency}
         maxlength="6"
         aria-invalid={not is_currency(work.typed.currency)}
       />
     </label>
     <label>
       "Survey total (households)"
-      <SheetField field={:total} saved={work.typed.total} inputmode="numeric"/>
+      <SheetField field={:total} saved_text={work.typed.total} inputmode="numeric"/>
     </label>
     <label>
       "Poverty line (per household)"
       <SheetField
         field={:poverty_line}
-        saved={work.typed.poverty_line}
+        saved_text={work.typed.poverty_line}
         inputmode="decimal"
         aria-invalid={work.poverty_line is none and not work.typed.poverty_line.is_blank()}
       />
@@ -152,7 +140,7 @@ view CellField(at: Int, column: Column, ...input) {
 
   <SheetField
     field={:cell(at, column)}
-    saved={cell_text(work.typed, row, work.counts[at], column)}
+    saved_text={cell_text(work.typed, row, work.counts[at], column)}
     class="cell"
     class.derived={column.is_derived_in(row)}
     class.assumed={@assumed is not none}

@@ -40,16 +40,6 @@ test "a rejection doesn't move the table" {
   expect tab.bounding_box(css(".bench")).height.is_near(before, 1.0)
 }
 
-test "a band keeps whichever of its total and its average was typed" {
-  tab = open_tab("/")
-  expect tab.value("Average income, band 1") == "6,600"
-  enter(tab, "Households, band 1", "30,001")
-  expect tab.value("Average income, band 1") == "6,687.78"
-  enter(tab, "Average income, band 1", "5000")
-  enter(tab, "Households, band 1", "30,400")
-  expect tab.value("Total income, band 1") == "152,000,000" and problems(tab) == []
-}
-
 test "a band can be removed, typed in again and sorted into its place" {
   tab = open_tab("/")
   tab.click("Remove band 4")
