@@ -11,6 +11,7 @@ import ./panels/results { Method, Results }
 import ./panels/toolbar { Toolbar }
 import ./sheet/examples
 import ./work
+import ./work/dragging
 import ./work/typing
 
 // Undo doesn't outlast a reload, so her own figures are only replaced once she has agreed.
@@ -29,7 +30,7 @@ view Page() {
   var listener = shortcuts.Listener()
 
   fn press(event: KeyEvent) {
-    if event.key == "Escape" { work.cancel_drag() }
+    if event.key == "Escape" { dragging.cancel() }
     wanted = @listener.press(event, commands) else return
     match wanted {
       :undo => work.step_back()

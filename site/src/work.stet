@@ -2,11 +2,10 @@
 import storage
 import widgets/dialog
 import widgets/toasts
-import ./charts/plot { Point }
 import ./history { History }
 import ./rules/curve { Curve }
 import ./rules/cut_offs { Placing, after_move }
-import ./rules/shape { Shape, can_bend }
+import ./rules/shape { Shape }
 import ./sheet/examples
 import ./sheet/households { counts_of, percentage_sum }
 import ./sheet/notices { bands_left_out }
@@ -14,21 +13,14 @@ import ./sheet/reading { read }
 import ./sheet/rejections { Problem }
 import ./sheet/sheet { Sheet }
 import ./work/band_focus
-import ./work/typing { Origin }
-
-// What a drag has hold of, and where it has taken it. A cut-off is the one `after` a band.
-pub type Grip = curve(Shape) | cut_off(after: Int, to: Int)
-
-// A drag shows at once, but only changes the sheet when it's let go. `at` is its band, and `offset`
-// is how far from the curve or the cut-off the pointer took hold of it.
-pub data Drag { at: Int, pointer: Int, offset: Point, grip: Grip, origin: Origin }
+import ./work/dragging
+import ./work/typing
 
 // Only `:unsent` outlasts a crash. Earlier releases saved in `:local`, which is read until there's
 // a newer sheet.
 live earlier = storage.slot("sheet", examples.five_bands())
 live saved = storage.slot("sheet", Sheet {}, area: :unsent, on.outside_change: follow_other_tab())
 var steps = History<Sheet>.new(max_steps: 200)
-pub var drag: Drag? = none
 
 pub live typed = @saved.found else @earlier.value
 live verdict = read(@typed)
@@ -38,7 +30,7 @@ pub live can_undo = @steps.can_undo(@typed)
 pub live can_redo = @steps.can_redo()
 
 pub live shapes = List.filled_by(@typed.rows.size, at => {
-  if @drag is some(held) and held.at == at and held.grip is :curve(pulled) {
+  if dragging.drag is some(held) and held.at == at and held.grip is :curve(pulled) {
     pulled
   } else {
     @typed.rows[at].shape
@@ -47,7 +39,7 @@ pub live shapes = List.filled_by(@typed.rows.size, at => {
 
 live saved_placings = @typed.rows.map(row => row.cut_off)
 
-pub live placings = if @drag?.grip is some(:cut_off(after, to)) {
+pub live placings = if dragging.drag?.grip is some(:cut_off(after, to)) {
   placings_with(after, to)
 } else {
   @saved_placings
@@ -83,7 +75,7 @@ pub fn change(make_change: fn(edit Sheet)) {
 
 // Every change to the sheet goes through here. It ends any drag, whose band may have changed.
 pub fn record(make_change: fn(edit Sheet), is_replaced: Bool = false) {
-  @drag = none
+  dragging.cancel()
   var next = copy @typed
   make_change(edit next)
   if next == @typed { return }
@@ -112,14 +104,14 @@ pub fn open(another: Sheet) {
 
 pub fn step_back() {
   typing.save()
-  @drag = none
+  dragging.cancel()
   var next = copy @typed
   if @steps.undo(edit next) { @saved.set(next) }
 }
 
 pub fn step_forward() {
   typing.save()
-  @drag = none
+  dragging.cancel()
   var next = copy @typed
   if @steps.redo(edit next) { @saved.set(next) }
 }
@@ -127,7 +119,7 @@ pub fn step_forward() {
 // Once another tab has changed the sheet, Undo here would erase its work. It may also have removed
 // the band that's being typed in.
 fn follow_other_tab() {
-  @drag = none
+  dragging.cancel()
   @steps.clear()
   typing.forget_if_removed()
 }
@@ -147,40 +139,3 @@ fn placings_with(after: Int, to: Int) -> List<Placing> {
 
   @saved_placings
 }
-
-// Starts to drag a band's curve, or the cut-off `after` a band. What she was typing is saved first,
-// so that the figures follow it, and that may leave nothing there to drag.
-pub fn take_hold(event: PointerEvent, at: Int, offset: Point, after: Int? = none) {
-  origin = typing.save_for_drag(event)
-  curve = @shown else return
-  band = curve.assumed[at]
-  grip: Grip = match after {
-    some(below) if band.households > 0 => :cut_off(below, curve.assumed_after(below) else return)
-    none if can_bend(band) => :curve(@typed.rows[at].shape)
-    else => return
-  }
-
-  @drag = Drag { at, pointer: event.id, offset, grip, origin }
-  band_focus.move_to(at)
-}
-
-// Where the pointer is in a chart of this size.
-pub fn position(event: PointerEvent, width: F64, height: F64) -> Point {
-  pixels = (@drag?.origin else Origin.corner).pixels_to(event)
-  Point { x: pixels.x * width / event.width, y: pixels.y * height / event.height }
-}
-
-pub fn pull(grip: Grip) {
-  if edit @drag is some(held) { held.grip = grip }
-}
-
-pub fn let_go(pointer: Int) {
-  if @drag is some(held) and held.pointer == pointer {
-    match held.grip {
-      :curve(pulled) => reshape(held.at, pulled)
-      :cut_off(after, to) => move_cut_off(after, to)
-    }
-  }
-}
-
-pub fn cancel_drag() { @drag = none }

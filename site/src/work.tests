@@ -1,54 +1,8 @@
-import test_tabs { BrowserTab, open_tab }
-import ./helpers/page { enter, gini, grab_close_up, poor, pull_close_up }
+import test_tabs { open_tab }
+import ./helpers/page { enter, gini, poor, straighten }
 import ./helpers/quintiles { assumed }
 
 with test_tabs
-
-// Pulls band 2 straight, and keeps hold of it.
-fn straighten(tab: BrowserTab) {
-  grab_close_up(tab)
-  for y in [80.0, 50.0, 5.0] { pull_close_up(tab, y) }
-}
-
-test "a whole drag is one step to undo, and is kept after a reload" {
-  tab = open_tab("/")
-  straighten(tab)
-  tab.pointer_up()
-  tab.click("Undo")
-  expect gini(tab)[0] == "0.4043" and tab.is_disabled("Undo")
-  tab.press("ctrl+shift+z")
-  tab.reload()
-  expect gini(tab)[0] == "0.3975"
-}
-
-test "a press that changes nothing leaves nothing to undo" {
-  tab = open_tab("/")
-  tab.click("Smooth")
-  grab_close_up(tab)
-  tab.pointer_up()
-  expect tab.is_disabled("Undo")
-}
-
-test "Undo in the middle of a drag ends the drag" {
-  tab = open_tab("/")
-  tab.click("Lowest Gini")
-  tab.click("All smooth")
-  straighten(tab)
-  tab.press("ctrl+z")
-  pull_close_up(tab, 150.0)
-  tab.pointer_up()
-  expect gini(tab)[0] == "0.3821"
-}
-
-test "Redo in the middle of a drag ends the drag" {
-  tab = open_tab("/")
-  tab.click("Highest Gini")
-  tab.click("Undo")
-  straighten(tab)
-  tab.press("ctrl+shift+z")
-  tab.pointer_up()
-  expect gini(tab)[0] == "0.4170"
-}
 
 test "another tab's change shows here, and ends a drag that's under way" {
   (first, second) = (open_tab("/"), open_tab("/"))

@@ -5,6 +5,7 @@ import ../rules/groups { Group }
 import ../rules/shape { full_scale }
 import ../work
 import ../work/band_focus
+import ../work/dragging
 import ./plot { Frame, Point, points_text, ratio }
 import ./rope { fine_key_step, key_step }
 
@@ -63,26 +64,26 @@ pub view IncomesChart(shown: Curve, at: Int, is_open: Bool) {
   }
 
   fn press(event: PointerEvent) {
-    if event.button != 0 or (work.drag is some(held) and held.pointer != event.id) { return }
+    if event.button != 0 or (dragging.drag is some(held) and held.pointer != event.id) { return }
 
-    point = work.position(event, width, height)
+    point = dragging.position(event, width, height)
     taken = @assumed
         .filter(it => (point.y - it.handle.y).abs() <= reach)
         .min_by(it => it.distance_to(point))
       else return
-    work.take_hold(event, at, point.minus(taken.handle), after: taken.after)
+    dragging.take_cut_off(event, at, taken.after, point.minus(taken.handle))
   }
 
   fn pull(event: PointerEvent) {
-    held = work.drag else return
+    held = dragging.drag else return
     :cut_off(after, was) = held.grip else return
-    y = work.position(event, width, height).y - held.offset.y
+    y = dragging.position(event, width, height).y - held.offset.y
     if held.pointer != event.id or (y - y_of(was)).abs() < 0.01 { return }
 
     // The top of an open band's chart stands for all that's above it.
     share = (frame.y(0.0) - y) / frame.height
     to = if share >= 1.0 { @widest.most } else { round_amount(@widest.least, @top, share) }
-    work.pull(:cut_off(after, to))
+    dragging.pull(:cut_off(after, to))
   }
 
   fn nudge(cut_off: CutOff, event: KeyEvent) {
@@ -106,14 +107,14 @@ pub view IncomesChart(shown: Curve, at: Int, is_open: Bool) {
   <svg
     class="chart"
     id="incomes"
-    class.dragging={work.drag is not none}
+    class.dragging={dragging.drag is not none}
     viewBox="0 0 {width} {height}"
     role={if @assumed.is_empty() { "img" } else { "group" }}
     aria-label="What the band’s households earn"
     on.pointerdown={press(event)}
     on.pointermove={pull(event)}
-    on.pointerup={work.let_go(event.id)}
-    on.pointercancel={work.cancel_drag()}
+    on.pointerup={dragging.let_go(event.id)}
+    on.pointercancel={dragging.cancel()}
   >
     for side in 0..=1 {
       y = frame.y(F64(side))

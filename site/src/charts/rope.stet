@@ -3,6 +3,7 @@ import ../rules/shape { Shape, can_bend, full_scale }
 import ../sheet/numbers { percent_from_ratio }
 import ../work
 import ../work/band_focus
+import ../work/dragging
 import ./plot { Piece, points_text }
 
 // How near the curve a press has to be to take hold of it.
@@ -20,33 +21,35 @@ pub view RopeChart(
   ...svg,
 ) {
   fn press(event: PointerEvent) {
-    if event.button != 0 or (work.drag is some(held) and held.pointer != event.id) { return }
+    if event.button != 0 or (dragging.drag is some(held) and held.pointer != event.id) { return }
 
-    point = work.position(event, width, height)
+    point = dragging.position(event, width, height)
     piece =
       pieces.filter(it => can_bend(it.assumed)).min_by(it => it.distance_to(point)) else return
     if piece.distance_to(point) > reach { return }
 
-    work.take_hold(event, piece.at, point.minus(piece.nearest(point)))
+    dragging.take_curve(event, piece.at, point.minus(piece.nearest(point)))
   }
 
   fn pull(event: PointerEvent) {
-    held = work.drag else return
+    held = dragging.drag else return
     piece = pieces.first_where(it => it.at == held.at) else return
     if held.pointer != event.id or held.grip is not :curve(_) { return }
 
-    work.pull(:curve(piece.shape_toward(work.position(event, width, height).minus(held.offset))))
+    dragging.pull(
+      :curve(piece.shape_toward(dragging.position(event, width, height).minus(held.offset)))
+    )
   }
 
   <svg
     class="chart"
-    class.dragging={work.drag is not none}
+    class.dragging={dragging.drag is not none}
     viewBox="0 0 {width} {height}"
     role="group"
     on.pointerdown={press(event)}
     on.pointermove={pull(event)}
-    on.pointerup={work.let_go(event.id)}
-    on.pointercancel={work.cancel_drag()}
+    on.pointerup={dragging.let_go(event.id)}
+    on.pointercancel={dragging.cancel()}
     ...
   >
     children()

@@ -88,6 +88,12 @@ pub fn grab_close_up(tab: BrowserTab) {
 // Moves the pointer straight up or down from there. The room runs from a height of 28 to 168.
 pub fn pull_close_up(tab: BrowserTab, y: F64) { tab.point_at(css("#close-up"), 331.0, y) }
 
+// Pulls the close-up's curve straight, and keeps hold of it.
+pub fn straighten(tab: BrowserTab) {
+  grab_close_up(tab)
+  for y in [80.0, 50.0, 5.0] { pull_close_up(tab, y) }
+}
+
 pub fn download(tab: BrowserTab) -> Text {
   tab.press_in("Download CSV", "enter")
   (tab.downloads().last() else panic("nothing was downloaded")).text()
