@@ -10,20 +10,23 @@ import ./panels/rejection { Rejection }
 import ./panels/results { Method, Results }
 import ./panels/toolbar { Toolbar }
 import ./sheet/examples
-import ./work
+import ./work/changes
 import ./work/dragging
+import ./work/figures
+import ./work/saved
 import ./work/typing
 
 // Undo doesn't outlast a reload, so her own figures are only replaced once she has agreed.
-claim before work.open(_) {
+claim before changes.open(_) {
   examples.has_own_figures returned false or dialog.confirm returned true
 }
 
-type Action = undo | redo
+// Nothing changes the sheet behind Undo's back.
+claim never uses saved.set except [changes.record, changes.take_step]
 
 const commands = [
-  Command { id: Action.undo, label: "Undo", keys: "mod+z" },
-  Command { id: Action.redo, label: "Redo", keys: "mod+shift+z" },
+  Command { id: changes.Step.undo, label: "Undo", keys: "mod+z" },
+  Command { id: changes.Step.redo, label: "Redo", keys: "mod+shift+z" },
 ]
 
 view Page() {
@@ -31,11 +34,7 @@ view Page() {
 
   fn press(event: KeyEvent) {
     if event.key == "Escape" { dragging.cancel() }
-    wanted = @listener.press(event, commands) else return
-    match wanted {
-      :undo => work.step_back()
-      :redo => work.step_forward()
-    }
+    if @listener.press(event, commands) is some(step) { changes.take_step(step) }
   }
 
   <main on.keydown={press(event)} on.mousedown={typing.follow_press()}>
@@ -47,7 +46,7 @@ view Page() {
       <Toolbar/>
     </header>
     <div class="pair bench">
-      if work.shown is some(shown) {
+      if figures.shown is some(shown) {
         <Overview shown={shown}/>
         <div class="details">
           <div>
@@ -62,7 +61,7 @@ view Page() {
     </div>
     <BandsTable/>
     <div class="pair">
-      if work.shown is some(shown) { <Results shown={shown}/> }
+      if figures.shown is some(shown) { <Results shown={shown}/> }
       <Method/>
     </div>
     <dialog.ConfirmDialog/>

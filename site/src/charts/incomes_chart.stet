@@ -3,9 +3,11 @@ import ../rules/curve { Curve }
 import ../rules/cut_offs { allowed }
 import ../rules/groups { Group }
 import ../rules/shape { full_scale }
-import ../work
 import ../work/band_focus
+import ../work/changes
 import ../work/dragging
+import ../work/figures
+import ../work/saved
 import ./plot { Frame, Point, points_text, ratio }
 import ./rope { fine_key_step, key_step }
 
@@ -101,7 +103,7 @@ pub view IncomesChart(shown: Curve, at: Int, is_open: Bool) {
     }
 
     event.prevent_default()
-    work.move_cut_off(cut_off.after, to)
+    changes.move_cut_off(cut_off.after, to)
   }
 
   <svg
@@ -121,12 +123,12 @@ pub view IncomesChart(shown: Curve, at: Int, is_open: Bool) {
       <line class="grid" x1="0" x2={frame.x(1.0)} y1={y} y2={y}/>
     }
     <text class="axis-title" x="0" y="82">"Incomes"</text>
-    <text class="edge" x="0" y={frame.y(0.0) + 20.0}>{work.typed.money(@widest.least)}</text>
+    <text class="edge" x="0" y={frame.y(0.0) + 20.0}>{saved.typed.money(@widest.least)}</text>
     <text class="edge" x="0" y={frame.top - 6.0}>
-      {work.typed.money(@top)} if is_open { "+" }
+      {saved.typed.money(@top)} if is_open { "+" }
     </text>
     <polygon class="earners" points={bars(shown.spreads[at])}/>
-    if work.poverty_line is some(line) and line > @widest.least {
+    if figures.poverty_line is some(line) and line > @widest.least {
       <polygon class="poor" points={bars(shown.spreads[at].filter(group => group.earns < line))}/>
       if line < @top {
         <line
@@ -149,7 +151,7 @@ pub view IncomesChart(shown: Curve, at: Int, is_open: Bool) {
         <line class="halo" x1={frame.x(0.0)} x2={frame.x(1.0)} y1={y} y2={y}/>
         <line class="assumed" x1={frame.x(0.0)} x2={frame.x(1.0)} y1={y} y2={y}/>
         <text x={x + 12.0} y={if cut_off.after == at { y - 8.0 } else { y + 5.0 }}>
-          "Assumed {work.typed.money(cut_off.value)}"
+          "Assumed {saved.typed.money(cut_off.value)}"
         </text>
 
         // A finger drags the cut-off here, and scrolls the page anywhere else.
@@ -174,7 +176,7 @@ pub view IncomesChart(shown: Curve, at: Int, is_open: Bool) {
           aria-valuemin={ratio(lowest, 100)}
           aria-valuemax={ratio(highest, 100)}
           aria-valuenow={ratio(cut_off.value, 100)}
-          aria-valuetext={work.typed.money(cut_off.value)}
+          aria-valuetext={saved.typed.money(cut_off.value)}
           on.focus={band_focus.move_to(at)}
           on.keydown={nudge(cut_off, event)}
         />

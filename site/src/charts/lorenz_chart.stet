@@ -1,7 +1,7 @@
 import ../rules/curve { Curve }
 import ../rules/findings { poor_households }
-import ../work
 import ../work/band_focus
+import ../work/figures
 import ./plot { Frame, Point, pieces_of, points_text, ratio }
 import ./rope { RopeChart }
 
@@ -27,7 +27,7 @@ pub view LorenzChart(shown: Curve) {
         <polygon class="in-focus" points={points_text(piece.line() + feet)}/>
       }
       <Axes/>
-      if work.poverty_line is some(line) {
+      if figures.poverty_line is some(line) {
         share = ratio(poor_households(shown, line).estimate, shown.survey.households)
         <rect
           class="poor"

@@ -1,9 +1,10 @@
 // The curve itself, with its pins and the room that it has to move in, and the ways to move it.
 import ../rules/shape { Shape, can_bend, full_scale }
 import ../sheet/numbers { percent_from_ratio }
-import ../work
 import ../work/band_focus
+import ../work/changes
 import ../work/dragging
+import ../work/figures
 import ./plot { Piece, points_text }
 
 // How near the curve a press has to be to take hold of it.
@@ -80,7 +81,7 @@ pub view RopeChart(
       <circle class="pin" cx={piece.end.x} cy={piece.end.y} r={dot_size}/>
     }
     for piece in pieces {
-      if can_bend(piece.assumed) and work.shapes.get(piece.at) is some(chosen) {
+      if can_bend(piece.assumed) and figures.shapes.get(piece.at) is some(chosen) {
         <Handle piece={piece} chosen={chosen} size={dot_size}/>
       }
     }
@@ -106,7 +107,7 @@ view Handle(piece: Piece, chosen: Shape, size: F64) {
     }
 
     event.prevent_default()
-    work.reshape(piece.at, next)
+    changes.reshape(piece.at, next)
   }
 
   <circle

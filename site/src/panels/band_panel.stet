@@ -8,15 +8,17 @@ import ../rules/poverty { fewest_poor, most_poor }
 import ../rules/shape { Shape, can_bend }
 import ../rules/survey { Survey }
 import ../sheet/limits { accepted_limits_text }
-import ../work
 import ../work/band_focus
+import ../work/changes
+import ../work/figures
+import ../work/saved
 import ../work/typing
 
 pub view BandPanel(shown: Curve) {
   live bands = shown.survey.bands
   live at = band_focus.among(shown.assumed)
   live widest = @bands[@at]
-  live limits = accepted_limits_text(work.typed, shown.survey, @at)
+  live limits = accepted_limits_text(saved.typed, shown.survey, @at)
   live poorer = @bands[..@at].find_last_where(it => it.households > 0)
   live richer =
     @bands[@at + 1..].find_where(it => it.households > 0).map(skipped => @at + 1 + skipped)
@@ -42,7 +44,7 @@ pub view BandPanel(shown: Curve) {
 }
 
 view Preset(at: Int, preset: Shape, label: Str) {
-  <button aria-pressed={work.shapes.get(at) == preset} on.click={work.reshape(at, preset)}>
+  <button aria-pressed={figures.shapes.get(at) == preset} on.click={changes.reshape(at, preset)}>
     {label}
   </button>
 }
@@ -60,7 +62,7 @@ view Step(to: Int?, children: view(), ...button) {
 
 // Whether neither a limit nor a richer household is above the band.
 fn is_open(survey: Survey, at: Int) -> Bool {
-  if at + 1 == survey.bands.size { return work.typed.rows[at].under.is_blank() }
+  if at + 1 == survey.bands.size { return saved.typed.rows[at].under.is_blank() }
   survey.is_unknown_after(at) and survey.bands[at + 1].households == 0 and is_open(survey, at + 1)
 }
 
@@ -73,7 +75,7 @@ fn hint(widest: Band, assumed: Band) -> Text {
     return "An assumed cut-off leaves this band’s curve no room to move."
   }
 
-  line = work.poverty_line
+  line = figures.poverty_line
     else return "Drag the curve, or tab to its handle and use the arrow keys, with Shift for small steps."
   (fewest, most) = (fewest_poor(widest, line), most_poor(widest, line))
   if most == 0 {

@@ -8,7 +8,9 @@ import ../sheet/notices { scaled_text }
 import ../sheet/numbers { is_currency, money, read_count }
 import ../sheet/sheet { max_bands }
 import ../sheet/sorting { sort_rows }
-import ../work
+import ../work/changes
+import ../work/figures
+import ../work/saved
 import ../work/typing { SheetField }
 import ./rejection { ProblemList }
 
@@ -17,7 +19,7 @@ data Line { at: Int }
 Line is fields.Fields
 
 pub view BandsTable() {
-  live lines = List.filled_by(work.typed.rows.size, at => Line { at })
+  live lines = List.filled_by(saved.typed.rows.size, at => Line { at })
   live columns = [data_table.column("at", "Band", sortable: false, width: 56)]
     + Column.all.map(it => data_table.column(it.name, it.title, numeric: true, has_data: false))
     + [data_table.actions_column("Remove")]
@@ -35,12 +37,12 @@ pub view BandsTable() {
         } else if Column.from_name(field) is some(column) {
           <CellField at={line.at} column={column}/>
         } else if field == "at" {
-          <span class="badge" class.danger={work.is_at_fault(line.at)}>"{line.at + 1}"</span>
+          <span class="badge" class.danger={figures.is_at_fault(line.at)}>"{line.at + 1}"</span>
         } else {
           <button
             class="icon ghost small"
             aria-label="Remove band {line.at + 1}"
-            on.click={work.change((edit it) => it.remove_row(line.at))}
+            on.click={changes.make((edit it) => it.remove_row(line.at))}
           >
             <Icon name={icons.x}/>
           </button>
@@ -48,10 +50,13 @@ pub view BandsTable() {
       }
     </data_table.Table>
     <div class="row">
-      <button disabled={@lines.size >= max_bands} on.click={work.change((edit it) => it.add_row())}>
+      <button
+        disabled={@lines.size >= max_bands}
+        on.click={changes.make((edit it) => it.add_row())}
+      >
         <Icon name={icons.plus}/>"Add a band"
       </button>
-      <button class="ghost" on.click={work.change((edit it) => sort_rows(edit it))}>
+      <button class="ghost" on.click={changes.make((edit it) => sort_rows(edit it))}>
         "Sort by income"
       </button>
       <p class="hint end">
@@ -62,7 +67,7 @@ pub view BandsTable() {
     <div>
       <div role="alert"><ProblemList/></div>
       <div role="status">
-        if work.scaled_from is some(sum) {
+        if figures.scaled_from is some(sum) {
           <p class="alert">{scaled_text(sum)}</p>
         }
       </div>
@@ -74,28 +79,28 @@ view SurveyFields() {
   <div class="survey-fields">
     <label>
       "Title"
-      <SheetField field={:title} saved_text={work.typed.title}/>
+      <SheetField field={:title} saved_text={saved.typed.title}/>
     </label>
     <label>
       "Currency"
       <SheetField
         field={:currency}
-        saved_text={work.typed.currency}
+        saved_text={saved.typed.currency}
         maxlength="6"
-        aria-invalid={not is_currency(work.typed.currency)}
+        aria-invalid={not is_currency(saved.typed.currency)}
       />
     </label>
     <label>
       "Survey total (households)"
-      <SheetField field={:total} saved_text={work.typed.total} inputmode="numeric"/>
+      <SheetField field={:total} saved_text={saved.typed.total} inputmode="numeric"/>
     </label>
     <label>
       "Poverty line (per household)"
       <SheetField
         field={:poverty_line}
-        saved_text={work.typed.poverty_line}
+        saved_text={saved.typed.poverty_line}
         inputmode="decimal"
-        aria-invalid={work.poverty_line is none and not work.typed.poverty_line.is_blank()}
+        aria-invalid={figures.poverty_line is none and not saved.typed.poverty_line.is_blank()}
       />
     </label>
   </div>
@@ -103,7 +108,7 @@ view SurveyFields() {
 
 // It's none unless the cell is at an unknown cut-off of a table that's accepted.
 fn assumed_text(at: Int, column: Column) -> Text? {
-  shown = try work.shown
+  shown = try figures.shown
   cents = try shown.assumed_after(try column.band_below(at))
   "{money(cents, "")} (assumed)"
 }
@@ -113,9 +118,9 @@ fn count_id(at: Int) -> HtmlName { "count-{at + 1}" }
 // A percentage has its count beside it. Room is kept for the largest, even while there's none, so
 // that the rows stay put as the counts come and go.
 view HouseholdsField(at: Int) {
-  row = work.typed.rows.get(at) else return
+  row = saved.typed.rows.get(at) else return
   is_percentage = notation_of(row.households) == :percentage
-  largest = read_count(work.typed.total) else 0
+  largest = read_count(saved.typed.total) else 0
 
   <div class="households">
     <CellField
@@ -125,7 +130,7 @@ view HouseholdsField(at: Int) {
     />
     if is_percentage {
       <span class="count derived" id={count_id(at)} style.min-width="{count_text(largest).size}ch">
-        if work.counts[at] is some(count) { {count_text(count)} }
+        if figures.counts[at] is some(count) { {count_text(count)} }
       </span>
     }
   </div>
@@ -136,19 +141,19 @@ fn count_text(count: Int) -> Text { "= {count.with_commas()}" }
 view CellField(at: Int, column: Column, ...input) {
   live assumed = assumed_text(at, column)
 
-  row = work.typed.rows.get(at) else return
+  row = saved.typed.rows.get(at) else return
 
   <SheetField
     field={:cell(at, column)}
-    saved_text={cell_text(work.typed, row, work.counts[at], column)}
+    saved_text={cell_text(saved.typed, row, figures.counts[at], column)}
     class="cell"
     class.derived={column.is_derived_in(row)}
     class.assumed={@assumed is not none}
-    class.at-fault={work.is_at_fault(at)}
+    class.at-fault={figures.is_at_fault(at)}
     // A phone's keypad for numbers has no percent sign.
     inputmode={if column == :households { "text" } else { "decimal" }}
     aria-label="{column.title}, band {at + 1}"
-    placeholder={@assumed else blank_text(work.typed, at, column)}
+    placeholder={@assumed else blank_text(saved.typed, at, column)}
     ...
   />
 }

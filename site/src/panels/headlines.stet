@@ -4,7 +4,8 @@ import ../rules/curve { Curve }
 import ../rules/findings { Finding, gini_index, poor_households }
 import ../sheet/notices { left_out_text }
 import ../sheet/numbers { gini_text, percent_from_ratio }
-import ../work
+import ../work/figures
+import ../work/saved
 
 pub view Headlines(shown: Curve) {
   live gini = gini_index(shown)
@@ -21,12 +22,12 @@ pub view Headlines(shown: Curve) {
     </section>
     <section class="panel" id="poverty">
       <h2>"Households in poverty"</h2>
-      if work.poverty_line is some(line) {
+      if figures.poverty_line is some(line) {
         poor = poor_households(shown, line)
         rate = percent_from_ratio(poor.estimate, shown.survey.households)
         <p>
           <strong>{poor.estimate.with_commas()}</strong> <span class="muted">
-            "{rate} under {work.typed.money(line)}"
+            "{rate} under {saved.typed.money(line)}"
           </span>
         </p>
         <RangeBar
@@ -43,8 +44,8 @@ pub view Headlines(shown: Curve) {
 
 pub view LeftOutWarning() {
   <div role="status">
-    if not work.left_out.is_empty() {
-      <p class="alert warning">{left_out_text(work.left_out)}</p>
+    if not figures.left_out.is_empty() {
+      <p class="alert warning">{left_out_text(figures.left_out)}</p>
     }
   </div>
 }

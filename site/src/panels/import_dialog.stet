@@ -4,7 +4,8 @@ import uploads
 import widgets/dialog
 import ../sheet/importing { rows_from }
 import ../sheet/sheet { Sheet }
-import ../work
+import ../work/changes
+import ../work/saved
 
 // A hundred bands take a small part of this.
 const max_file_bytes = 200_000
@@ -42,9 +43,9 @@ pub view ImportDialog(on.close) {
       return
     }
 
-    if not await work.ask_to_replace() { return }
-    work.open(Sheet {
-      currency: work.typed.currency,
+    if not await changes.ask_to_replace() { return }
+    changes.open(Sheet {
+      currency: saved.typed.currency,
       total: @entry.total,
       poverty_line: @entry.poverty_line,
       rows,

@@ -3,13 +3,15 @@ import ../charts/lorenz_chart { LorenzChart }
 import ../rules/curve { Curve }
 import ../rules/shape { Shape }
 import ../rules/survey { Survey }
-import ../work
+import ../work/changes
+import ../work/figures
+import ../work/saved
 
 pub view Overview(shown: Curve) {
   <section class="panel overview">
     <header>
       <h2>
-        if work.typed.title.is_blank() { "Lorenz curve" } else { {work.typed.title} }
+        if saved.typed.title.is_blank() { "Lorenz curve" } else { {saved.typed.title} }
       </h2>
       <div class="segmented" role="group" aria-label="The whole curve’s shape">
         <Preset survey={shown.survey} preset={:even} label="Lowest Gini"/>
@@ -22,13 +24,14 @@ pub view Overview(shown: Curve) {
 }
 
 view Preset(survey: Survey, preset: Shape, label: Str) {
-  live shaped = work.typed.all_shaped(preset, survey.unknown_cut_offs())
+  live shaped = saved.typed.all_shaped(preset, survey.unknown_cut_offs())
 
   <button
     aria-pressed={
-      work.shapes.all(it => it == preset) and work.placings == @shaped.rows.map(row => row.cut_off)
+      figures.shapes.all(it => it == preset)
+        and figures.placings == @shaped.rows.map(row => row.cut_off)
     }
-    on.click={work.change((edit it) => it = @shaped)}
+    on.click={changes.make((edit it) => it = @shaped)}
   >
     {label}
   </button>

@@ -1,6 +1,6 @@
 // What stands in for the curve while the table can't be used.
 import ../charts/lorenz_chart { EmptyChart }
-import ../work
+import ../work/figures
 
 // This takes the same room as the curve does, so that the table stays put while it's being mended.
 pub view Rejection() {
@@ -17,8 +17,8 @@ pub view Rejection() {
 }
 
 pub view ProblemList() {
-  if work.problems.is_empty() { return }
+  if figures.problems.is_empty() { return }
   <ul class="problems">
-    for at, problem in work.problems key at { <li>{problem.message}</li> }
+    for at, problem in figures.problems key at { <li>{problem.message}</li> }
   </ul>
 }

@@ -5,17 +5,17 @@ import extra/data_table { column }
 import widgets/toasts
 import ../rules/curve { Curve }
 import ../sheet/report
-import ../work
+import ../work/saved
 
 pub view Results(shown: Curve) {
-  live summary = report.summary(work.typed, shown)
+  live summary = report.summary(saved.typed, shown)
   live columns = [
     column("name", "Measure", sortable: false, cell_class: "wrap"),
     column("lowest", "Lowest", sortable: false, numeric: true),
     column("estimate", "Estimate", sortable: false, numeric: true, cell_class: "estimate"),
     column("highest", "Highest", sortable: false, numeric: true),
   ]
-  live table = data_table.table(report.measures(work.typed, shown), it => it.name, @columns)
+  live table = data_table.table(report.measures(saved.typed, shown), it => it.name, @columns)
 
   action copy_summary() {
     skip if running
@@ -28,7 +28,7 @@ pub view Results(shown: Curve) {
   }
 
   fn download() {
-    Files.download(File([report.csv_text(work.typed, shown)], "income-share-curve.csv"))
+    Files.download(File([report.csv_text(saved.typed, shown)], "income-share-curve.csv"))
   }
 
   <section class="panel" id="results">

@@ -2,14 +2,14 @@ import icons { Icon }
 import widgets/menus { Menu, MenuItem }
 import ../sheet/examples
 import ../sheet/sheet { Sheet }
-import ../work
+import ../work/changes
 import ./import_dialog { ImportDialog }
 
 action show_example(example: Sheet) {
   skip if running
 
-  if not await work.ask_to_replace() { return }
-  work.open(example)
+  if not await changes.ask_to_replace() { return }
+  changes.open(example)
   if example == examples.blank() { Window.focus("bands") }
 }
 
@@ -21,8 +21,8 @@ pub view Toolbar() {
       class="icon ghost"
       aria-label="Undo"
       data-tip="Undo"
-      disabled={not work.can_undo}
-      on.click={work.step_back()}
+      disabled={not changes.can_undo}
+      on.click={changes.take_step(:undo)}
     >
       <Icon name={icons.undo_2}/>
     </button>
@@ -30,8 +30,8 @@ pub view Toolbar() {
       class="icon ghost"
       aria-label="Redo"
       data-tip="Redo"
-      disabled={not work.can_redo}
-      on.click={work.step_forward()}
+      disabled={not changes.can_redo}
+      on.click={changes.take_step(:redo)}
     >
       <Icon name={icons.redo_2}/>
     </button>

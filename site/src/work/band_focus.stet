@@ -1,6 +1,6 @@
 // Which band is in the close-up.
 import ../rules/band { Band }
-import ../work
+import ./figures
 
 var chosen: Int? = none
 
@@ -12,7 +12,7 @@ pub fn reset() { @chosen = none }
 pub fn among(bands: [Band]) -> Int {
   if @chosen is some(at) and at < bands.size and bands[at].households > 0 { return at }
 
-  line = work.poverty_line else 0
+  line = figures.poverty_line else 0
   bands.find_where(it => it.households > 0 and it.most >= line)
     else bands.find_last_where(it => it.households > 0)
     else panic("a survey has households")

@@ -1,8 +1,10 @@
 // The drag that's under way. It shows at once, but only changes the sheet when it's let go.
 import ../charts/plot { Point }
 import ../rules/shape { Shape, can_bend }
-import ../work
 import ./band_focus
+import ./changes
+import ./figures
+import ./saved
 import ./typing { Origin }
 
 // What a drag has hold of, and where it has taken it. A cut-off is the one `after` a band.
@@ -16,15 +18,15 @@ pub var drag: Drag? = none
 // Each of these saves what she was typing first, which may leave nothing there to drag.
 pub fn take_curve(press: PointerEvent, at: Int, offset: Point) {
   origin = typing.save_for_drag(press)
-  shown = work.shown else return
+  shown = figures.shown else return
   if not can_bend(shown.assumed[at]) { return }
 
-  start(Drag { at, pointer: press.id, origin, offset, grip: :curve(work.typed.rows[at].shape) })
+  start(Drag { at, pointer: press.id, origin, offset, grip: :curve(saved.typed.rows[at].shape) })
 }
 
 pub fn take_cut_off(press: PointerEvent, at: Int, after: Int, offset: Point) {
   origin = typing.save_for_drag(press)
-  shown = work.shown else return
+  shown = figures.shown else return
   if shown.assumed[at].households == 0 { return }
 
   value = shown.assumed_after(after) else return
@@ -49,8 +51,8 @@ pub fn pull(grip: Grip) {
 pub fn let_go(pointer: Int) {
   if @drag is some(held) and held.pointer == pointer {
     match held.grip {
-      :curve(pulled) => work.reshape(held.at, pulled)
-      :cut_off(after, to) => work.move_cut_off(after, to)
+      :curve(pulled) => changes.reshape(held.at, pulled)
+      :cut_off(after, to) => changes.move_cut_off(after, to)
     }
   }
 }

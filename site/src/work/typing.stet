@@ -12,8 +12,10 @@
 import router
 import ../charts/plot { Point }
 import ../sheet/cells { Field, write }
-import ../work
 import ./band_focus
+import ./changes
+import ./figures
+import ./saved
 
 // `is_left` is true if she has left the field by a press that's still held.
 data Unsaved { field: Field, text: Text, is_left: Bool = false }
@@ -28,7 +30,7 @@ task ask_before_losing_it {
 
 pub fn save() {
   Unsaved { field, text, is_left: _ } = @unsaved.take() else return
-  work.record((edit it) => write(edit it, field, text))
+  changes.record((edit it) => write(edit it, field, text))
 }
 
 // It doesn't wait for `on.change`, which never comes if she types just what was shown. The field
@@ -70,7 +72,9 @@ pub action follow_press() {
 // For a release on the buttons of the close-up's band, which a new poverty line mustn't take away.
 pub fn save_beside(at: Int) {
   save()
-  if work.shown is some(curve) and band_focus.among(curve.assumed) != at { band_focus.move_to(at) }
+  if figures.shown is some(curve) and band_focus.among(curve.assumed) != at {
+    band_focus.move_to(at)
+  }
 }
 
 // What a drag measures the pointer from. That's its chart's top left corner, unless its press saved
@@ -94,5 +98,5 @@ pub fn Origin.pixels_to(self, event: PointerEvent) -> Point {
 
 // Another tab may have removed the band that she's typing in.
 pub fn forget_if_removed() {
-  if @unsaved?.field is some(:cell(at, _)) and at >= work.typed.rows.size { @unsaved = none }
+  if @unsaved?.field is some(:cell(at, _)) and at >= saved.typed.rows.size { @unsaved = none }
 }

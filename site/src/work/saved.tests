@@ -1,6 +1,6 @@
 import test_tabs { open_tab }
-import ./helpers/page { enter, gini, poor, straighten }
-import ./helpers/quintiles { assumed }
+import ../helpers/page { enter, gini, poor, straighten }
+import ../helpers/quintiles { assumed }
 
 with test_tabs
 
