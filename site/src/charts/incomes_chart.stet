@@ -2,14 +2,13 @@
 import ../rules/curve { Curve }
 import ../rules/cut_offs { allowed }
 import ../rules/groups { Group }
-import ../rules/shape { full_scale }
-import ../work/band_focus
 import ../work/changes
 import ../work/dragging
 import ../work/figures
 import ../work/saved
+import ./drag_chart { DragChart, Press }
+import ./handle { Handle, Nudge }
 import ./plot { Frame, Point, points_text, ratio }
-import ./rope { fine_key_step, key_step }
 
 const width = 596.0
 const height = 156.0
@@ -65,22 +64,18 @@ pub view IncomesChart(shown: Curve, at: Int, is_open: Bool) {
     points_text(points + [Point { x: frame.x(ratio(rank, @widest.households)), y: sill }])
   }
 
-  fn press(event: PointerEvent) {
-    if event.button != 0 or (dragging.drag is some(held) and held.pointer != event.id) { return }
-
-    point = dragging.position(event, width, height)
+  fn take_hold(press: Press) {
     taken = @assumed
-        .filter(it => (point.y - it.handle.y).abs() <= reach)
-        .min_by(it => it.distance_to(point))
+        .filter(it => (press.point.y - it.handle.y).abs() <= reach)
+        .min_by(it => it.distance_to(press.point))
       else return
-    dragging.take_cut_off(event, at, taken.after, point.minus(taken.handle))
+    dragging.take_cut_off(press.event, at, taken.after, press.point.minus(taken.handle))
   }
 
-  fn pull(event: PointerEvent) {
+  fn pull(y: F64) {
     held = dragging.drag else return
     :cut_off(after, was) = held.grip else return
-    y = dragging.position(event, width, height).y - held.offset.y
-    if held.pointer != event.id or (y - y_of(was)).abs() < 0.01 { return }
+    if (y - y_of(was)).abs() < 0.01 { return }
 
     // The top of an open band's chart stands for all that's above it.
     share = (frame.y(0.0) - y) / frame.height
@@ -88,35 +83,25 @@ pub view IncomesChart(shown: Curve, at: Int, is_open: Bool) {
     dragging.pull(:cut_off(after, to))
   }
 
-  fn nudge(cut_off: CutOff, event: KeyEvent) {
-    if event.ctrl or event.alt or event.meta { return }
-
+  fn nudged(cut_off: CutOff, nudge: Nudge) -> Int {
     (lowest, highest) = allowed(shown.survey, cut_off.after)
-    steps = full_scale / if event.shift { fine_key_step } else { key_step }
-    step = max((min(highest, @top) - lowest) / steps, 1)
-    to = match event.key {
-      "ArrowUp" | "ArrowRight" => cut_off.value + step
-      "ArrowDown" | "ArrowLeft" => min(cut_off.value - step, @top)
-      "Home" => lowest
-      "End" => highest
-      else => return
+    step = max((min(highest, @top) - lowest) / nudge.steps, 1)
+    match nudge.key {
+      :up | :right => cut_off.value + step
+      :down | :left => min(cut_off.value - step, @top)
+      :home => lowest
+      :end => highest
     }
-
-    event.prevent_default()
-    changes.move_cut_off(cut_off.after, to)
   }
 
-  <svg
-    class="chart"
+  <DragChart
     id="incomes"
-    class.dragging={dragging.drag is not none}
-    viewBox="0 0 {width} {height}"
+    width={width}
+    height={height}
     role={if @assumed.is_empty() { "img" } else { "group" }}
     aria-label="What the band’s households earn"
-    on.pointerdown={press(event)}
-    on.pointermove={pull(event)}
-    on.pointerup={dragging.let_go(event.id)}
-    on.pointercancel={dragging.cancel()}
+    on.press={take_hold(value)}
+    on.pull={pull(value.y)}
   >
     for side in 0..=1 {
       y = frame.y(F64(side))
@@ -164,25 +149,21 @@ pub view IncomesChart(shown: Curve, at: Int, is_open: Bool) {
           stroke-width={2.0 * reach}
           on.touchstart={event.prevent_default()}
         />
-        <circle
-          class="handle"
-          cx={x}
-          cy={y}
-          r="7"
-          tabindex="0"
-          role="slider"
+        <Handle
+          at={at}
+          center={cut_off.handle}
+          size={7.0}
           aria-label="Assumed cut-off between bands {cut_off.after + 1} and {cut_off.after + 2}"
           aria-orientation="vertical"
           aria-valuemin={ratio(lowest, 100)}
           aria-valuemax={ratio(highest, 100)}
           aria-valuenow={ratio(cut_off.value, 100)}
           aria-valuetext={saved.typed.money(cut_off.value)}
-          on.focus={band_focus.move_to(at)}
-          on.keydown={nudge(cut_off, event)}
+          on.nudge={changes.move_cut_off(cut_off.after, nudged(cut_off, value))}
         />
       </g>
     }
-  </svg>
+  </DragChart>
 }
 
 // The amount that's a `share` of the way up a chart, without the digits that are under a pixel.

@@ -1,16 +1,15 @@
 // The curve itself, with its pins and the room that it has to move in, and the ways to move it.
-import ../rules/shape { Shape, can_bend, full_scale }
+import ../rules/shape { Pull, Shape, can_bend, full_scale }
 import ../sheet/numbers { percent_from_ratio }
-import ../work/band_focus
 import ../work/changes
 import ../work/dragging
 import ../work/figures
-import ./plot { Piece, points_text }
+import ./drag_chart { DragChart, Press }
+import ./handle { Handle, Nudge }
+import ./plot { Piece, Point, points_text }
 
 // How near the curve a press has to be to take hold of it.
 const reach = 30.0
-pub const key_step = full_scale / 20
-pub const fine_key_step = full_scale / 500  // That's under a pixel of the close-up.
 
 // `children` are drawn behind the curve.
 pub view RopeChart(
@@ -21,36 +20,26 @@ pub view RopeChart(
   children: view(),
   ...svg,
 ) {
-  fn press(event: PointerEvent) {
-    if event.button != 0 or (dragging.drag is some(held) and held.pointer != event.id) { return }
+  fn take_hold(press: Press) {
+    piece = pieces.filter(it => can_bend(it.assumed)).min_by(it => it.distance_to(press.point))
+      else return
+    if piece.distance_to(press.point) > reach { return }
 
-    point = dragging.position(event, width, height)
-    piece =
-      pieces.filter(it => can_bend(it.assumed)).min_by(it => it.distance_to(point)) else return
-    if piece.distance_to(point) > reach { return }
-
-    dragging.take_curve(event, piece.at, point.minus(piece.nearest(point)))
+    dragging.take_curve(press.event, piece.at, press.point.minus(piece.nearest(press.point)))
   }
 
-  fn pull(event: PointerEvent) {
+  fn pull(to: Point) {
     held = dragging.drag else return
     piece = pieces.first_where(it => it.at == held.at) else return
-    if held.pointer != event.id or held.grip is not :curve(_) { return }
-
-    dragging.pull(
-      :curve(piece.shape_toward(dragging.position(event, width, height).minus(held.offset)))
-    )
+    if held.grip is :curve(_) { dragging.pull(:curve(piece.shape_toward(to))) }
   }
 
-  <svg
-    class="chart"
-    class.dragging={dragging.drag is not none}
-    viewBox="0 0 {width} {height}"
+  <DragChart
+    width={width}
+    height={height}
     role="group"
-    on.pointerdown={press(event)}
-    on.pointermove={pull(event)}
-    on.pointerup={dragging.let_go(event.id)}
-    on.pointercancel={dragging.cancel()}
+    on.press={take_hold(value)}
+    on.pull={pull(value)}
     ...
   >
     children()
@@ -82,45 +71,40 @@ pub view RopeChart(
     }
     for piece in pieces {
       if can_bend(piece.assumed) and figures.shapes.get(piece.at) is some(chosen) {
-        <Handle piece={piece} chosen={chosen} size={dot_size}/>
+        <CurveHandle piece={piece} chosen={chosen} size={dot_size}/>
       }
     }
-  </svg>
+  </DragChart>
 }
 
-view Handle(piece: Piece, chosen: Shape, size: F64) {
+view CurveHandle(piece: Piece, chosen: Shape, size: F64) {
   live center = piece.point_at(chosen.handle_rank(piece.assumed))
   live held = chosen.as_pull(piece.assumed)
 
-  fn press(event: KeyEvent) {
-    if event.ctrl or event.alt or event.meta { return }
-
-    step = if event.shift { fine_key_step } else { key_step }
-    next: Shape = match event.key {
-      "ArrowUp" => chosen.nudged(piece.assumed, 0, -step)
-      "ArrowDown" => chosen.nudged(piece.assumed, 0, step)
-      "ArrowLeft" => chosen.nudged(piece.assumed, -step, 0)
-      "ArrowRight" => chosen.nudged(piece.assumed, step, 0)
-      "Home" => :even
-      "End" => :split
-      else => return
+  fn nudged(nudge: Nudge) -> Shape {
+    step = full_scale / nudge.steps
+    match nudge.key {
+      :up => chosen.nudged(piece.assumed, 0, -step)
+      :down => chosen.nudged(piece.assumed, 0, step)
+      :left => chosen.nudged(piece.assumed, -step, 0)
+      :right => chosen.nudged(piece.assumed, step, 0)
+      :home => :even
+      :end => :split
     }
-
-    event.prevent_default()
-    changes.reshape(piece.at, next)
   }
 
-  <circle
-    class="handle"
-    cx={@center.x}
-    cy={@center.y}
-    r={size}
-    tabindex="0"
-    role="slider"
+  <Handle
+    at={piece.at}
+    center={@center}
+    size={size}
     aria-label="Curve in band {piece.at + 1}"
     aria-valuenow={@held.depth * 100 / full_scale}
-    aria-valuetext="{percent_from_ratio(@held.depth, full_scale)} of the way down, {percent_from_ratio(@held.along, full_scale)} along"
-    on.focus={band_focus.move_to(piece.at)}
-    on.keydown={press(event)}
+    aria-valuetext={position_text(@held)}
+    on.nudge={changes.reshape(piece.at, nudged(value))}
   />
+}
+
+fn position_text(held: Pull) -> Text {
+  down = percent_from_ratio(held.depth, full_scale)
+  "{down} of the way down, {percent_from_ratio(held.along, full_scale)} along"
 }

@@ -4,11 +4,11 @@ import ../helpers/page { gini, grab_close_up, number, open_phone, points, poor }
 with test_tabs
 
 const chart = css("#lorenz")
-const handle = `#lorenz [aria-label="Curve in band 2"]`
+const band_2 = `#lorenz [aria-label="Curve in band 2"]`
 
 // Takes hold of the middle of band 2.
 fn grab(tab: BrowserTab) {
-  tab.point_at(chart, number(tab, handle, "cx"), number(tab, handle, "cy"))
+  tab.point_at(chart, number(tab, band_2, "cx"), number(tab, band_2, "cy"))
   tab.pointer_down()
 }
 
@@ -31,8 +31,8 @@ test "inside the room, the curve stays under the pointer" {
   tab = open_tab("/")
   grab(tab)
   tab.point_at(chart, 215.0, 461.0)
-  expect number(tab, handle, "cx").is_near(215.0, 0.5)
-    and number(tab, handle, "cy").is_near(461.0, 0.5)
+  expect number(tab, band_2, "cx").is_near(215.0, 0.5)
+    and number(tab, band_2, "cy").is_near(461.0, 0.5)
 }
 
 test "Escape gives up a drag" {
@@ -67,13 +67,13 @@ test "a second finger neither takes over a drag nor ends it" {
 
 test "the keys move a handle" {
   tab = open_tab("/")
-  tab.press_in(css(handle), "end")
+  tab.press_in(css(band_2), "end")
   expect gini(tab)[0] == "0.4076"
   tab.press("home")
   tab.press("ctrl+end")  // That one is the browser's.
   expect gini(tab)[0] == "0.3975"
   for name in ["down", "down", "down", "up", "left", "right", "right"] { tab.press(name) }
-  expect tab.attribute(css(handle), "aria-valuetext") == "10.0% of the way down, 55.0% along"
+  expect tab.attribute(css(band_2), "aria-valuetext") == "10.0% of the way down, 55.0% along"
 }
 
 test "a finger on the curve drags it, and one beside the curve scrolls the page" {
@@ -119,9 +119,9 @@ test "a press on a band's curve brings that band into the close-up" {
 
 test "with Shift, a key moves a handle by less than a pixel of the close-up" {
   tab = open_tab("/")
-  tab.press_in(css(handle), "home")
+  tab.press_in(css(band_2), "home")
   for name in ["shift+down", "shift+left"] { tab.press(name) }
-  expect tab.attribute(css(handle), "aria-valuetext") == "0.2% of the way down, 49.8% along"
+  expect tab.attribute(css(band_2), "aria-valuetext") == "0.2% of the way down, 49.8% along"
 }
 
 // Presses one of two keys for as long as that brings the handle nearer.

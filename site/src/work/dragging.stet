@@ -38,12 +38,6 @@ fn start(held: Drag) {
   band_focus.move_to(held.at)
 }
 
-// Where the pointer is in a chart of this size.
-pub fn position(event: PointerEvent, width: F64, height: F64) -> Point {
-  pixels = (@drag?.origin else Origin.corner).pixels_to(event)
-  Point { x: pixels.x * width / event.width, y: pixels.y * height / event.height }
-}
-
 pub fn pull(grip: Grip) {
   if edit @drag is some(held) { held.grip = grip }
 }
