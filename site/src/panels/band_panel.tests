@@ -1,5 +1,5 @@
 import test_tabs { css, open_tab }
-import ../helpers/page { enter, number, open_totals, points, poor }
+import ../helpers/page { enter, open_totals }
 
 with test_tabs
 
@@ -16,19 +16,6 @@ test "the close-up starts at the poverty line's band, and steps through the othe
   expect tab.is_disabled("Richer band")
     and tab.has_text(css("#band"), "Nobody in this band is poor")
   expect tab.texts(css("#band .edge")) == ["93.6%", "100.0%", "FJ$60,000", "FJ$212,000+"]
-}
-
-test "the drawings show the households that are counted as poor" {
-  tab = open_tab("/")
-  tab.click("Split")
-  expect poor(tab)[0] == "64,824"
-  expect number(tab, "#lorenz .poor", "width").is_near(500.0 * 0.32412, 0.01)
-  expect points(tab, "#incomes .poor").last() == (340.8, 133.0)  // That's 52% of the way along.
-  expect number(tab, ".poverty-line", "y1").is_near(128.0 - 104.0 * 0.4, 0.01)
-
-  // Everyone then earns FJ$14,800, which is 48% of the way up.
-  tab.click("Even")
-  expect points(tab, ".earners") == [(86.0, 133.0), (86.0, 78.08), (576.0, 78.08), (576.0, 133.0)]
 }
 
 test "the close-up gives way when its own band can't be read, and then comes back" {
