@@ -93,7 +93,7 @@ test "a currency that would run into the amounts is marked, and left out" {
     and tab.is_visible("29.4% under 14,000")
 }
 
-// Blank limits
+// The tests from here on have blank limits.
 
 test "each cut-off starts at the geometric mean, and the ranges cover wherever it lies" {
   tab = open_quintiles_in_counts()
@@ -136,7 +136,7 @@ test "swapped averages are named and marked, and sorting mends them" {
   expect ranges(tab) == widest
 }
 
-// Percentages
+// The rest have households that are given as percentages.
 
 fn expect_five_bands(tab: BrowserTab) {
   expect households(tab) == printed

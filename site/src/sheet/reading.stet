@@ -212,6 +212,8 @@ fn read_limit(typed: Sheet, text: Str, otherwise: Unreadable) -> Cents? {
 // with each other, or with themselves, are just those of the limits.
 fn judge_limits(typed: Sheet, entries: [Entry]) -> List<Problem> {
   proved require every it in entries { it.figures is none }
+
+  // With the sum's sentence, which marks no band, these are what `read` has to give.
   claim every of_sum: Problem {
     if of_sum.bands.is_empty() {
       names_the_contradictions(result + [of_sum], entries.map(as_stated), 0)
