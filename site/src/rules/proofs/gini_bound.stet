@@ -94,6 +94,7 @@ proof fn empty_band_adds_nothing(poorer: [Group], own: [Group], band: Band, floo
   require fits(own, band), band.households == 0, groups.earn_no_more(poorer, own)
   claim is_under(floor, poorer + own)
 
+  // Joining no households on leaves the area under the curve as it was.
   areas_join(poorer, own, 0)
 }
 
